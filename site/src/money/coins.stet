@@ -25,6 +25,11 @@ pub type Purse = [Size; 5]
 
 pub const empty: Purse = [0, 0, 0, 0, 0]
 
+// The purse that has `count(coin)` of each coin.
+pub fn purse_by(count: pure fn(Coin) -> Int) -> Purse {
+  [count(penny), count(bit), count(groat), count(mark), count(crown)]
+}
+
 pub fn value(purse: Purse) -> Int {
   purse[penny] * worth(penny)
     + purse[bit] * worth(bit)

@@ -1,0 +1,74 @@
+// Every purse in the kingdom. Other modules can read the purses, but can only move coins by the
+// methods here, so these rules hold whatever the rest of the world does.
+import ./coins { Coin, Purse, size_count }
+import ./payment { Payment, pence, settles, work_out }
+
+// All the coins that there are.
+pub const minted: Purse = [1150, 900, 800, 520, 420]
+
+// The hoard's purse comes first.
+pub const hoard = 0
+
+pub type Ledger { pub readonly purses: List<Purse> }
+  // The number of coins of each size never changes.
+  claim every coin in 0..size_count { total(@purses, coin) == minted[coin] }
+
+// Two purses that deal with each other, by their numbers in the ledger.
+pub data Parties { buyer: Size, seller: Size } where buyer != seller
+
+pub type Outcome = sold(Payment) | too_poor | no_change
+
+spec fn total(purses: [Purse], coin: Coin) -> Int { purses.sum(purse => purse[coin]) }
+
+// Hands out these purses, which are numbered from 1. The hoard keeps the rest of what was minted.
+pub fn Ledger.new(shares: [Purse]) -> Ledger {
+  require every coin in 0..size_count { shares.sum(purse => purse[coin]) <= minted[coin] }
+
+  rest = coins.purse_by(coin => minted[coin] - shares.sum(purse => purse[coin]))
+  var purses: List<Purse> = [rest]
+  purses.extend(shares)
+  Ledger { purses }
+}
+
+pub fn Ledger.value_of(self, purse: Size) -> Int { coins.value(@purses[purse]) }
+
+pub fn Ledger.sell(edit self, parties: Parties, price: Int) -> Outcome {
+  require parties.buyer < @purses.size and parties.seller < @purses.size
+  spec buyer = old @purses[parties.buyer]
+  spec seller = old @purses[parties.seller]
+
+  // The payment minus its change is the price, and both purses change by exactly that.
+  claim if result is :sold(made) {
+    settles(made, buyer, seller, price)
+      and pence(@purses[parties.buyer]) == pence(buyer) - price
+      and pence(@purses[parties.seller]) == pence(seller) + price
+  }
+
+  // A sale only fails if no combination of the two purses works, and then nobody loses a coin.
+  claim if result is not :sold(_) {
+    identical(self, old self) and every other: Payment { not settles(other, buyer, seller, price) }
+  }
+
+  claim (result is :too_poor) == (pence(buyer) < price)
+  claim spares_bystanders(old @purses, @purses, parties)
+
+  if @value_of(parties.buyer) < price { return :too_poor }
+  found = work_out(@purses[parties.buyer], @purses[parties.seller], price) else return :no_change
+  @hand_over(parties, found)
+  :sold(found)
+}
+
+spec fn spares_bystanders(before: [Purse], after: [Purse], parties: Parties) -> Bool {
+  after.size == before.size and every other in 0..before.size {
+    other == parties.buyer or other == parties.seller or after[other] == before[other]
+  }
+}
+
+fn Ledger.hand_over(edit self, parties: Parties, deal: Payment) {
+  @purses[parties.buyer] = traded(@purses[parties.buyer], deal.paid, deal.change)
+  @purses[parties.seller] = traded(@purses[parties.seller], deal.change, deal.paid)
+}
+
+fn traded(purse: Purse, given: Purse, received: Purse) -> Purse {
+  coins.purse_by(coin => purse[coin] + received[coin] - given[coin])
+}
