@@ -58,6 +58,29 @@ pub fn Ledger.sell(edit self, parties: Parties, price: Int) -> Outcome {
   :sold(found)
 }
 
+// Trades coins for others of equal value. Returns false if the deal isn't even, or isn't in hand.
+pub fn Ledger.swap(edit self, parties: Parties, deal: Payment) -> Bool {
+  require parties.buyer < @purses.size and parties.seller < @purses.size
+  claim result == settles(deal, old @purses[parties.buyer], old @purses[parties.seller], 0)
+  claim result or identical(self, old self)
+  claim @has_same_wealth(old self)
+  claim spares_bystanders(old @purses, @purses, parties)
+
+  if coins.value(deal.paid) != coins.value(deal.change) { return false }
+  for coin in 0..size_count {
+    if deal.paid[coin] > @purses[parties.buyer][coin] { return false }
+    if -deal.net(coin) > @purses[parties.seller][coin] { return false }
+  }
+
+  @hand_over(parties, deal)
+  true
+}
+
+pub spec fn Ledger.has_same_wealth(self, before: Ledger) -> Bool {
+  @purses.size == before.purses.size
+    and every number in 0..@purses.size { pence(@purses[number]) == pence(before.purses[number]) }
+}
+
 spec fn spares_bystanders(before: [Purse], after: [Purse], parties: Parties) -> Bool {
   after.size == before.size and every other in 0..before.size {
     other == parties.buyer or other == parties.seller or after[other] == before[other]

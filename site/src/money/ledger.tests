@@ -17,3 +17,11 @@ test "lack of change is told apart from lack of money" {
   expect ledger.sell(pair, 11) is :too_poor
   expect ledger.sell(pair, 10) is :sold(_)
 }
+
+test "a swap has to be even, and in hand" {
+  var ledger = Ledger([[0, 0, 1, 0, 0], [1, 3, 0, 0, 0]])
+  expect not ledger.swap(pair, Payment { paid: [0, 0, 1, 0, 0], change: [0, 3, 0, 0, 0] })
+  expect not ledger.swap(pair, Payment { paid: [0, 0, 1, 0, 0], change: [4, 2, 0, 0, 0] })
+  expect ledger.swap(pair, Payment { paid: [0, 0, 1, 0, 0], change: [1, 3, 0, 0, 0] })
+  expect ledger.purses[1] == [1, 3, 0, 0, 0] and ledger.purses[2] == [0, 0, 1, 0, 0]
+}

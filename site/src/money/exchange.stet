@@ -1,0 +1,48 @@
+// Money changing. This only proposes swaps, and the ledger refuses any that isn't even.
+import ./coins { Coin, Purse, purse_by, size_count, worth }
+import ./ledger { Ledger, Parties }
+import ./payment { Payment, work_out }
+
+// Each side lays no more than this on the counter to pay for a roll of coins or to change it, which
+// keeps the search short even at the hoard.
+const handful: Purse = [9, 6, 5, 4, 4]
+
+// The buyer buys rolls of the coins that it lacks, smallest first, until it has what's `wanted`.
+// The seller won't go below what's `kept`. Returns the swaps that were made.
+pub fn top_up(edit book: Ledger, parties: Parties, wanted: Purse, kept: Purse) -> List<Payment> {
+  // Nobody is a penny richer or poorer for it.
+  claim book.has_same_wealth(old book)
+
+  var swaps = List<Payment>()
+  for coin in 0..size_count {
+    invariant book.has_same_wealth(old book)
+
+    on_offer = beyond(book.purses[parties.seller], kept)
+    deal = propose(coin, book.purses[parties.buyer], wanted, on_offer) else continue
+    if book.swap(parties, deal) { swaps.push(deal) }
+  }
+
+  swaps
+}
+
+// A deal for the longest roll of one coin that the buyer lacks and can pay for.
+fn propose(coin: Coin, buyer: Purse, wanted: Purse, on_offer: Purse) -> Payment? {
+  // Small coins matter most, so any larger one may be spent on them.
+  surplus = beyond(buyer, wanted)
+  funds = counter(purse_by(other => if other > coin { buyer[other] } else { surplus[other] }), coin)
+  longest = min(min(wanted[coin] - buyer[coin], on_offer[coin]), coins.value(funds) / worth(coin))
+  for length in reverse 1..=longest {
+    var deal = work_out(funds, counter(on_offer, coin), length * worth(coin)) else continue
+    deal.change[coin] += length
+    return deal
+  }
+
+  none
+}
+
+fn beyond(purse: Purse, kept: Purse) -> Purse { purse_by(coin => max(purse[coin] - kept[coin], 0)) }
+
+// What's laid on the counter beside a roll of the coin `sold`.
+fn counter(purse: Purse, sold: Coin) -> Purse {
+  purse_by(coin => if coin == sold { 0 } else { min(purse[coin], handful[coin]) })
+}
