@@ -1,0 +1,72 @@
+// The roads between places, and the ways that they make.
+import shading { Vec2 }
+import ./path
+import ./places { Place }
+
+pub data Road { from: Place, to: Place, points: List<Vec2>, leagues: Int }
+
+// A road that follows the sketch, or finds its own way if that's empty.
+pub fn Road.new(from: Place, to: Place, sketch: [Vec2] = []) -> Road {
+  line = if sketch.is_empty() { path.meander(from.at(), to.at()) } else { sketch.list() }
+  points = path.smoothed(from.at(), line, to.at())
+  Road { from, to, points, leagues: path.length(points).round().to_int_clamped() }
+}
+
+pub fn Road.other_end(self, place: Place) -> Place? {
+  if place == @from { @to } else if place == @to { @from } else { none }
+}
+
+// The part of the road that's outside both squares, as it's walked from this end.
+pub fn Road.way_from(self, start: Place) -> List<Vec2> {
+  way = @points.filter(point => @from.reach(point) > 0.9 and @to.reach(point) > 0.9)
+  if start == @from { way } else { way.reversed() }
+}
+
+pub type Refusal = same_place | already_joined | too_long(leagues_short: Int)
+
+pub type Roads { pub readonly all: List<Road> = [] }
+
+pub fn Roads.new() -> Roads { Roads {} }
+
+pub fn Roads.leagues(self) -> Int { @all.sum(road => road.leagues) }
+
+pub fn Roads.between(self, a: Place, b: Place) -> read Road? {
+  @all.first_where(road => road.other_end(a) == b)
+}
+
+pub fn Roads.neighbors(self, place: Place) -> List<Place> {
+  @all.filter_map(road => road.other_end(place))
+}
+
+// `paving` is the most leagues that all the roads together may have.
+pub fn Roads.build(edit self, road: Road, paving: Int) {
+  if road.from == road.to { fail Refusal.same_place }
+  if @between(road.from, road.to) is not none { fail Refusal.already_joined }
+  short = @leagues() + road.leagues - paving
+  if short > 0 { fail Refusal.too_long(short) }
+  @all.push(road)
+}
+
+pub fn Roads.remove(edit self, a: Place, b: Place) { @all.retain(road => road.other_end(a) != b) }
+
+// The first place on the shortest way to `goal`. It's none if there's no way, or no need to move.
+pub fn Roads.next_toward(self, start: Place, goal: Place) -> Place? {
+  var leagues_to_goal = Map<Place, Int>(), next = Map<Place, Place>()
+  leagues_to_goal[goal] = 0
+
+  // No shortest way has as many roads as there are places, so this many passes find them all.
+  for _ in Place.all {
+    for road in @all {
+      for (far, near) in [(road.from, road.to), (road.to, road.from)] {
+        through = (leagues_to_goal.get(near) else continue) + road.leagues
+        if leagues_to_goal.get(far) is some(known) and known <= through { continue }
+        leagues_to_goal[far] = through
+        next[far] = near
+      }
+    }
+  }
+
+  next.get(start)
+}
+
+pub fn Roads.connects(self, a: Place, b: Place) -> Bool { a == b or @next_toward(a, b) is not none }
