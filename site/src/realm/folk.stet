@@ -1,0 +1,137 @@
+// The townsfolk. Each walks to a stall at home or one road away, makes one sale, and walks back.
+import random { Rng }
+import shading { Vec2, vec2 }
+import ../money/coins { Purse }
+import ./market { Errand, Market }
+import ./path { Walker }
+import ./places { Place }
+import ./roads { Roads }
+
+const folk_per_town = 24
+const opening_purse: Purse = [1, 0, 1, 1, 1]
+
+// In leagues a second.
+const pace: F32 = 6
+
+// How many seconds someone queues before giving up, and how often they ask again meanwhile.
+const patience: F32 = 16
+const retry_seconds: F32 = 0.8
+
+// Someone who has less than this goes out to sell, and not to buy.
+const hard_up = 40
+
+pub type Doing = resting | going(Errand) | queueing(Errand) | lingering | returning
+
+// `seconds` is how long is left of resting, queueing or lingering. `way_home` is kept from the
+// start, so that nobody is stranded if their road is taken up.
+pub type Person {
+  pub readonly purse: Size,
+  pub readonly home: Place,
+  pub readonly walker: Walker,
+  pub readonly doing: Doing = :resting,
+  pub readonly has_goods: Bool = false,
+  pub readonly is_glum: Bool = false,
+  seconds: F32,
+  way_home: List<Vec2> = [],
+}
+
+// Makes every town's people, and adds their purses to those that the ledger will open with.
+pub fn settle(edit shares: List<Purse>) -> List<Person> {
+  var folk = List<Person>()
+  for home in places.towns {
+    for _ in 0..folk_per_town {
+      shares.push(opening_purse)
+      folk.push(Person(shares.size, home))
+    }
+  }
+
+  folk
+}
+
+pub fn Person.new(purse: Size, home: Place) -> Person {
+  door =
+    home.at() + shading.direction(2.6 + shading.random(purse) * 4.2) * places.square_radii * 1.1
+  Person { purse, home, walker: Walker(door), seconds: shading.random(-purse) * 12 }
+}
+
+pub fn Person.step(edit self, seconds: F32, edit market: Market, roads: Roads, edit rng: Rng) {
+  @walker.advance(seconds * pace * (0.85 + shading.random(@purse * 3) * 0.3))
+  @seconds -= seconds
+  match @doing {
+    :resting if @seconds <= 0 => @set_out(@choose_errand(market, roads, edit rng), market, roads)
+    :going(errand) if @walker.has_arrived() => @ask(errand, edit market)
+    :queueing(errand) => @wait_in_line(errand, seconds, edit market)
+    :lingering if @seconds <= 0 => @head_home()
+    :returning if @walker.has_arrived() => @come_home(edit market, edit rng)
+    else => {}
+  }
+}
+
+// Sellers go where the money is, which keeps wealth spread out even as the coins drift.
+fn Person.choose_errand(self, market: Market, roads: Roads, edit rng: Rng) -> Errand {
+  wealth = market.ledger.value_of(@purse)
+  is_selling = wealth < hard_up
+  nearby = (roads.neighbors(@home) + [@home]).flat_map(town => market.stalls_in(town))
+  pulls = nearby.map(number => {
+    stall = market.stalls[number]
+    if is_selling { F64(market.ledger.value_of(stall.till) + 1).powi(6) } else { stall.town.appeal }
+  })
+
+  stall = nearby[rng.weighted(pulls) else panic("every stall has some pull")]
+  price = if is_selling { rng.between(6, 14) * 10 } else { rng.between(1, hard_up) }
+  Errand { customer: @purse, home: @home, stall, price, is_selling }
+}
+
+fn Person.set_out(edit self, errand: Errand, market: Market, roads: Roads) {
+  stall = market.stalls[errand.stall]
+
+  // Everyone keeps to their own side of the road, and of the counter.
+  elbow_room = vec2(shading.random(@purse * 5), shading.random(@purse * 7)) - 0.5
+  road = roads.between(@home, stall.town)?.way_from(@home) else []
+  way = [@walker.at] + road.map(point => point + elbow_room * 1.4)
+  @walker.follow(way + [stall.at() + vec2(elbow_room.x * 4.4, 1.5 + elbow_room.y)])
+  @way_home = way.reversed()
+  (@doing, @has_goods) = (:going(errand), errand.is_selling)
+}
+
+fn Person.ask(edit self, errand: Errand, edit market: Market) {
+  match market.try_sale(errand, @walker.at) {
+    :sold(_) => {
+      (@has_goods, @is_glum) = (not errand.is_selling, false)
+      @leave_counter(errand, edit market)
+    }
+    :too_poor => @leave_counter(errand, edit market)
+    :no_change => if @doing is :going(_) {
+      market.stalls[errand.stall].queue.push(@purse)
+      (@doing, @seconds, @is_glum) = (:queueing(errand), patience, true)
+    }
+  }
+}
+
+fn Person.wait_in_line(edit self, errand: Errand, seconds: F32, edit market: Market) {
+  stall = market.stalls[errand.stall]
+  position = stall.queue.find(@purse) else panic("someone who is queueing is in the queue")
+  @walker.follow([stall.queue_spot(position)])
+  if @seconds <= 0 {
+    market.news.push(:gave_up(stall.town))
+    @leave_counter(errand, edit market)
+  } else if shading.modulo(@seconds, retry_seconds) < seconds {
+    @ask(errand, edit market)
+  }
+}
+
+fn Person.leave_counter(edit self, errand: Errand, edit market: Market) {
+  market.stalls[errand.stall].queue.retain(purse => purse != @purse)
+  (@doing, @seconds) = (:lingering, 1.2)
+}
+
+fn Person.head_home(edit self) {
+  @walker.follow(@way_home)
+  @doing = :returning
+}
+
+fn Person.come_home(edit self, edit market: Market, edit rng: Rng) {
+  if rng.choice(market.stalls_in(@home)) is some(stall) { market.tidy_purse(@purse, stall) }
+  (@doing, @seconds) = (:resting, 1 + F32(rng.float()) * 4)
+  (@has_goods, @is_glum) = (false, false)
+}

@@ -1,0 +1,65 @@
+import ../money/ledger { Ledger, Parties }
+import ../money/payment { Payment }
+import ./market { News, Stall }
+import ./roads { Road }
+
+// One customer with a groat, who is on the way to buy something for 7 at Highcrown's only stall.
+data Scene { market: Market, roads: Roads, person: Person }
+
+fn Scene.new(till: Purse, home: Place = :highcrown) -> Scene {
+  stalls: List<Stall> = [Stall { town: :highcrown, slot: 1, till: 1 }]
+  only = Market { ledger: Ledger([till, [0, 0, 1, 0, 0]]), stalls }
+  var network = Roads(), person = Person(2, home)
+  network.build(Road(:applegarth, :highcrown), 999) catch _ { panic("there's paving to spare") }
+  person.set_out(Errand { customer: 2, home, stall: 0, price: 7 }, only, network)
+  Scene { market: only, roads: network, person }
+}
+
+// Runs until the customer starts doing something else, and returns how many seconds that took.
+fn Scene.run(edit self) -> F32 {
+  before = copy @person.doing
+  var rng = random.new(1), steps = 0
+  while @person.doing == before and steps < 1000 {
+    @person.step(0.1, edit @market, @roads, edit rng)
+    steps += 1
+  }
+
+  F32(steps) * 0.1
+}
+
+test "a customer pays, takes the change, and carries the goods away" {
+  var scene = Scene([0, 1, 0, 0, 0])
+  _ = scene.run()
+  expect scene.person.has_goods and not scene.person.is_glum
+  expect scene.market.ledger.purses[2] == [0, 1, 0, 0, 0]
+  expect scene.market.queueing_in(:highcrown) == 0
+}
+
+test "a rich stall with no change gets a queue, which gives up in the end" {
+  var scene = Scene([0, 0, 0, 0, 9])
+  _ = scene.run()
+  expect scene.person.is_glum and scene.market.queueing_in(:highcrown) == 1
+
+  expect 15.9 < scene.run() < 16.2
+  expect scene.market.news == [News.gave_up(:highcrown)]
+  expect not scene.person.has_goods and scene.market.queueing_in(:highcrown) == 0
+  expect scene.market.ledger.purses[2] == [0, 0, 1, 0, 0]
+}
+
+test "the queue is served within a second of change arriving" {
+  var scene = Scene([0, 0, 1, 0, 0])
+  _ = scene.run()
+  pennies = Payment { paid: [0, 0, 1, 0, 0], change: [10, 0, 0, 0, 0] }
+  expect scene.market.ledger.swap(Parties { buyer: 1, seller: ledger.hoard }, pennies)
+  expect scene.run() < 1
+  expect scene.person.has_goods and not scene.person.is_glum
+}
+
+test "a visitor gets home even if the road has been taken up" {
+  var scene = Scene([0, 1, 0, 0, 0], home: :applegarth)
+  _ = scene.run()
+  expect places.place_at(scene.person.walker.at) == :highcrown
+  scene.roads.remove(:applegarth, :highcrown)
+  for _ in 0..2 { _ = scene.run() }
+  expect scene.person.doing == :resting and places.place_at(scene.person.walker.at) == :applegarth
+}

@@ -1,0 +1,105 @@
+// The stalls of every town, and the sales that are made at them.
+import shading { Vec2, vec2 }
+import ../money/coins { Coin, Purse }
+import ../money/exchange
+import ../money/ledger { Ledger, Outcome, Parties }
+import ../money/payment { Payment }
+import ./places { Place }
+
+pub const stalls_per_town = 3
+
+// The small coins that a stall likes to have in its till.
+pub const float: Purse = [12, 8, 6, 3, 0]
+
+const opening_till: Purse = [12, 8, 6, 3, 4]
+
+// The loose coins that people keep when they tidy their purses, and the most that a till will take.
+const pocket_change: Purse = [1, 0, 1, 1, 99]
+const full_till: Purse = [150, 60, 20, 8, 0]
+
+// `till` is a purse's number in the ledger. So is each customer in `queue`, who is waiting for
+// change.
+pub data Stall { town: Place, slot: Int, till: Size, queue: List<Size> = [] }
+
+// One thing that a customer has come to do. Most buy, and some bring produce for the stall to buy.
+pub data Errand { customer: Size, home: Place, stall: Size, price: Int, is_selling: Bool = false }
+
+pub data Sale { town: Place, errand: Errand, payment: Payment }
+
+// Things that have just happened, for those who keep score or draw.
+pub type News = sold(sale: Sale, customer_at: Vec2) | gave_up(town: Place)
+
+pub data Market { ledger: Ledger, stalls: List<Stall>, news: List<News> = [] }
+
+// Sets up every town's stalls, and adds their tills to the purses that the ledger will open with.
+pub fn open_stalls(edit shares: List<Purse>) -> List<Stall> {
+  var stalls = List<Stall>()
+  for town in places.towns {
+    for slot in 0..stalls_per_town {
+      shares.push(opening_till)
+      stalls.push(Stall { town, slot, till: shares.size })
+    }
+  }
+
+  stalls
+}
+
+// The stalls stand in an arc along the north side of the square.
+pub fn Stall.at(self) -> Vec2 {
+  side = F32(@slot - 1)
+  @town.at() + vec2(side * 6.6, side.abs() * 1.3 - 3.6)
+}
+
+// Where the customer at this position in the queue stands. A long queue bunches up.
+pub fn Stall.queue_spot(self, position: Int) -> Vec2 {
+  back = F32(position) * min(1.15, 7 / F32(max(@queue.size, 1)))
+  @at() + vec2(F32(position % 2) * 1.2 - 0.6, 1.7 + back)
+}
+
+// The stalls of a town, as positions in `stalls`.
+pub fn Market.stalls_in(self, town: Place) -> List<Size> {
+  var found = List<Size>()
+  for number, stall in @stalls {
+    if stall.town == town { found.push(number) }
+  }
+
+  found
+}
+
+// All the coins in a town's tills, or in the hoard.
+pub fn Market.coins_in(self, place: Place) -> Purse {
+  if place == :hoard { return @ledger.purses[ledger.hoard] }
+  tills = @stalls_in(place).map(number => @ledger.purses[@stalls[number].till])
+  coins.purse_by(coin => tills.sum(till => till[coin]))
+}
+
+// Whether a place is down to a quarter of what a town's stalls like to have.
+pub fn Market.is_short_of(self, place: Place, coin: Coin) -> Bool {
+  @coins_in(place)[coin] * 4 < float[coin] * stalls_per_town
+}
+
+pub fn Market.queueing_in(self, town: Place) -> Int {
+  @stalls_in(town).sum(number => @stalls[number].queue.size)
+}
+
+pub fn Market.try_sale(edit self, errand: Errand, customer_at: Vec2) -> Outcome {
+  (till, town) = (@stalls[errand.stall].till, @stalls[errand.stall].town)
+  (buyer, seller) = if errand.is_selling {
+    (till, errand.customer)
+  } else {
+    (errand.customer, till)
+  }
+
+  outcome = @ledger.sell(Parties { buyer, seller }, errand.price)
+  if outcome is :sold(payment) {
+    @news.push(:sold(Sale { town, errand, payment }, customer_at))
+  }
+
+  outcome
+}
+
+// Someone swaps their loose change for larger coins at a stall, which keeps their purse small.
+pub fn Market.tidy_purse(edit self, purse: Size, stall: Size) {
+  parties = Parties { buyer: @stalls[stall].till, seller: purse }
+  _ = exchange.top_up(edit @ledger, parties, full_till, pocket_change)
+}
