@@ -4,7 +4,7 @@ import ./coins { Coin, Purse, size_count }
 import ./payment { Payment, pence, settles, work_out }
 
 // All the coins that there are.
-pub const minted: Purse = [1150, 900, 800, 520, 420]
+pub const minted: Purse = [1000, 900, 660, 480, 400]
 
 // The hoard's purse comes first.
 pub const hoard = 0

@@ -8,7 +8,7 @@ import ./places { Place }
 import ./roads { Roads }
 
 const folk_per_town = 24
-const opening_purse: Purse = [1, 0, 1, 1, 1]
+const opening_purse: Purse = [1, 2, 1, 1, 1]
 
 // In leagues a second.
 const pace: F32 = 6
@@ -17,7 +17,8 @@ const pace: F32 = 6
 const patience: F32 = 16
 const retry_seconds: F32 = 0.8
 
-// Someone who has less than this goes out to sell, and not to buy.
+// Someone who has less than this goes out to sell, and not to buy. Every town sells something
+// cheaper.
 const hard_up = 40
 
 pub type Doing = resting | going(Errand) | queueing(Errand) | lingering | returning
@@ -78,7 +79,8 @@ fn Person.choose_errand(self, market: Market, roads: Roads, edit rng: Rng) -> Er
   })
 
   stall = nearby[rng.weighted(pulls) else panic("every stall has some pull")]
-  price = if is_selling { rng.between(6, 14) * 10 } else { rng.between(1, hard_up) }
+  affordable = places.prices(market.stalls[stall].town).filter(price => price <= wealth)
+  price = if is_selling { rng.between(10, 20) * 10 } else { affordable[rng.below(affordable.size)] }
   Errand { customer: @purse, home: @home, stall, price, is_selling }
 }
 

@@ -13,8 +13,7 @@ pub const float: Purse = [12, 8, 6, 3, 0]
 
 const opening_till: Purse = [12, 8, 6, 3, 4]
 
-// The loose coins that people keep when they tidy their purses, and the most that a till will take.
-const pocket_change: Purse = [1, 0, 1, 1, 99]
+// A till takes no more of anyone's loose change once it has this much.
 const full_till: Purse = [150, 60, 20, 8, 0]
 
 // `till` is a purse's number in the ledger. So is each customer in `queue`, who is waiting for
@@ -27,7 +26,11 @@ pub data Errand { customer: Size, home: Place, stall: Size, price: Int, is_selli
 pub data Sale { town: Place, errand: Errand, payment: Payment }
 
 // Things that have just happened, for those who keep score or draw.
-pub type News = sold(sale: Sale, customer_at: Vec2) | gave_up(town: Place)
+pub type News =
+  | sold(sale: Sale, customer_at: Vec2)
+  | gave_up(town: Place)
+  | swapped(changer: Size, counter_at: Vec2, delivered: Purse, collected: Purse)
+  | carted(from: Place, to: Place, load: Purse)
 
 pub data Market { ledger: Ledger, stalls: List<Stall>, news: List<News> = [] }
 
@@ -101,5 +104,31 @@ pub fn Market.try_sale(edit self, errand: Errand, customer_at: Vec2) -> Outcome 
 // Someone swaps their loose change for larger coins at a stall, which keeps their purse small.
 pub fn Market.tidy_purse(edit self, purse: Size, stall: Size) {
   parties = Parties { buyer: @stalls[stall].till, seller: purse }
-  _ = exchange.top_up(edit @ledger, parties, full_till, pocket_change)
+  _ = exchange.top_up(edit @ledger, parties, full_till, coins.empty)
+}
+
+// A money changer, such as a cart, calls at a place. It gives each till the small coins that it
+// lacks, and takes any that the till can spare until it has its own `load` again.
+pub fn Market.change_money(edit self, changer: Size, load: Purse, place: Place) {
+  if place == :hoard {
+    @collect(changer, load, ledger.hoard, coins.empty, place.at())
+  }
+
+  stalls = @stalls.filter(stall => stall.town == place)
+  for stall in stalls { @deliver(changer, stall) }
+  for stall in stalls { @collect(changer, load, stall.till, float, stall.at()) }
+}
+
+fn Market.deliver(edit self, changer: Size, stall: Stall) {
+  parties = Parties { buyer: stall.till, seller: changer }
+  for deal in exchange.top_up(edit @ledger, parties, float, coins.empty) {
+    @news.push(:swapped(changer, stall.at(), deal.change, deal.paid))
+  }
+}
+
+fn Market.collect(edit self, changer: Size, load: Purse, source: Size, kept: Purse, at: Vec2) {
+  parties = Parties { buyer: changer, seller: source }
+  for deal in exchange.top_up(edit @ledger, parties, load, kept) {
+    @news.push(:swapped(changer, at, deal.paid, deal.change))
+  }
 }

@@ -7,8 +7,8 @@ pub const map_size = vec2(204, 122)
 // Half the width and half the height of a market square, which is an oval.
 pub const square_radii = vec2(11.5, 8)
 
-// Shoppers choose a market in proportion to its `appeal`. They take their change home with them, so
-// the three great markets lose small coins to the four villages.
+// Shoppers choose a market in proportion to its `appeal`. There are three great markets and four
+// villages.
 pub table Place | title: Str   | x: F32 | y: F32 | appeal: F64 | goods: Str {
   hoard         | "The Hoard"  | 102    | 27     | 0           | "nothing"
   highcrown     | "Highcrown"  | 100    | 67     | 6           | "spices"
@@ -18,6 +18,18 @@ pub table Place | title: Str   | x: F32 | y: F32 | appeal: F64 | goods: Str {
   applegarth    | "Applegarth" | 64     | 98     | 1           | "cider"
   eelmarsh      | "Eelmarsh"   | 139    | 98     | 1           | "eels"
   ewesdale      | "Ewesdale"   | 154    | 35     | 1           | "cheese"
+}
+
+// These are why coins drift. A great market's prices are just under a round sum, so its customers
+// walk off with its small change. A village's are a few pence, so that's where they spend it.
+pub table prices(place: Place) -> [Int; 4] {
+  :highcrown  => [19, 28, 29, 98]
+  :silkmere   => [17, 24, 27, 97]
+  :saltmarket => [8, 26, 56, 59]
+  :barleywick => [1, 2, 2, 11]
+  :applegarth => [3, 4, 6, 13]
+  :eelmarsh   => [1, 2, 5, 12]
+  else        => [3, 4, 14, 33]
 }
 
 pub const towns: List<Place> = Place.all.filter(place => place != :hoard)

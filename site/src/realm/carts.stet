@@ -1,0 +1,104 @@
+// The dragon's coin carts. Each goes from the hoard to the towns on its round, and back again.
+import shading
+import ../money/coins { Purse }
+import ./market { Market }
+import ./path { Walker }
+import ./places { Place }
+import ./roads { Roads }
+
+pub const most_stops = 4
+
+// What a cart sets out with, if the hoard and the towns can spare it.
+pub const load: Purse = [54, 36, 24, 10, 1]
+
+// In leagues a second.
+const pace: F32 = 9
+const trading_seconds: F32 = 2.5
+
+// Each cart is known by the color of its pennant.
+pub table Livery | title: Str | color: u32 {
+  crimson        | "Crimson"  | 0xe0384a
+  azure          | "Azure"    | 0x38b0f0
+  violet         | "Violet"   | 0xb060f0
+  lime           | "Lime"     | 0xa8e038
+  rose           | "Rose"     | 0xff8cc6
+}
+
+// `place` is where the cart is, or the end of the road that it's on. `called_at` has the stops that
+// it has made since it was last at the hoard.
+pub type Cart {
+  pub readonly livery: Livery,
+  pub readonly purse: Size,
+  pub readonly walker: Walker,
+  pub readonly round: List<Place> = [],
+  place: Place = :hoard,
+  called_at: List<Place> = [],
+  pause: F32 = 0,
+}
+
+pub fn Cart.new(livery: Livery, purse: Size) -> Cart {
+  Cart { livery, purse, walker: Walker(livery.parking_spot(:hoard)) }
+}
+
+pub fn Livery.parking_spot(self, place: Place) -> shading.Vec2 {
+  // The first cart parks in the middle, and the others on alternate sides of it.
+  side = F32((Int(self) + 1) / 2 * (Int(self) % 2 * 2 - 1))
+  place.at() + shading.vec2(side * 5, 5.4 - side.abs() * 0.6)
+}
+
+// Adds a town to the end of the round, or takes it off. Returns false if it can't be added.
+pub fn Cart.toggle_stop(edit self, town: Place) -> Bool {
+  if @round.has(town) {
+    @round.retain(stop => stop != town)
+    return true
+  }
+
+  if town == :hoard or @round.size == most_stops { return false }
+  @round.push(town)
+  true
+}
+
+// The next stop that roads lead to, or the hoard once there are none left.
+pub fn Cart.goal(self, roads: Roads) -> Place {
+  @round.first_where(stop => not @called_at.has(stop) and roads.connects(@place, stop)) else :hoard
+}
+
+pub type Status = idle | cut_off | trading(Place) | bound_for(Place)
+
+pub fn Cart.status(self, roads: Roads) -> Status {
+  if @pause > 0 { return :trading(@place) }
+  goal = @goal(roads)
+  if not @walker.has_arrived() or roads.next_toward(@place, goal) is not none {
+    return :bound_for(goal)
+  }
+
+  if @round.is_empty() and @place == :hoard { :idle } else { :cut_off }
+}
+
+pub fn Cart.step(edit self, seconds: F32, edit market: Market, roads: Roads) {
+  @walker.advance(seconds * pace)
+  @pause = max(@pause - seconds, 0)
+  if not @walker.has_arrived() or @pause > 0 { return }
+
+  goal = @goal(roads)
+  if goal != @place {
+    @drive_toward(goal, edit market, roads)
+  } else if goal != :hoard or not @called_at.is_empty() {
+    market.change_money(@purse, load, @place)
+    if goal == :hoard { @called_at.clear() } else { @called_at.push(goal) }
+    @pause = trading_seconds
+  }
+}
+
+fn Cart.drive_toward(edit self, goal: Place, edit market: Market, roads: Roads) {
+  next = roads.next_toward(@place, goal) else {
+    // With no road to the hoard, it starts its round again from where it is.
+    if @called_at.size > 1 { @called_at = [@place] }
+    return
+  }
+
+  road = roads.between(@place, next) else panic("a way is made of roads")
+  @walker.follow(road.way_from(@place) + [@livery.parking_spot(next)])
+  market.news.push(:carted(@place, next, market.ledger.purses[@purse]))
+  @place = next
+}

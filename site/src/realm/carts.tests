@@ -1,0 +1,41 @@
+import ../money/ledger { Ledger }
+import ./roads { Road }
+
+// The places where a cart with this round trades, in its first two minutes.
+fn calls(round: [Place]) -> List<Place> {
+  var shares: List<Purse> = [load]
+  stalls = market.open_stalls(edit shares)
+  var towns = Market { ledger: Ledger(shares), stalls }, network = Roads(), cart = Cart(:crimson, 1)
+  network.build(Road(:hoard, :highcrown), 999)
+  network.build(Road(:highcrown, :eelmarsh), 999)
+  for town in round { _ = cart.toggle_stop(town) }
+
+  var seen = List<Place>()
+  for _ in 0..1200 {
+    cart.step(0.1, edit towns, network)
+    if cart.status(network) is :trading(place) and seen.last() != place {
+      expect places.place_at(cart.walker.at) == place
+      seen.push(place)
+    }
+  }
+
+  seen
+}
+
+test "a cart calls at its stops in order, passes through other towns, and goes round again" {
+  expect calls([:eelmarsh, :highcrown])[..4] == [Place.eelmarsh, :highcrown, :hoard, :eelmarsh]
+}
+
+test "a stop that no road leads to is skipped" {
+  expect calls([:silkmere, :highcrown])[..3] == [Place.highcrown, :hoard, :highcrown]
+  expect calls([:silkmere]).is_empty()
+}
+
+test "a round has up to four towns, and choosing one again takes it off" {
+  var cart = Cart(:crimson, 1)
+  expect not cart.toggle_stop(:hoard)
+  for town in places.towns[..4] { expect cart.toggle_stop(town) }
+  expect not cart.toggle_stop(:ewesdale)
+  expect cart.toggle_stop(:silkmere)
+  expect cart.round == [Place.highcrown, :saltmarket, :barleywick]
+}

@@ -1,0 +1,56 @@
+import ../money/coins { crown, penny }
+
+// Returns how many customers gave up.
+fn Kingdom.run(edit self, seconds: Int) -> Int {
+  var lost = 0
+  for _ in 0..seconds * 10 { lost += @step(0.1).count(news => news is :gave_up(_)) }
+  lost
+}
+
+// The hoard and two villages each have a road to Highcrown.
+fn crossroads(seed: Int) -> Kingdom {
+  var kingdom = Kingdom(seed)
+  for place in [Place.hoard, Place.applegarth, Place.eelmarsh] {
+    kingdom.build_road(Road(place, :highcrown))
+  }
+
+  kingdom
+}
+
+test "copper drifts to the villages, and gold to the great market" {
+  var kingdom = crossroads(each(1..4))
+  _ = kingdom.run(120)
+  (city, village) = (kingdom.market.coins_in(:highcrown), kingdom.market.coins_in(:eelmarsh))
+  expect village[penny] > 3 * city[penny] and city[crown] > village[crown]
+}
+
+test "a cart saves most of a great market's queue" {
+  seed = each(1..4)
+  var served = crossroads(seed), neglected = crossroads(seed), saved = 0, waiting = 0
+  expect served.toggle_stop(:crimson, :highcrown)
+  for _ in 0..30 {
+    _ = served.run(5) + neglected.run(5)
+    waiting += neglected.market.queueing_in(:highcrown)
+    saved += neglected.market.queueing_in(:highcrown) - served.market.queueing_in(:highcrown)
+  }
+
+  expect waiting > 100 and saved * 2 > waiting
+}
+
+test "with everyone trading at once, no coin is lost and the dragon gains nothing" {
+  var kingdom = crossroads(each(1..4))
+  expect kingdom.toggle_stop(:crimson, :eelmarsh) and kingdom.toggle_stop(:crimson, :highcrown)
+  opening = copy kingdom.market.ledger
+  _ = kingdom.run(180)
+
+  book = kingdom.market.ledger
+  expect coins.purse_by(coin => book.purses.sum(purse => purse[coin])) == ledger.minted
+  for purse in [ledger.hoard, kingdom.carts[0].purse] {
+    expect book.value_of(purse) == opening.value_of(purse)
+  }
+
+  expect book.purses[ledger.hoard] != opening.purses[ledger.hoard]
+
+  queueing = kingdom.folk.count(person => person.doing is :queueing(_))
+  expect queueing == kingdom.market.stalls.sum(stall => stall.queue.size)
+}
