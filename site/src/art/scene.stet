@@ -1,0 +1,26 @@
+// Draws one frame: the ground, then whatever stands on it, then the light that falls on both.
+import browser
+import graphics { Frame }
+import shading { Camera2d, black, transparent }
+import ../realm/kingdom { Kingdom }
+import ./land
+import ./sky { Sky }
+
+pub fn draw(canvas: HTMLCanvasElement, camera: Camera2d, kingdom: Kingdom) {
+  var frame = Frame.new(canvas)
+  sky = Sky(kingdom.time, camera.size.y / F32(frame.height))
+  colors = frame.render_to_texture(frame.width, frame.height, transparent, (edit pass) => {
+    pass.camera = camera
+    pass.fill(pixel => land.color_at(pixel.position_2d(), sky))
+  })
+
+  light = frame.render_to_texture(320, 200, transparent, (edit pass) => {
+    pass.camera = camera
+    pass.fill(pixel => sky.light_at(pixel.position_2d()))
+  })
+
+  frame.render_to_screen(black, (edit pass) => {
+    pass.camera = camera
+    pass.fill(pixel => pixel.sample(colors, pixel.uv).rgb() * pixel.sample(light, pixel.uv).rgb())
+  })
+}
