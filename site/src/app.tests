@@ -1,6 +1,8 @@
 import shading { Vec2, vec2 }
 import test_tabs { BrowserTab, TestColor, css, open_blank_tab, open_tab, wait }
 import ./page/lens { Lens }
+import ./realm/places { Place }
+import ./realm/roads { Road }
 
 with test_tabs
 
@@ -47,4 +49,14 @@ test "the island is green, with a lake in it and the sea around it" {
   look(tab)
   expect is_water(color_on(tab, vec2(4, 4))) and is_water(color_on(tab, vec2(136, 61)))
   expect is_green(color_on(tab, vec2(86, 48)))
+}
+
+fn is_brown(color: TestColor) -> Bool { color.r > color.g + 10 and color.g > color.b + 10 }
+
+test "a road is drawn between places that have one, and ends in a square" {
+  tab = open_game()
+  look(tab)
+  expect is_brown(color_on(tab, Road(:silkmere, :barleywick).points[12]))
+  expect not is_brown(color_on(tab, Road(:highcrown, :silkmere).points[10]))
+  expect is_brown(color_on(tab, Place.saltmarket.at() + vec2(10, 2)))
 }

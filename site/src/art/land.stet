@@ -29,7 +29,7 @@ const furrows = srgb(0xa8865a)
 pub fn inland(at: Vec2) -> F32 {
   var pull: F32 = 1e-12
   for heart in heartlands { pull += exp((at - heart).length() / -12) }
-  ln(pull) * 12 + 17.5 + noise(at * 0.07) * 6 + noise(at * 0.23) * 2
+  ln(pull) * 12 + 17.5 + noise(at * 0.07) * 6 + noise(at * 0.23) * 2 - smoothstep(20, 0, at.y) * 6
 }
 
 // Roughly how far it is to the nearest river or lake. It's negative in one.
@@ -48,8 +48,10 @@ pub fn dryness(at: Vec2) -> F32 { min(inland(at), from_fresh_water(at)) }
 // How thickly trees grow, from 0.0 to 1.0.
 pub fn forest(at: Vec2) -> F32 { smoothstep(0.4, 0.68, noise(at * 0.055 + 7)) }
 
-// The fields are the cells of a slanted grid.
-fn on_field_grid(at: Vec2) -> Vec2 { vec2(at.x + at.y * 0.45, at.y - at.x * 0.12) / vec2(8, 5) }
+// The fields are the cells of a wavy grid.
+fn on_field_grid(at: Vec2) -> Vec2 {
+  vec2(at.x + at.y * 0.45 + sin(at.y * 0.2) * 1.5, at.y + sin(at.x * 0.13) * 2) / vec2(8, 5)
+}
 
 pub fn is_farmed(at: Vec2) -> Bool {
   cell = on_field_grid(at).map(floor) + 0.5

@@ -4,6 +4,7 @@ import graphics { Frame }
 import shading { Camera2d, black, transparent }
 import ../realm/kingdom { Kingdom }
 import ./land
+import ./paving
 import ./sky { Sky }
 
 pub fn draw(canvas: HTMLCanvasElement, camera: Camera2d, kingdom: Kingdom) {
@@ -12,6 +13,7 @@ pub fn draw(canvas: HTMLCanvasElement, camera: Camera2d, kingdom: Kingdom) {
   colors = frame.render_to_texture(frame.width, frame.height, transparent, (edit pass) => {
     pass.camera = camera
     pass.fill(pixel => land.color_at(pixel.position_2d(), sky))
+    paving.draw(edit pass, kingdom.roads, sky)
   })
 
   light = frame.render_to_texture(320, 200, transparent, (edit pass) => {

@@ -4,7 +4,7 @@ import ../realm/kingdom { Kingdom }
 // No step is longer than this, so a slow screen plays the same game as a quick one.
 const longest_step = 0.1
 
-pub var realm = Kingdom(1)
+pub var realm = Kingdom.opening(1)
 
 pub fn advance(seconds: F64) {
   var left = seconds

@@ -36,6 +36,22 @@ pub fn Kingdom.new(seed: Int) -> Kingdom {
   }
 }
 
+// Where a game begins. Three roads have been open for long enough to drain two great markets, and
+// the first cart is just setting out for one of them.
+pub fn Kingdom.opening(seed: Int) -> Kingdom {
+  var kingdom = Kingdom(seed)
+  for road in [
+    Road(:hoard, :highcrown), Road(:highcrown, :applegarth), Road(:highcrown, :eelmarsh),
+    Road(:silkmere, :barleywick),
+  ] {
+    kingdom.build_road(road) catch _ { panic("there's paving for the first roads") }
+  }
+
+  for _ in 0..700 { _ = kingdom.step(0.1) }
+  _ = kingdom.toggle_stop(:crimson, :highcrown)
+  kingdom
+}
+
 // Moves everything on, and returns what happened.
 pub fn Kingdom.step(edit self, seconds: F32) -> List<News> {
   @time += seconds
