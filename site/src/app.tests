@@ -1,6 +1,8 @@
 import shading { Vec2, vec2 }
 import test_tabs { BrowserTab, TestColor, css, open_blank_tab, open_tab, wait }
+import ./art/wilds
 import ./page/lens { Lens }
+import ./realm/kingdom { Kingdom }
 import ./realm/places { Place }
 import ./realm/roads { Road }
 
@@ -51,6 +53,8 @@ test "the island is green, with a lake in it and the sea around it" {
   expect is_green(color_on(tab, vec2(86, 48)))
 }
 
+fn is_pale(color: TestColor) -> Bool { min(color.r, min(color.g, color.b)) > 175 }
+
 fn is_brown(color: TestColor) -> Bool { color.r > color.g + 10 and color.g > color.b + 10 }
 
 test "a road is drawn between places that have one, and ends in a square" {
@@ -59,4 +63,14 @@ test "a road is drawn between places that have one, and ends in a square" {
   expect is_brown(color_on(tab, Road(:silkmere, :barleywick).points[12]))
   expect not is_brown(color_on(tab, Road(:highcrown, :silkmere).points[10]))
   expect is_brown(color_on(tab, Place.saltmarket.at() + vec2(10, 2)))
+}
+
+test "trees stand in the woods, and there's snow on the mountains" {
+  tab = open_game()
+  look(tab)
+  autumn_oak = wilds.scenery(Kingdom.opening(1).roads)
+      .first_where(tree => tree.kind == :oak and tree.quirk > 0.9)
+    else panic("no oak has turned")
+  expect is_brown(color_on(tab, autumn_oak.at - vec2(0, autumn_oak.size * 1.1)))
+  expect is_pale(color_on(tab, vec2(101, 7)))
 }

@@ -3,17 +3,37 @@ import browser
 import graphics { Frame }
 import shading { Camera2d, black, transparent }
 import ../realm/kingdom { Kingdom }
+import ../realm/roads { Roads }
+import ./figure { Figure }
 import ./land
 import ./paving
 import ./sky { Sky }
+import ./wilds
 
-pub fn draw(canvas: HTMLCanvasElement, camera: Camera2d, kingdom: Kingdom) {
+// The scenery is slow to lay out, so it's kept until the roads change.
+pub type Scene { roads: Roads? = none, scenery: List<Figure> = [] }
+
+pub fn Scene.new() -> Scene { Scene {} }
+
+fn Scene.figures(edit self, kingdom: Kingdom, sky: Sky) -> List<Figure> {
+  if @roads != kingdom.roads {
+    (@roads, @scenery) = (kingdom.roads, wilds.scenery(kingdom.roads))
+  }
+
+  var figures = @scenery + wilds.boats(sky)
+  figures.sort_by(standing => standing.at.y)
+  figures
+}
+
+pub fn Scene.draw(edit self, canvas: HTMLCanvasElement, camera: Camera2d, kingdom: Kingdom) {
   var frame = Frame.new(canvas)
   sky = Sky(kingdom.time, camera.size.y / F32(frame.height))
+  figures = @figures(kingdom, sky)
   colors = frame.render_to_texture(frame.width, frame.height, transparent, (edit pass) => {
     pass.camera = camera
     pass.fill(pixel => land.color_at(pixel.position_2d(), sky))
     paving.draw(edit pass, kingdom.roads, sky)
+    figure.draw(edit pass, figures, sky)
   })
 
   light = frame.render_to_texture(320, 200, transparent, (edit pass) => {

@@ -2,7 +2,7 @@
 import browser
 import gpu
 import graphics
-import ../art/scene
+import ../art/scene { Scene }
 import ./game
 import ./lens { Lens }
 
@@ -25,7 +25,7 @@ task find_gpu {
 task play {
   run while @has_gpu == true and @screen is some(canvas)
 
-  var last_frame = await Window.next_frame()
+  var scene = Scene(), last_frame = await Window.next_frame()
   loop {
     now = await Window.next_frame()
 

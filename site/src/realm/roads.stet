@@ -38,6 +38,10 @@ pub fn Roads.neighbors(self, place: Place) -> List<Place> {
   @all.filter_map(road => road.other_end(place))
 }
 
+pub fn Roads.passes_near(self, at: Vec2, distance: F32) -> Bool {
+  @all.any(road => road.points.any(point => (point - at).length() < distance))
+}
+
 // `paving` is the most leagues that all the roads together may have.
 pub fn Roads.build(edit self, road: Road, paving: Int) {
   if road.from == road.to { fail Refusal.same_place }
