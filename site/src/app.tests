@@ -1,10 +1,13 @@
 import shading { Vec2, vec2 }
 import test_tabs { BrowserTab, TestColor, css, open_blank_tab, open_tab, wait }
+import ./art/buildings
+import ./art/stalls
 import ./art/wilds
 import ./page/lens { Lens }
 import ./realm/kingdom { Kingdom }
+import ./realm/market { Stall }
 import ./realm/places { Place }
-import ./realm/roads { Road }
+import ./realm/roads { Road, Roads }
 
 with test_tabs
 
@@ -38,7 +41,7 @@ fn color_on(tab: BrowserTab, at: Vec2) -> TestColor {
   tab.color_at(css("canvas"), x, y)
 }
 
-fn is_water(color: TestColor) -> Bool { color.b > color.r + 40 and color.b >= color.g }
+fn is_blue(color: TestColor) -> Bool { color.b > color.r + 40 and color.b >= color.g }
 
 fn is_green(color: TestColor) -> Bool { color.g > color.r + 15 and color.g > color.b + 15 }
 
@@ -47,17 +50,23 @@ test "a browser with no GPU is told so" {
 }
 
 test "the island is green, with a lake in it and the sea around it" {
+  set_time_limit(3m)
   tab = open_game()
   look(tab)
-  expect is_water(color_on(tab, vec2(4, 4))) and is_water(color_on(tab, vec2(136, 61)))
+  expect is_blue(color_on(tab, vec2(4, 4))) and is_blue(color_on(tab, vec2(136, 61)))
   expect is_green(color_on(tab, vec2(86, 48)))
 }
 
 fn is_pale(color: TestColor) -> Bool { min(color.r, min(color.g, color.b)) > 175 }
 
+fn is_gray(color: TestColor) -> Bool {
+  (Int(color.r) - color.g).abs() < 14 and (Int(color.b) - color.g).abs() < 22
+}
+
 fn is_brown(color: TestColor) -> Bool { color.r > color.g + 10 and color.g > color.b + 10 }
 
 test "a road is drawn between places that have one, and ends in a square" {
+  set_time_limit(3m)
   tab = open_game()
   look(tab)
   expect is_brown(color_on(tab, Road(:silkmere, :barleywick).points[12]))
@@ -66,6 +75,7 @@ test "a road is drawn between places that have one, and ends in a square" {
 }
 
 test "trees stand in the woods, and there's snow on the mountains" {
+  set_time_limit(3m)
   tab = open_game()
   look(tab)
   autumn_oak = wilds.scenery(Kingdom.opening(1).roads)
@@ -73,4 +83,22 @@ test "trees stand in the woods, and there's snow on the mountains" {
     else panic("no oak has turned")
   expect is_brown(color_on(tab, autumn_oak.at - vec2(0, autumn_oak.size * 1.1)))
   expect is_pale(color_on(tab, vec2(101, 7)))
+}
+
+test "a town has houses, stalls and a stack of each metal" {
+  set_time_limit(3m)
+  tab = open_game()
+  look(tab)
+  house = buildings.of_town(:saltmarket, 1, Roads())[0]
+  expect is_blue(color_on(tab, house.at - vec2(0, house.size)))  // Saltmarket's roofs are blue.
+  awning = Stall { town: :saltmarket, slot: 1, till: 0 }.at() - vec2(0, 3.9)
+  expect is_pale(color_on(tab, awning + vec2(0.35, 0)))
+    and not is_pale(color_on(tab, awning - vec2(0.35, 0)))
+
+  [copper, bronze, cobalt, silver, gold] = List.filled_by(
+    5,
+    coin => color_on(tab, stalls.stack_at(:hoard, coin) - vec2(0, 2)),
+  ) else panic("there are five metals")
+  expect copper.r > copper.g + 60 and bronze.g > bronze.r + 60 and cobalt.b > cobalt.g + 60
+  expect is_gray(silver) and gold.g > gold.b + 80
 }

@@ -3,11 +3,13 @@
 import gpu
 import graphics { RenderPass }
 import shading { Quad, Rgb, Rgba, Vec2, vec2, white }
+import ./buildings
 import ./ink { Ink }
 import ./sky { Sky }
+import ./stalls
 import ./wilds
 
-pub type Kind = oak | pine | mountain | sheep | boat
+pub type Kind = oak | pine | mountain | sheep | boat | house | tower | windmill | stall | stack
 
 // `at` is where its feet are. In its own units, a figure reaches from -1.0 to 1.0 across and from
 // -0.3 to 1.7 up, and `size` is one of those units in leagues. `facing` is -1.0 to mirror it.
@@ -47,6 +49,11 @@ fn Figure.color_at(self, at: Vec2, sky: Sky) -> Rgba {
     :mountain => wilds.paint_mountain(edit ink, self)
     :sheep => wilds.paint_sheep(edit ink, self, sky)
     :boat => wilds.paint_boat(edit ink, self, sky)
+    :house => buildings.paint_house(edit ink, self, sky)
+    :tower => buildings.paint_tower(edit ink, self, sky)
+    :windmill => buildings.paint_windmill(edit ink, self, sky)
+    :stall => stalls.paint_stall(edit ink, self, sky)
+    :stack => stalls.paint_stack(edit ink, self)
   }
 
   ink.color

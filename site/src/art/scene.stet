@@ -3,11 +3,14 @@ import browser
 import graphics { Frame }
 import shading { Camera2d, black, transparent }
 import ../realm/kingdom { Kingdom }
+import ../realm/places
 import ../realm/roads { Roads }
+import ./buildings
 import ./figure { Figure }
 import ./land
 import ./paving
 import ./sky { Sky }
+import ./stalls
 import ./wilds
 
 // The scenery is slow to lay out, so it's kept until the roads change.
@@ -20,7 +23,8 @@ fn Scene.figures(edit self, kingdom: Kingdom, sky: Sky) -> List<Figure> {
     (@roads, @scenery) = (kingdom.roads, wilds.scenery(kingdom.roads))
   }
 
-  var figures = @scenery + wilds.boats(sky)
+  var figures = @scenery + wilds.boats(sky) + stalls.figures(kingdom.market)
+  for town in places.towns { figures += buildings.of_town(town, 9, kingdom.roads) }
   figures.sort_by(standing => standing.at.y)
   figures
 }
