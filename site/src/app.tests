@@ -88,6 +88,7 @@ test "trees stand in the woods, and there's snow on the mountains" {
 test "a town has houses, stalls and a stack of each metal" {
   set_time_limit(3m)
   tab = open_game()
+  wait(2s)  // The first cart passes in front of the hoard's stacks.
   look(tab)
   house = buildings.of_town(:saltmarket, 1, Roads())[0]
   expect is_blue(color_on(tab, house.at - vec2(0, house.size)))  // Saltmarket's roofs are blue.
@@ -101,4 +102,24 @@ test "a town has houses, stalls and a stack of each metal" {
   ) else panic("there are five metals")
   expect copper.r > copper.g + 60 and bronze.g > bronze.r + 60 and cobalt.b > cobalt.g + 60
   expect is_gray(silver) and gold.g > gold.b + 80
+}
+
+// The colors at evenly spaced points from one point of the map to another.
+fn colors_along(tab: BrowserTab, from: Vec2, to: Vec2) -> List<TestColor> {
+  List.filled_by(16, k => color_on(tab, from.mix(to, F32(k) / 15)))
+}
+
+// How much gray there is where a town's queues would stand.
+fn grayness(tab: BrowserTab, town: Place) -> Int {
+  [0, 1, 2].sum(slot => {
+    front = Stall { town, slot, till: 0 }.queue_spot(0)
+    colors_along(tab, front - vec2(0, 1), front + vec2(0, 4)).count(is_gray)
+  })
+}
+
+test "gray queues stand in a town that has no change, and not in one that has" {
+  set_time_limit(3m)
+  tab = open_game()
+  look(tab)
+  expect grayness(tab, :silkmere) > 12 and grayness(tab, :barleywick) < 4
 }

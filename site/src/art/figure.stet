@@ -7,18 +7,34 @@ import ./buildings
 import ./ink { Ink }
 import ./sky { Sky }
 import ./stalls
+import ./travelers
 import ./wilds
 
-pub type Kind = oak | pine | mountain | sheep | boat | house | tower | windmill | stall | stack
+pub type Kind =
+  | oak
+  | pine
+  | mountain
+  | sheep
+  | boat
+  | house
+  | tower
+  | windmill
+  | stall
+  | stack
+  | person
+  | laden_person
+  | glum_person
+  | cart
 
 // `at` is where its feet are. In its own units, a figure reaches from -1.0 to 1.0 across and from
 // -0.3 to 1.7 up, and `size` is one of those units in leagues. `facing` is -1.0 to mirror it.
 // `quirk` is a number from 0.0 to 1.0 that tells it from others of its kind, and each kind has its
-// own use for `amount`.
+// own use for `amount`. `lift` raises it off the ground, by that many leagues.
 pub data Figure {
   kind: Kind,
   at: Vec2,
   size: F32,
+  lift: F32 = 0,
   tint: Rgb = white,
   facing: F32 = 1,
   quirk: F32 = 0,
@@ -31,14 +47,14 @@ pub fn draw(edit pass: RenderPass, figures: [Figure], sky: Sky) {
   pass.draw_quads(
     gpu.Buffer.of(figures),
     :premultiplied,
-    figure => Quad.square(figure.at - vec2(0, 0.7 * figure.size), figure.size),
+    figure => Quad.square(figure.at - vec2(0, figure.lift + 0.7 * figure.size), figure.size),
     (pixel, figure) => figure.color_at(pixel.position_2d(), sky),
   )
 }
 
 fn Figure.color_at(self, at: Vec2, sky: Sky) -> Rgba {
   var ink = Ink {
-    at: (at - @at) * vec2(@facing, -1) / @size,
+    at: (at - @at + vec2(0, @lift)) * vec2(@facing, -1) / @size,
     blur: sky.blur * 0.65 / @size,
     line: outline_leagues / @size,
   }
@@ -54,6 +70,8 @@ fn Figure.color_at(self, at: Vec2, sky: Sky) -> Rgba {
     :windmill => buildings.paint_windmill(edit ink, self, sky)
     :stall => stalls.paint_stall(edit ink, self, sky)
     :stack => stalls.paint_stack(edit ink, self)
+    :person | :laden_person | :glum_person => travelers.paint_person(edit ink, self)
+    :cart => travelers.paint_cart(edit ink, self, sky)
   }
 
   ink.color

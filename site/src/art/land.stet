@@ -93,7 +93,7 @@ fn ground_color(at: Vec2, from_sea: F32, from_river: F32, sky: Sky) -> Rgb {
 fn water_color(at: Vec2, depth: F32, sky: Sky) -> Rgb {
   ripple = noise(at * vec2(0.3, 1.1) + vec2(sky.time * 0.15, sin(at.x * 0.5 + sky.time) * 0.2))
   surf = smoothstep(0.8, 1, sin(depth * 1.7 + sky.time * 1.1)) * smoothstep(6, 0, depth) * ripple
-  foam = smoothstep(0.4, 0.1, depth) * 0.35 + surf * 0.4 + smoothstep(0.84, 0.92, ripple) * 0.05
+  foam = smoothstep(0.4, 0.1, depth) * 0.35 + surf * 0.4 + smoothstep(0.7, 1, ripple) * 0.025
   shallows.mix(deep_sea, 1 - exp(max(depth, 0) / -5)).mix(white, foam)
 }
 

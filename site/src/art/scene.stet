@@ -11,6 +11,7 @@ import ./land
 import ./paving
 import ./sky { Sky }
 import ./stalls
+import ./travelers
 import ./wilds
 
 // The scenery is slow to lay out, so it's kept until the roads change.
@@ -25,6 +26,11 @@ fn Scene.figures(edit self, kingdom: Kingdom, sky: Sky) -> List<Figure> {
 
   var figures = @scenery + wilds.boats(sky) + stalls.figures(kingdom.market)
   for town in places.towns { figures += buildings.of_town(town, 9, kingdom.roads) }
+  figures += kingdom.folk.filter_map(person => travelers.of_person(person, sky))
+  for cart in kingdom.carts {
+    figures += travelers.of_cart(cart, kingdom.market.ledger.purses[cart.purse], sky)
+  }
+
   figures.sort_by(standing => standing.at.y)
   figures
 }
