@@ -24,8 +24,9 @@ table banner(town: Place) -> u32 {
 
 pub fn tint_of(town: Place) -> Rgb { srgb(banner(town)) }
 
-// A town fills this many of its plots, nearest first, apart from any on a road or in the water.
-pub fn of_town(town: Place, plots: Int, roads: Roads) -> List<Figure> {
+// A town builds on more of its plots as it makes sales, but not on a road or in the water.
+pub fn of_town(town: Place, sales: Int, roads: Roads) -> List<Figure> {
+  plots = (5 + F32(sales).sqrt() * 0.55).to_int_clamped(0, 27)
   var figures = List<Figure>()
   for plot in 0..plots {
     building = on_plot(town, plot)
@@ -113,3 +114,5 @@ pub fn paint_windmill(edit ink: Ink, mill: Figure, sky: Sky) {
   ink.paint(ink.box(vec2(0.42, 0), 0.24, 0.07), plaster * (0.85 + abs(sin(ink.at.x * 40)) * 0.2))
   ink.wash(ink.box(vec2(0.3, 0), 0.36, 0.015), timber)
 }
+
+expect of_town(:highcrown, 0, Roads()).size == 5 and of_town(:highcrown, 900, Roads()).size == 21

@@ -25,9 +25,12 @@ fn Scene.figures(edit self, kingdom: Kingdom, sky: Sky) -> List<Figure> {
   }
 
   var figures = @scenery + wilds.boats(sky) + stalls.figures(kingdom.market)
-  for town in places.towns { figures += buildings.of_town(town, 9, kingdom.roads) }
+  for town in places.towns {
+    figures += buildings.of_town(town, kingdom.chronicle.tally(town).sold, kingdom.roads)
+  }
+
   figures += kingdom.folk.filter_map(person => travelers.of_person(person, sky))
-  for cart in kingdom.carts {
+  for cart in kingdom.carts() {
     figures += travelers.of_cart(cart, kingdom.market.ledger.purses[cart.purse], sky)
   }
 

@@ -3,6 +3,7 @@ import random { Rng }
 import ../money/coins { Purse }
 import ../money/ledger { Ledger }
 import ./carts { Cart, Livery }
+import ./chronicle { Chronicle }
 import ./folk { Person }
 import ./market { Market, News }
 import ./places { Place }
@@ -12,8 +13,9 @@ pub type Kingdom {
   pub readonly market: Market,
   pub readonly roads: Roads,
   pub readonly folk: List<Person>,
-  pub readonly carts: List<Cart>,
+  pub readonly chronicle: Chronicle = Chronicle(),
   pub readonly time: F64 = 0,
+  fleet: List<Cart>,
   rng: Rng,
 }
 
@@ -31,12 +33,12 @@ pub fn Kingdom.new(seed: Int) -> Kingdom {
     market: Market { ledger: Ledger(shares), stalls },
     roads: Roads(),
     folk: people,
-    carts: fleet,
+    fleet,
     rng: random.new(seed),
   }
 }
 
-// Where a game begins. Three roads have been open for long enough to drain two great markets, and
+// Where a game begins. A few roads have been open for long enough to drain two great markets, and
 // the first cart is just setting out for one of them.
 pub fn Kingdom.opening(seed: Int) -> Kingdom {
   var kingdom = Kingdom(seed)
@@ -48,6 +50,7 @@ pub fn Kingdom.opening(seed: Int) -> Kingdom {
   }
 
   for _ in 0..700 { _ = kingdom.step(0.1) }
+  kingdom.chronicle = Chronicle()
   _ = kingdom.toggle_stop(:crimson, :highcrown)
   kingdom
 }
@@ -56,14 +59,20 @@ pub fn Kingdom.opening(seed: Int) -> Kingdom {
 pub fn Kingdom.step(edit self, seconds: F32) -> List<News> {
   @time += seconds
   for edit person in @folk { person.step(seconds, edit @market, @roads, edit @rng) }
-  for edit cart in @carts { cart.step(seconds, edit @market, @roads) }
+  for edit cart in @fleet { cart.step(seconds, edit @market, @roads) }
+  for news in @market.news { @chronicle.note(news) }
   replace(edit @market.news, [])
 }
 
-pub fn Kingdom.build_road(edit self, road: Road) { @roads.build(road, 999) }
+// The carts that the player has earned so far.
+pub fn Kingdom.carts(self) -> [Cart] { @fleet[..@chronicle.rank().carts] }
+
+pub fn Kingdom.paving_left(self) -> Int { @chronicle.rank().paving - @roads.leagues() }
+
+pub fn Kingdom.build_road(edit self, road: Road) { @roads.build(road, @chronicle.rank().paving) }
 
 pub fn Kingdom.remove_road(edit self, a: Place, b: Place) { @roads.remove(a, b) }
 
 pub fn Kingdom.toggle_stop(edit self, livery: Livery, town: Place) -> Bool {
-  @carts[Int(livery)].toggle_stop(town)
+  Int(livery) < @carts().size and @fleet[Int(livery)].toggle_stop(town)
 }

@@ -45,7 +45,7 @@ test "with everyone trading at once, no coin is lost and the dragon gains nothin
 
   book = kingdom.market.ledger
   expect coins.purse_by(coin => book.purses.sum(purse => purse[coin])) == ledger.minted
-  for purse in [ledger.hoard, kingdom.carts[0].purse] {
+  for purse in [ledger.hoard, kingdom.carts()[0].purse] {
     expect book.value_of(purse) == opening.value_of(purse)
   }
 
@@ -53,4 +53,16 @@ test "with everyone trading at once, no coin is lost and the dragon gains nothin
 
   queueing = kingdom.folk.count(person => person.doing is :queueing(_))
   expect queueing == kingdom.market.stalls.sum(stall => stall.queue.size)
+}
+
+test "trade earns more paving and a third cart" {
+  var kingdom = Kingdom.opening(1)
+  kingdom.build_road(Road(:hoard, :silkmere))
+  expect kingdom.toggle_stop(:azure, :silkmere)
+  expect kingdom.build_road(Road(:hoard, :ewesdale)) fails roads.Refusal.too_long(_)
+  expect not kingdom.toggle_stop(:violet, :ewesdale)
+
+  _ = kingdom.run(90)
+  kingdom.build_road(Road(:hoard, :ewesdale))
+  expect kingdom.toggle_stop(:violet, :ewesdale)
 }

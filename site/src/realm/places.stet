@@ -14,10 +14,10 @@ pub table Place | title: Str   | x: F32 | y: F32 | appeal: F64 | goods: Str {
   highcrown     | "Highcrown"  | 100    | 67     | 6           | "spices"
   silkmere      | "Silkmere"   | 48     | 37     | 5           | "ribbons"
   saltmarket    | "Saltmarket" | 178    | 70     | 5           | "salt"
-  barleywick    | "Barleywick" | 26     | 74     | 1           | "bread"
-  applegarth    | "Applegarth" | 64     | 98     | 1           | "cider"
-  eelmarsh      | "Eelmarsh"   | 139    | 98     | 1           | "eels"
-  ewesdale      | "Ewesdale"   | 154    | 35     | 1           | "cheese"
+  barleywick    | "Barleywick" | 26     | 74     | 3           | "bread"
+  applegarth    | "Applegarth" | 64     | 98     | 3           | "cider"
+  eelmarsh      | "Eelmarsh"   | 139    | 98     | 3           | "eels"
+  ewesdale      | "Ewesdale"   | 154    | 35     | 3           | "cheese"
 }
 
 // These are why coins drift. A great market's prices are just under a round sum, so its customers
@@ -36,7 +36,7 @@ pub const towns: List<Place> = Place.all.filter(place => place != :hoard)
 
 pub fn Place.at(self) -> Vec2 { vec2(@x, @y) }
 
-pub fn Place.is_great_market(self) -> Bool { @appeal > 1 }
+pub fn Place.is_great_market(self) -> Bool { @appeal > 3 }
 
 // How far a point is from the middle of the square, where 1.0 is the square's edge.
 pub fn Place.reach(self, point: Vec2) -> F32 { ((point - @at()) / square_radii).length() }
