@@ -69,8 +69,10 @@ test "a road is drawn between places that have one, and ends in a square" {
   set_time_limit(3m)
   tab = open_game()
   look(tab)
-  expect is_brown(color_on(tab, Road(:silkmere, :barleywick).points[12]))
-  expect not is_brown(color_on(tab, Road(:highcrown, :silkmere).points[10]))
+
+  // Sparks and walkers cover some of a road.
+  expect Road(:hoard, :highcrown).points[9..13].count(at => is_brown(color_on(tab, at))) >= 2
+  expect Road(:highcrown, :silkmere).points[9..13].count(at => is_brown(color_on(tab, at))) == 0
   expect is_brown(color_on(tab, Place.saltmarket.at() + vec2(10, 2)))
 }
 
@@ -93,8 +95,8 @@ test "a town has houses, stalls and a stack of each metal" {
   house = buildings.of_town(:saltmarket, 1, Roads())[0]
   expect is_blue(color_on(tab, house.at - vec2(0, house.size)))  // Saltmarket's roofs are blue.
   awning = Stall { town: :saltmarket, slot: 1, till: 0 }.at() - vec2(0, 3.9)
-  expect is_pale(color_on(tab, awning + vec2(0.35, 0)))
-    and not is_pale(color_on(tab, awning - vec2(0.35, 0)))
+  stripes = colors_along(tab, awning - vec2(2, 0), awning + vec2(2, 0))
+  expect stripes.count(is_pale) >= 3 and stripes.count(is_blue) >= 3
 
   [copper, bronze, cobalt, silver, gold] = List.filled_by(
     5,
@@ -122,4 +124,18 @@ test "gray queues stand in a town that has no change, and not in one that has" {
   tab = open_game()
   look(tab)
   expect grayness(tab, :silkmere) > 12 and grayness(tab, :barleywick) < 4
+}
+
+fn is_copper(color: TestColor) -> Bool {
+  color.r > 200 and color.r > color.g + 80 and color.g > color.b + 25
+}
+
+test "the road by which pennies leave Highcrown glitters with copper" {
+  set_time_limit(3m)
+  tab = open_game()
+  look(tab)
+  way = Road(:highcrown, :eelmarsh).way_from(:highcrown)
+  expect way[2..12].any(
+    point => colors_along(tab, point - vec2(1.6, 0), point + vec2(1.6, 0)).any(is_copper)
+  )
 }

@@ -3,21 +3,30 @@ import browser
 import graphics { Frame }
 import shading { Camera2d, black, transparent }
 import ../realm/kingdom { Kingdom }
+import ../realm/market { News }
 import ../realm/places
 import ../realm/roads { Roads }
 import ./buildings
 import ./figure { Figure }
+import ./glitter
 import ./land
 import ./paving
 import ./sky { Sky }
 import ./stalls
+import ./tosses { Tosses }
 import ./travelers
 import ./wilds
 
 // The scenery is slow to lay out, so it's kept until the roads change.
-pub type Scene { roads: Roads? = none, scenery: List<Figure> = [] }
+pub type Scene { roads: Roads? = none, scenery: List<Figure> = [], tosses: Tosses = Tosses() }
 
 pub fn Scene.new() -> Scene { Scene {} }
+
+// Catches up with what has happened in the kingdom over these seconds.
+pub fn Scene.follow(edit self, kingdom: Kingdom, happened: [News], seconds: F32) {
+  for news in happened { @tosses.note(news, kingdom.market) }
+  @tosses.age(seconds)
+}
 
 fn Scene.figures(edit self, kingdom: Kingdom, sky: Sky) -> List<Figure> {
   if @roads != kingdom.roads {
@@ -46,6 +55,7 @@ pub fn Scene.draw(edit self, canvas: HTMLCanvasElement, camera: Camera2d, kingdo
     pass.camera = camera
     pass.fill(pixel => land.color_at(pixel.position_2d(), sky))
     paving.draw(edit pass, kingdom.roads, sky)
+    glitter.draw(edit pass, glitter.on_roads(kingdom.roads, kingdom.drift, sky), sky)
     figure.draw(edit pass, figures, sky)
   })
 
@@ -57,5 +67,6 @@ pub fn Scene.draw(edit self, canvas: HTMLCanvasElement, camera: Camera2d, kingdo
   frame.render_to_screen(black, (edit pass) => {
     pass.camera = camera
     pass.fill(pixel => pixel.sample(colors, pixel.uv).rgb() * pixel.sample(light, pixel.uv).rgb())
+    @tosses.draw(edit pass, sky)
   })
 }

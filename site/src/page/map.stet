@@ -30,8 +30,11 @@ task play {
     now = await Window.next_frame()
 
     // A hidden tab gets no frames, so the gap is limited.
-    game.advance(min((now - last_frame) / 1000, 0.5))
+    seconds = min((now - last_frame) / 1000, 0.5)
     last_frame = now
+    happened = game.advance(seconds)
+    scene.follow(game.realm, happened, F32(seconds))
+
     graphics.resize_to_display(canvas)
     scene.draw(
       canvas,

@@ -1,7 +1,7 @@
 // The dragon's coin carts. Each goes from the hoard to the towns on its round, and back again.
 import shading
 import ../money/coins { Purse }
-import ./market { Market }
+import ./market { Changer, Market }
 import ./path { Walker }
 import ./places { Place }
 import ./roads { Roads }
@@ -84,7 +84,7 @@ pub fn Cart.step(edit self, seconds: F32, edit market: Market, roads: Roads) {
   if goal != @place {
     @drive_toward(goal, edit market, roads)
   } else if goal != :hoard or not @called_at.is_empty() {
-    market.change_money(@purse, load, @place)
+    market.change_money(Changer { purse: @purse, load, at: @walker.at }, @place)
     if goal == :hoard { @called_at.clear() } else { @called_at.push(goal) }
     @pause = trading_seconds
   }

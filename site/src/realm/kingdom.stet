@@ -4,6 +4,7 @@ import ../money/coins { Purse }
 import ../money/ledger { Ledger }
 import ./carts { Cart, Livery }
 import ./chronicle { Chronicle }
+import ./drift { Drift }
 import ./folk { Person }
 import ./market { Market, News }
 import ./places { Place }
@@ -14,6 +15,7 @@ pub type Kingdom {
   pub readonly roads: Roads,
   pub readonly folk: List<Person>,
   pub readonly chronicle: Chronicle = Chronicle(),
+  pub readonly drift: Drift = Drift(),
   pub readonly time: F64 = 0,
   fleet: List<Cart>,
   rng: Rng,
@@ -60,7 +62,13 @@ pub fn Kingdom.step(edit self, seconds: F32) -> List<News> {
   @time += seconds
   for edit person in @folk { person.step(seconds, edit @market, @roads, edit @rng) }
   for edit cart in @fleet { cart.step(seconds, edit @market, @roads) }
-  for news in @market.news { @chronicle.note(news) }
+
+  @drift.fade(seconds)
+  for news in @market.news {
+    @chronicle.note(news)
+    @drift.note(news)
+  }
+
   replace(edit @market.news, [])
 }
 

@@ -22,6 +22,7 @@ test "copper drifts to the villages, and gold to the great market" {
   _ = kingdom.run(120)
   (city, village) = (kingdom.market.coins_in(:highcrown), kingdom.market.coins_in(:eelmarsh))
   expect village[penny] > 3 * city[penny] and city[crown] > village[crown]
+  expect kingdom.drift.net(:highcrown, :eelmarsh, penny) > 0
 }
 
 test "a cart saves most of a great market's queue" {

@@ -29,7 +29,7 @@ pub data Sale { town: Place, errand: Errand, payment: Payment }
 pub type News =
   | sold(sale: Sale, customer_at: Vec2)
   | gave_up(town: Place)
-  | swapped(changer: Size, counter_at: Vec2, delivered: Purse, collected: Purse)
+  | swapped(changer_at: Vec2, counter_at: Vec2, delivered: Purse, collected: Purse)
   | carted(from: Place, to: Place, load: Purse)
 
 pub data Market { ledger: Ledger, stalls: List<Stall>, news: List<News> = [] }
@@ -107,28 +107,40 @@ pub fn Market.tidy_purse(edit self, purse: Size, stall: Size) {
   _ = exchange.top_up(edit @ledger, parties, full_till, coins.empty)
 }
 
-// A money changer, such as a cart, calls at a place. It gives each till the small coins that it
-// lacks, and takes any that the till can spare until it has its own `load` again.
-pub fn Market.change_money(edit self, changer: Size, load: Purse, place: Place) {
-  if place == :hoard {
-    @collect(changer, load, ledger.hoard, coins.empty, place.at())
-  }
+// Someone who changes money, such as a cart, and the coins that they like to carry.
+pub data Changer { purse: Size, load: Purse, at: Vec2 }
 
+// A changer calls at a place. It gives each till the small coins that it lacks, and then takes any
+// that a till can spare until it has its own load again.
+pub fn Market.change_money(edit self, changer: Changer, place: Place) {
+  // However the coins are shuffled, every purse in the kingdom is worth what it was.
+  claim @ledger.has_same_wealth(old @ledger)
+
+  if place == :hoard { @collect(changer, ledger.hoard, coins.empty, place.at()) }
   stalls = @stalls.filter(stall => stall.town == place)
-  for stall in stalls { @deliver(changer, stall) }
-  for stall in stalls { @collect(changer, load, stall.till, float, stall.at()) }
-}
+  for stall in stalls {
+    invariant @ledger.has_same_wealth(old @ledger)
 
-fn Market.deliver(edit self, changer: Size, stall: Stall) {
-  parties = Parties { buyer: stall.till, seller: changer }
-  for deal in exchange.top_up(edit @ledger, parties, float, coins.empty) {
-    @news.push(:swapped(changer, stall.at(), deal.change, deal.paid))
+    @deliver(changer, stall)
+  }
+
+  for stall in stalls {
+    invariant @ledger.has_same_wealth(old @ledger)
+
+    @collect(changer, stall.till, float, stall.at())
   }
 }
 
-fn Market.collect(edit self, changer: Size, load: Purse, source: Size, kept: Purse, at: Vec2) {
-  parties = Parties { buyer: changer, seller: source }
-  for deal in exchange.top_up(edit @ledger, parties, load, kept) {
-    @news.push(:swapped(changer, at, deal.paid, deal.change))
+fn Market.deliver(edit self, changer: Changer, stall: Stall) {
+  parties = Parties { buyer: stall.till, seller: changer.purse }
+  for deal in exchange.top_up(edit @ledger, parties, float, coins.empty) {
+    @news.push(:swapped(changer.at, stall.at(), deal.change, deal.paid))
+  }
+}
+
+fn Market.collect(edit self, changer: Changer, source: Size, kept: Purse, at: Vec2) {
+  parties = Parties { buyer: changer.purse, seller: source }
+  for deal in exchange.top_up(edit @ledger, parties, changer.load, kept) {
+    @news.push(:swapped(changer.at, at, deal.paid, deal.change))
   }
 }
