@@ -139,3 +139,15 @@ test "the road by which pennies leave Highcrown glitters with copper" {
     point => colors_along(tab, point - vec2(1.6, 0), point + vec2(1.6, 0)).any(is_copper)
   )
 }
+
+fn is_red(color: TestColor) -> Bool { color.r > color.g + 80 and color.r > color.b + 80 }
+
+fn is_gold(color: TestColor) -> Bool { color.r > color.g and color.g > color.b + 80 }
+
+test "the dragon sleeps on a heap of gold" {
+  set_time_limit(3m)
+  tab = open_game()
+  look(tab)
+  expect is_red(color_on(tab, Place.hoard.at() - vec2(0, 4.6)))
+  expect is_gold(color_on(tab, Place.hoard.at() + vec2(-2, 2)))
+}

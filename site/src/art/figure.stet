@@ -5,6 +5,7 @@ import graphics { RenderPass }
 import shading { Quad, Rgb, Rgba, Vec2, vec2, white }
 import ./buildings
 import ./ink { Ink }
+import ./lair
 import ./sky { Sky }
 import ./stalls
 import ./travelers
@@ -25,6 +26,9 @@ pub type Kind =
   | laden_person
   | glum_person
   | cart
+  | heap
+  | dragon
+  | shadow
 
 // `at` is where its feet are. In its own units, a figure reaches from -1.0 to 1.0 across and from
 // -0.3 to 1.7 up, and `size` is one of those units in leagues. `facing` is -1.0 to mirror it.
@@ -72,6 +76,9 @@ fn Figure.color_at(self, at: Vec2, sky: Sky) -> Rgba {
     :stack => stalls.paint_stack(edit ink, self)
     :person | :laden_person | :glum_person => travelers.paint_person(edit ink, self)
     :cart => travelers.paint_cart(edit ink, self, sky)
+    :heap => lair.paint_heap(edit ink, sky)
+    :dragon => lair.paint_dragon(edit ink, self, sky)
+    :shadow => ink.shadow(0.85)
   }
 
   ink.color

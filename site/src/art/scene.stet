@@ -9,6 +9,7 @@ import ../realm/roads { Roads }
 import ./buildings
 import ./figure { Figure }
 import ./glitter
+import ./lair
 import ./land
 import ./paving
 import ./sky { Sky }
@@ -38,6 +39,7 @@ fn Scene.figures(edit self, kingdom: Kingdom, sky: Sky) -> List<Figure> {
     figures += buildings.of_town(town, kingdom.chronicle.tally(town).sold, kingdom.roads)
   }
 
+  figures += lair.figures(kingdom.dragon, sky)
   figures += kingdom.folk.filter_map(person => travelers.of_person(person, sky))
   for cart in kingdom.carts() {
     figures += travelers.of_cart(cart, kingdom.market.ledger.purses[cart.purse], sky)

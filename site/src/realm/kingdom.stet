@@ -4,6 +4,7 @@ import ../money/coins { Purse }
 import ../money/ledger { Ledger }
 import ./carts { Cart, Livery }
 import ./chronicle { Chronicle }
+import ./dragon { Dragon }
 import ./drift { Drift }
 import ./folk { Person }
 import ./market { Market, News }
@@ -14,6 +15,7 @@ pub type Kingdom {
   pub readonly market: Market,
   pub readonly roads: Roads,
   pub readonly folk: List<Person>,
+  pub readonly dragon: Dragon,
   pub readonly chronicle: Chronicle = Chronicle(),
   pub readonly drift: Drift = Drift(),
   pub readonly time: F64 = 0,
@@ -31,10 +33,12 @@ pub fn Kingdom.new(seed: Int) -> Kingdom {
     fleet.push(Cart(livery, shares.size))
   }
 
+  shares.push(dragon.load)
   Kingdom {
     market: Market { ledger: Ledger(shares), stalls },
     roads: Roads(),
     folk: people,
+    dragon: Dragon(shares.size),
     fleet,
     rng: random.new(seed),
   }
@@ -62,6 +66,7 @@ pub fn Kingdom.step(edit self, seconds: F32) -> List<News> {
   @time += seconds
   for edit person in @folk { person.step(seconds, edit @market, @roads, edit @rng) }
   for edit cart in @fleet { cart.step(seconds, edit @market, @roads) }
+  @dragon.step(seconds, edit @market)
 
   @drift.fade(seconds)
   for news in @market.news {
@@ -84,3 +89,5 @@ pub fn Kingdom.remove_road(edit self, a: Place, b: Place) { @roads.remove(a, b) 
 pub fn Kingdom.toggle_stop(edit self, livery: Livery, town: Place) -> Bool {
   Int(livery) < @carts().size and @fleet[Int(livery)].toggle_stop(town)
 }
+
+pub fn Kingdom.send_dragon(edit self, town: Place) -> Bool { @dragon.send(town) }

@@ -67,3 +67,18 @@ test "trade earns more paving and a third cart" {
   kingdom.build_road(Road(:hoard, :ewesdale))
   expect kingdom.toggle_stop(:violet, :ewesdale)
 }
+
+test "the dragon brings pennies to a town that has no road from the hoard, and then naps" {
+  var kingdom = Kingdom.opening(1)
+  expect kingdom.market.is_short_of(:silkmere, penny)
+    or kingdom.market.is_short_of(:silkmere, coins.bit)
+  expect kingdom.send_dragon(:silkmere) and not kingdom.send_dragon(:highcrown)
+  _ = kingdom.run(5)
+  expect not kingdom.market.is_short_of(:silkmere, penny)
+    and kingdom.market.queueing_in(:silkmere) == 0
+
+  _ = kingdom.run(60)
+  expect not kingdom.send_dragon(:highcrown)
+  _ = kingdom.run(10)
+  expect kingdom.send_dragon(:highcrown)
+}
