@@ -4,6 +4,7 @@ import gpu
 import graphics { RenderPass }
 import shading { Quad, Rgb, Rgba, Vec2, vec2, white }
 import ./buildings
+import ./festivities
 import ./ink { Ink }
 import ./lair
 import ./sky { Sky }
@@ -29,6 +30,7 @@ pub type Kind =
   | heap
   | dragon
   | shadow
+  | maypole
 
 // `at` is where its feet are. In its own units, a figure reaches from -1.0 to 1.0 across and from
 // -0.3 to 1.7 up, and `size` is one of those units in leagues. `facing` is -1.0 to mirror it.
@@ -79,6 +81,7 @@ fn Figure.color_at(self, at: Vec2, sky: Sky) -> Rgba {
     :heap => lair.paint_heap(edit ink, sky)
     :dragon => lair.paint_dragon(edit ink, self, sky)
     :shadow => ink.shadow(0.85)
+    :maypole => festivities.paint_maypole(edit ink, sky)
   }
 
   ink.color

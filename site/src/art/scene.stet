@@ -7,6 +7,7 @@ import ../realm/market { News }
 import ../realm/places
 import ../realm/roads { Roads }
 import ./buildings
+import ./festivities
 import ./figure { Figure }
 import ./glitter
 import ./lair
@@ -39,6 +40,7 @@ fn Scene.figures(edit self, kingdom: Kingdom, sky: Sky) -> List<Figure> {
     figures += buildings.of_town(town, kingdom.chronicle.tally(town).sold, kingdom.roads)
   }
 
+  if festivities.maypole(kingdom.market.fair) is some(maypole) { figures.push(maypole) }
   figures += lair.figures(kingdom.dragon, sky)
   figures += kingdom.folk.filter_map(person => travelers.of_person(person, sky))
   for cart in kingdom.carts() {
@@ -59,6 +61,7 @@ pub fn Scene.draw(edit self, canvas: HTMLCanvasElement, camera: Camera2d, kingdo
     paving.draw(edit pass, kingdom.roads, sky)
     glitter.draw(edit pass, glitter.on_roads(kingdom.roads, kingdom.drift, sky), sky)
     figure.draw(edit pass, figures, sky)
+    glitter.draw(edit pass, festivities.fireworks(kingdom.market.fair, sky), sky)
   })
 
   light = frame.render_to_texture(320, 200, transparent, (edit pass) => {

@@ -75,11 +75,15 @@ fn Person.choose_errand(self, market: Market, roads: Roads, edit rng: Rng) -> Er
   nearby = (roads.neighbors(@home) + [@home]).flat_map(town => market.stalls_in(town))
   pulls = nearby.map(number => {
     stall = market.stalls[number]
-    if is_selling { F64(market.ledger.value_of(stall.till) + 1).powi(6) } else { stall.town.appeal }
+    if is_selling {
+      F64(market.ledger.value_of(stall.till) + 1).powi(6)
+    } else {
+      market.fair.appeal_of(stall.town)
+    }
   })
 
   stall = nearby[rng.weighted(pulls) else panic("every stall has some pull")]
-  affordable = places.prices(market.stalls[stall].town).filter(price => price <= wealth)
+  affordable = market.fair.prices_in(market.stalls[stall].town).filter(price => price <= wealth)
   price = if is_selling { rng.between(10, 20) * 10 } else { affordable[rng.below(affordable.size)] }
   Errand { customer: @purse, home: @home, stall, price, is_selling }
 }

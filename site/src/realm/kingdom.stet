@@ -6,6 +6,7 @@ import ./carts { Cart, Livery }
 import ./chronicle { Chronicle }
 import ./dragon { Dragon }
 import ./drift { Drift }
+import ./fairs { Fair }
 import ./folk { Person }
 import ./market { Market, News }
 import ./places { Place }
@@ -56,7 +57,7 @@ pub fn Kingdom.opening(seed: Int) -> Kingdom {
   }
 
   for _ in 0..700 { _ = kingdom.step(0.1) }
-  kingdom.chronicle = Chronicle()
+  (kingdom.chronicle, kingdom.market.fair) = (Chronicle(), Fair())
   _ = kingdom.toggle_stop(:crimson, :highcrown)
   kingdom
 }
@@ -64,6 +65,7 @@ pub fn Kingdom.opening(seed: Int) -> Kingdom {
 // Moves everything on, and returns what happened.
 pub fn Kingdom.step(edit self, seconds: F32) -> List<News> {
   @time += seconds
+  @market.fair.step(seconds, @roads, edit @rng)
   for edit person in @folk { person.step(seconds, edit @market, @roads, edit @rng) }
   for edit cart in @fleet { cart.step(seconds, edit @market, @roads) }
   @dragon.step(seconds, edit @market)

@@ -4,6 +4,7 @@ import ../money/coins { Coin, Purse }
 import ../money/exchange
 import ../money/ledger { Ledger, Outcome, Parties }
 import ../money/payment { Payment }
+import ./fairs { Fair }
 import ./places { Place }
 
 pub const stalls_per_town = 3
@@ -32,7 +33,7 @@ pub type News =
   | swapped(changer_at: Vec2, counter_at: Vec2, delivered: Purse, collected: Purse)
   | carted(from: Place, to: Place, load: Purse)
 
-pub data Market { ledger: Ledger, stalls: List<Stall>, news: List<News> = [] }
+pub data Market { ledger: Ledger, stalls: List<Stall>, fair: Fair = Fair(), news: List<News> = [] }
 
 // Sets up every town's stalls, and adds their tills to the purses that the ledger will open with.
 pub fn open_stalls(edit shares: List<Purse>) -> List<Stall> {

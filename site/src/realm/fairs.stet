@@ -1,0 +1,53 @@
+// Now and then a town holds a fair. Its neighbors flock in, and empty its tills of small change.
+import random { Rng }
+import ./places { Place }
+import ./roads { Roads }
+
+const quiet_seconds: F32 = 50
+const notice_seconds: F32 = 25
+const open_seconds: F32 = 45
+
+const fair_appeal = 30.0
+const fair_prices: [Int; 4] = [9, 27, 29, 96]
+
+pub type Stage = quiet | announced(Place) | open(Place)
+
+// `seconds` is how long is left of this stage.
+pub type Fair { pub readonly stage: Stage = :quiet, pub readonly seconds: F32 = quiet_seconds }
+
+pub fn Fair.new() -> Fair { Fair {} }
+
+pub fn Fair.step(edit self, seconds: F32, roads: Roads, edit rng: Rng) {
+  @seconds -= seconds
+  if @seconds > 0 { return }
+  self = match @stage {
+    :quiet => announce(roads, edit rng)
+    :announced(town) => Fair { stage: :open(town), seconds: open_seconds }
+    :open(_) => Fair()
+  }
+}
+
+fn announce(roads: Roads, edit rng: Rng) -> Fair {
+  host =
+    rng.choice(places.towns.filter(town => not roads.neighbors(town).is_empty())) else return Fair()
+  Fair { stage: :announced(host), seconds: notice_seconds }
+}
+
+pub fn Fair.appeal_of(self, town: Place) -> F64 {
+  if @stage == :open(town) { fair_appeal } else { town.appeal }
+}
+
+pub fn Fair.prices_in(self, town: Place) -> [Int; 4] {
+  if @stage == :open(town) { fair_prices } else { places.prices(town) }
+}
+
+test "a fair is announced for a town that has a road, draws crowds there, and ends" {
+  var network = Roads(), fair = Fair(), rng = random.new(1)
+  network.build(roads.Road(:hoard, :ewesdale), 999)
+  fair.step(50, network, edit rng)
+  expect fair.stage == :announced(:ewesdale) and fair.appeal_of(:ewesdale) == 3
+  fair.step(25, network, edit rng)
+  expect fair.appeal_of(:ewesdale) == 30 and fair.appeal_of(:eelmarsh) == 3
+  fair.step(45, network, edit rng)
+  expect fair.stage == :quiet
+}
