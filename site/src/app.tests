@@ -151,3 +151,12 @@ test "the dragon sleeps on a heap of gold" {
   expect is_red(color_on(tab, Place.hoard.at() - vec2(0, 4.6)))
   expect is_gold(color_on(tab, Place.hoard.at() + vec2(-2, 2)))
 }
+
+test "at night the meadows are dark, and the squares are lit" {
+  set_time_limit(3m)
+  tab = open_game()
+  wait(115s)
+  look(tab)
+  expect color_on(tab, vec2(86, 48)).g < 100
+  expect color_on(tab, Place.saltmarket.at() + vec2(3.3, 6)).r > 170
+}

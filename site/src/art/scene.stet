@@ -11,6 +11,7 @@ import ./festivities
 import ./figure { Figure }
 import ./glitter
 import ./lair
+import ./lamps
 import ./land
 import ./paving
 import ./sky { Sky }
@@ -67,6 +68,7 @@ pub fn Scene.draw(edit self, canvas: HTMLCanvasElement, camera: Camera2d, kingdo
   light = frame.render_to_texture(320, 200, transparent, (edit pass) => {
     pass.camera = camera
     pass.fill(pixel => sky.light_at(pixel.position_2d()))
+    lamps.draw(edit pass, kingdom, sky)
   })
 
   frame.render_to_screen(black, (edit pass) => {
