@@ -19,7 +19,9 @@ fn crossroads(seed: Int) -> Kingdom {
 
 test "copper drifts to the villages, and gold to the great market" {
   var kingdom = crossroads(each(1..4))
-  _ = kingdom.run(70)  // After this a fair may open in a village, and turn the drift round.
+
+  // Later on, Highcrown has no pennies left to lose, and a village's fair may turn the drift round.
+  _ = kingdom.run(70)
   (city, village) = (kingdom.market.coins_in(:highcrown), kingdom.market.coins_in(:eelmarsh))
   expect village[penny] > 3 * city[penny] and city[crown] > village[crown]
   expect kingdom.drift.net(:highcrown, :eelmarsh, penny) > 0
