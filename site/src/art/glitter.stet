@@ -1,7 +1,7 @@
 // The sparks on the roads. Each metal streams along a road the way that its coins are drifting, and
 // more thickly the more of them there are.
 import gpu
-import graphics { RenderPass }
+import graphics { RenderPass, Texture }
 import math { pi }
 import shading { Quad, Rgb, Rgba, Vec2, exp, fract, random, saturate, sin, smoothstep, white }
 import ../money/coins { Coin, size_count }
@@ -52,20 +52,24 @@ fn beside(way: [Vec2], along: F32, aside: F32) -> Vec2 {
     + (way[k + 1] - way[k]).normalize_or_zero().perpendicular() * aside
 }
 
-// Sparks are brighter at night, to make up for the dark that falls on them afterward.
-pub fn draw(edit pass: RenderPass, sparks: [Spark], sky: Sky) {
+// Sparks shine by themselves, so each is divided by the `light` that will later fall on it.
+pub fn draw(edit pass: RenderPass, sparks: [Spark], light: Texture) {
+  camera = copy pass.camera
   pass.draw_quads(
     gpu.Buffer.of(sparks),
     :alpha,
     spark => Quad.square(spark.at, spark.radius),
-    (pixel, spark) => star(pixel.uv * 2 - 1, spark.color, sky),
+    (pixel, spark) => {
+      falling = light.sample((pixel.position_2d() - camera.top_left) / camera.size).rgb()
+      star(pixel.uv * 2 - 1, spark.color, falling)
+    },
   )
 }
 
-fn star(at: Vec2, color: Rgb, sky: Sky) -> Rgba {
+fn star(at: Vec2, color: Rgb, falling: Rgb) -> Rgba {
   points = smoothstep(1.05, 0.8, at.x.abs().sqrt() + at.y.abs().sqrt())
   halo = smoothstep(0.8, 0, at.length()) * 0.4
-  (color.mix(white, exp(at.length_squared() * -50) * 0.5) * 1.2 / sky.sunlight).with_alpha(
+  (color.mix(white, exp(at.length_squared() * -50) * 0.5) * 1.2 / falling).with_alpha(
     max(points, halo)
   )
 }

@@ -56,19 +56,19 @@ pub fn Scene.draw(edit self, canvas: HTMLCanvasElement, camera: Camera2d, kingdo
   var frame = Frame.new(canvas)
   sky = Sky(kingdom.time, camera.size.y / F32(frame.height))
   figures = @figures(kingdom, sky)
-  colors = frame.render_to_texture(frame.width, frame.height, transparent, (edit pass) => {
-    pass.camera = camera
-    pass.fill(pixel => land.color_at(pixel.position_2d(), sky))
-    paving.draw(edit pass, kingdom.roads, sky)
-    glitter.draw(edit pass, glitter.on_roads(kingdom.roads, kingdom.drift, sky), sky)
-    figure.draw(edit pass, figures, sky)
-    glitter.draw(edit pass, festivities.fireworks(kingdom.market.fair, sky), sky)
-  })
-
   light = frame.render_to_texture(320, 200, transparent, (edit pass) => {
     pass.camera = camera
     pass.fill(pixel => sky.light_at(pixel.position_2d()))
     lamps.draw(edit pass, kingdom, sky)
+  })
+
+  colors = frame.render_to_texture(frame.width, frame.height, transparent, (edit pass) => {
+    pass.camera = camera
+    pass.fill(pixel => land.color_at(pixel.position_2d(), sky))
+    paving.draw(edit pass, kingdom.roads, sky)
+    glitter.draw(edit pass, glitter.on_roads(kingdom.roads, kingdom.drift, sky), light)
+    figure.draw(edit pass, figures, sky)
+    glitter.draw(edit pass, festivities.fireworks(kingdom.market.fair, sky), light)
   })
 
   frame.render_to_screen(black, (edit pass) => {
