@@ -160,3 +160,37 @@ test "at night the meadows are dark, and the squares are lit" {
   expect color_on(tab, vec2(86, 48)).g < 100
   expect color_on(tab, Place.saltmarket.at() + vec2(3.3, 6)).r > 170
 }
+
+fn drag(tab: BrowserTab, through: [Vec2]) {
+  for k, at in through {
+    (x, y) = pixel_of(tab, at)
+    tab.point_at(css("canvas"), x, y)
+    if k == 0 { tab.pointer_down() }
+  }
+}
+
+test "a drag between places shows a dotted line, and leaves a road along it" {
+  set_time_limit(3m)
+  tab = open_game()
+  bend = vec2(78, 44)
+  line = Road(:hoard, :silkmere, [bend]).points
+  drag(tab, [Place.hoard.at(), bend, Place.silkmere.at()])
+  look(tab)
+  expect is_pale(color_on(tab, line[10]))
+
+  tab.pointer_up()
+  look(tab)
+  expect line[9..14].all(at => is_brown(color_on(tab, at)))
+
+  drag(tab, [Place.hoard.at(), Place.ewesdale.at()])
+  tab.pointer_up()
+  expect tab.has_text(css(".toast"), "more leagues of paving")
+}
+
+test "the wheel zooms in, until the sea is out of sight" {
+  set_time_limit(3m)
+  tab = open_game()
+  for _ in 0..6 { tab.scroll_by(css("canvas"), 0, -100) }
+  look(tab)
+  expect not is_blue(tab.color_at(css("canvas"), 20, 20))
+}

@@ -13,6 +13,7 @@ import ./glitter
 import ./lair
 import ./lamps
 import ./land
+import ./marks { Dot }
 import ./paving
 import ./sky { Sky }
 import ./stalls
@@ -52,7 +53,13 @@ fn Scene.figures(edit self, kingdom: Kingdom, sky: Sky) -> List<Figure> {
   figures
 }
 
-pub fn Scene.draw(edit self, canvas: HTMLCanvasElement, camera: Camera2d, kingdom: Kingdom) {
+pub fn Scene.draw(
+  edit self,
+  canvas: HTMLCanvasElement,
+  camera: Camera2d,
+  kingdom: Kingdom,
+  dots: [Dot],
+) {
   var frame = Frame.new(canvas)
   sky = Sky(kingdom.time, camera.size.y / F32(frame.height))
   figures = @figures(kingdom, sky)
@@ -74,6 +81,7 @@ pub fn Scene.draw(edit self, canvas: HTMLCanvasElement, camera: Camera2d, kingdo
   frame.render_to_screen(black, (edit pass) => {
     pass.camera = camera
     pass.fill(pixel => pixel.sample(colors, pixel.uv).rgb() * pixel.sample(light, pixel.uv).rgb())
+    marks.draw(edit pass, dots, sky)
     @tosses.draw(edit pass, sky)
   })
 }

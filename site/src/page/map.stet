@@ -2,9 +2,10 @@
 import browser
 import gpu
 import graphics
+import extra/gestures
 import ../art/scene { Scene }
 import ./game
-import ./lens { Lens }
+import ./hand
 
 var screen: HTMLCanvasElement? = none
 var has_gpu: Bool? = none
@@ -36,12 +37,14 @@ task play {
     scene.follow(game.realm, happened, F32(seconds))
 
     graphics.resize_to_display(canvas)
-    scene.draw(
-      canvas,
-      Lens(F64(canvas.client_width), F64(canvas.client_height)).camera(),
-      game.realm,
-    )
+    hand.fit(F64(canvas.client_width), F64(canvas.client_height))
+    if hand.viewport is some(lens) { scene.draw(canvas, lens.camera(), game.realm, hand.dots()) }
   }
+}
+
+fn pan_by_key(event: KeyEvent) {
+  canvas = @screen else return
+  hand.pan(gestures.key(event, F64(canvas.client_width), F64(canvas.client_height)) else return)
 }
 
 pub view IslandMap() {
@@ -49,7 +52,15 @@ pub view IslandMap() {
     <canvas
       role="img"
       aria-label="An island with seven market towns and a dragon's hoard"
+      tabindex="0"
       on.mount={@screen = element}
+      on.pointerdown={hand.press(event)}
+      on.pointermove={hand.move(event)}
+      on.pointerup={hand.lift(event)}
+      on.pointercancel={hand.cancel(event)}
+      on.pointerleave={hand.leave()}
+      on.wheel.prevent={hand.pan(gestures.wheel(event, always_zooms: true))}
+      on.keydown={pan_by_key(event)}
     ></canvas>
     if @has_gpu == false {
       <p class="alert" role="alert">"This page needs a browser with WebGPU."</p>
