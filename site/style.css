@@ -13,3 +13,30 @@ html, body { height: 100%; overflow: hidden; }
 .map { position: relative; flex: 1; min-height: 0; overflow: clip; background: #1c5578; }
 .map canvas { position: absolute; width: 100%; height: 100%; touch-action: none; }
 .map > .alert { position: absolute; top: 40%; left: 50%; translate: -50%; }
+
+.sign {
+  position: absolute; translate: -50% -40%; width: auto; min-height: 0; padding: 1px 9px;
+  display: flex; align-items: center; gap: 6px; white-space: nowrap; pointer-events: none;
+  font: 600 13px/1.4 var(--font-heading); color: #fff3d6; background: #2b1e14dd; border-radius: 10px;
+}
+.sign small { margin-right: -6px; padding: 0 6px; font: 600 11px/1.35 var(--font-sans); color: #1c1d20; background: #b9bcc4; border-radius: 8px; }
+
+.crimson { --hue: #e0384a; }
+.azure { --hue: #38b0f0; }
+.violet { --hue: #b060f0; }
+.lime { --hue: #a8e038; }
+.rose { --hue: #ff8cc6; }
+.dragon { --hue: #ffcf2e; }
+
+.dock { display: flex; justify-content: safe center; gap: 8px; padding: 8px 12px; overflow-x: auto; }
+.order {
+  flex: 0 1 250px; min-width: 170px; height: 50px; padding: 4px 10px; display: grid; gap: 0;
+  text-align: start; border-left: 5px solid var(--hue); border-radius: 6px;
+  background: color-mix(in srgb, var(--hue) 14%, transparent);
+}
+.order > * { overflow: hidden; white-space: nowrap; text-overflow: ellipsis; font-size: 13px; }
+.order small { margin-left: 8px; }
+.order:hover:enabled, .order[aria-pressed=true] { background: color-mix(in srgb, var(--hue) 32%, transparent); }
+.order[aria-pressed=true] { box-shadow: 0 0 0 2px var(--hue); }
+
+.toasts { --toasts-inset: auto 1rem 8rem auto; }

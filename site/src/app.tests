@@ -4,6 +4,7 @@ import ./art/buildings
 import ./art/stalls
 import ./art/wilds
 import ./page/lens { Lens }
+import ./realm/carts { Livery }
 import ./realm/kingdom { Kingdom }
 import ./realm/market { Stall }
 import ./realm/places { Place }
@@ -193,4 +194,42 @@ test "the wheel zooms in, until the sea is out of sight" {
   for _ in 0..6 { tab.scroll_by(css("canvas"), 0, -100) }
   look(tab)
   expect not is_blue(tab.color_at(css("canvas"), 20, 20))
+}
+
+fn tap(tab: BrowserTab, place: Place) {
+  drag(tab, [place.at()])
+  tab.pointer_up()
+}
+
+test "a round is drawn or tapped out, and the cart drives it" {
+  set_time_limit(3m)
+  tab = open_game()
+  tab.click("Azure cart")
+  drag(tab, [Place.hoard.at(), Place.highcrown.at(), Place.eelmarsh.at()])
+  tab.pointer_up()
+  expect tab.texts(css(".round")) == ["Highcrown", "Highcrown → Eelmarsh"]
+
+  tab.click("Azure cart")
+  tap(tab, :highcrown)
+  tab.press_in("Silkmere", "enter")
+  tab.press("escape")
+  expect tab.texts(css(".round")) == ["Highcrown", "Eelmarsh → Silkmere"]
+  expect tab.is_visible("No way to Silkmere")
+
+  wait(11s)  // It has 97 leagues to go.
+  look(tab)
+  side = Livery.azure.parking_spot(:eelmarsh) - vec2(0, 1.9)
+  expect colors_along(tab, side - vec2(3.5, 0), side + vec2(3.5, 0)).count(is_blue) >= 6
+}
+
+test "the dragon flies to the town that's tapped" {
+  set_time_limit(3m)
+  tab = open_game()
+  tab.click("Wake the dragon")
+  tap(tab, :silkmere)
+  expect tab.is_visible("Flying to Silkmere") and tab.is_disabled("Wake the dragon")
+  wait(5500ms)
+  look(tab)
+  body = Place.silkmere.at() - vec2(0, 9.6)
+  expect colors_along(tab, body - vec2(3, 0), body + vec2(3, 0)).count(is_red) >= 8
 }

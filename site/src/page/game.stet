@@ -1,7 +1,9 @@
 // The game that's being played. Nothing here is on the GPU, so it all outlasts losing that.
 import widgets/toasts
+import ../realm/carts { Livery, most_stops }
 import ../realm/kingdom { Kingdom }
 import ../realm/market { News }
+import ../realm/places { Place }
 import ../realm/roads { Refusal, Road }
 
 // No step is longer than this, so a slow screen plays the same game as a quick one.
@@ -31,3 +33,16 @@ fn explain(refusal: Refusal) -> Text {
       "That road needs {short.with_noun("more league", "more leagues")} of paving."
   }
 }
+
+pub fn toggle_stop(livery: Livery, town: Place) {
+  if not @realm.toggle_stop(livery, town) {
+    toasts.show("A round starts at the hoard, and calls at up to {most_stops} towns.")
+  }
+}
+
+pub fn set_round(livery: Livery, towns: [Place]) {
+  for stop in copy @realm.carts()[Int(livery)].round { toggle_stop(livery, stop) }
+  for town in towns { toggle_stop(livery, town) }
+}
+
+pub fn send_dragon(town: Place) -> Bool { @realm.send_dragon(town) }

@@ -2,12 +2,18 @@
 import shading { srgb, white }
 import extra/gestures { Motion, Pointers }
 import ../art/marks { Dot }
+import ../realm/carts { Livery }
 import ../realm/path
 import ../realm/places { Place, place_at }
 import ./game
 import ./lens { Lens }
 import ./sketch { Sketch }
 
+// What a tap or a drag on a place is for.
+pub type Tool = road | round(Livery) | dragon
+
+pub var tool = Tool.road
+pub var selected: Place? = none
 pub var viewport: Lens? = none
 pub var drawing: Sketch? = none
 var hovered: Place? = none
@@ -15,6 +21,20 @@ var pointers = Pointers.new()
 
 // The length of what's being drawn, once the pointer has moved.
 pub live leagues_drawn = path.length(@drawing?.line() else []).round().to_int_clamped()
+
+pub fn toggle(wanted: Tool) {
+  (@tool, @selected) = (if @tool == wanted { :road } else { wanted }, none)
+}
+
+pub fn put_down() { (@tool, @selected, @drawing) = (:road, none, none) }
+
+pub fn choose(place: Place) {
+  match @tool {
+    :road => @selected = place
+    :round(livery) => game.toggle_stop(livery, place)
+    :dragon => if game.send_dragon(place) { put_down() }
+  }
+}
 
 pub fn fit(width: F64, height: F64) {
   var fitted = @viewport else Lens(width, height)
@@ -43,9 +63,21 @@ pub fn move(event: PointerEvent) {
 }
 
 pub fn lift(event: PointerEvent) {
-  @pointers.lift(event)
-  drawn = @drawing.take() else return
-  if drawn.road() is some(road) { game.build_road(road) }
+  is_tap = @pointers.lift(event)
+  if @drawing.take() is some(drawn) {
+    if is_tap { choose(drawn.from) } else { finish(drawn) }
+  } else if is_tap {
+    put_down()
+  }
+}
+
+fn finish(drawn: Sketch) {
+  if @tool is :round(livery) {
+    game.set_round(livery, drawn.towns())
+    put_down()
+  } else if drawn.road() is some(road) {
+    game.build_road(road)
+  }
 }
 
 pub fn cancel(event: PointerEvent) {
@@ -56,13 +88,29 @@ pub fn cancel(event: PointerEvent) {
 pub fn leave() { @hovered = none }
 
 pub fn dots() -> List<Dot> {
-  var shown = List<Dot>()
-  if @hovered is some(place) { shown += marks.ring(place, white) }
-  if @drawing is some(drawn) {
-    shown += marks.line(
-      drawn.line(),
-      if @leagues_drawn > game.realm.paving_left() { srgb(0xff4040) } else { white },
-    )
+  var shown = if @tool is :round(livery) { round_dots(livery) } else { List<Dot>() }
+  for ringed in [@hovered, @selected] {
+    if ringed is some(place) { shown += marks.ring(place, white) }
+  }
+
+  shown + marks.line(@drawing?.line() else [], pen_color())
+}
+
+fn pen_color() -> shading.Rgb {
+  if @tool is :round(livery) { return srgb(livery.color) }
+  if @leagues_drawn > game.realm.paving_left() { srgb(0xff4040) } else { white }
+}
+
+// A ring round each stop, and a line along the roads that the cart will take.
+fn round_dots(livery: Livery) -> List<Dot> {
+  (roads, color) = (game.realm.roads, srgb(livery.color))
+  var shown = List<Dot>(), here = Place.hoard
+  for stop in game.realm.carts()[Int(livery)].round + [Place.hoard] {
+    shown += marks.ring(stop, color)
+    while roads.next_toward(here, stop) is some(next) {
+      shown += marks.line(roads.between(here, next)?.way_from(here) else [], color)
+      here = next
+    }
   }
 
   shown

@@ -6,6 +6,7 @@ import extra/gestures
 import ../art/scene { Scene }
 import ./game
 import ./hand
+import ./signs { Signs }
 
 var screen: HTMLCanvasElement? = none
 var has_gpu: Bool? = none
@@ -62,6 +63,7 @@ pub view IslandMap() {
       on.wheel.prevent={hand.pan(gestures.wheel(event, always_zooms: true))}
       on.keydown={pan_by_key(event)}
     ></canvas>
+    if hand.viewport is some(viewport) { <Signs viewport={viewport}/> }
     if @has_gpu == false {
       <p class="alert" role="alert">"This page needs a browser with WebGPU."</p>
     }

@@ -13,6 +13,16 @@ pub fn Sketch.road(self) -> Road? {
   Road(@from, to, @points.filter(point => place_at(point) != @from and place_at(point) != to))
 }
 
+// The towns that it passes through, in the order that it first meets them.
+pub fn Sketch.towns(self) -> List<Place> {
+  var met = List<Place>()
+  for place in [@from] + @points.filter_map(place_at) {
+    if place != :hoard and not met.has(place) { met.push(place) }
+  }
+
+  met
+}
+
 // It snaps to the place that it has reached, if any.
 pub fn Sketch.line(self) -> List<Vec2> {
   tip = @points.last() else return []

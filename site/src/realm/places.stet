@@ -41,8 +41,14 @@ pub fn Place.is_great_market(self) -> Bool { @appeal > 3 }
 // How far a point is from the middle of the square, where 1.0 is the square's edge.
 pub fn Place.reach(self, point: Vec2) -> F32 { ((point - @at()) / square_radii).length() }
 
-// The place that a pointer at this point means.
-pub fn place_at(point: Vec2) -> Place? { Place.all.first_where(place => place.reach(point) < 1.3) }
+pub fn Place.sign_at(self) -> Vec2 { @at() + vec2(0, 14) }
+
+// The place whose square or sign is at this point.
+pub fn place_at(point: Vec2) -> Place? {
+  Place.all.first_where(
+    place => place.reach(point) < 1.3 or ((point - place.sign_at()) / vec2(8, 4)).length() < 1
+  )
+}
 
 expect place_at(vec2(104, 70)) == :highcrown
 expect place_at(vec2(75, 52)) is none
