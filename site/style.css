@@ -8,7 +8,7 @@
 
 html, body { height: 100%; overflow: hidden; }
 
-.game { height: 100dvh; display: flex; flex-direction: column; }
+.game { color: #f6ead0; background: #231912; font-variant-numeric: tabular-nums; height: 100dvh; display: flex; flex-direction: column; }
 
 .map { position: relative; flex: 1; min-height: 0; overflow: clip; background: #1c5578; }
 .map canvas { position: absolute; width: 100%; height: 100%; touch-action: none; }
@@ -40,3 +40,19 @@ html, body { height: 100%; overflow: hidden; }
 .order[aria-pressed=true] { box-shadow: 0 0 0 2px var(--hue); }
 
 .toasts { --toasts-inset: auto 1rem 8rem auto; }
+
+.masthead { display: flex; flex-wrap: wrap; align-items: center; gap: 4px 22px; padding: 7px 14px; }
+.masthead h1 { margin: 0; font-size: 21px; color: #ffd766; }
+.standing { display: grid; grid-template-columns: auto auto; align-items: baseline; gap: 1px 10px; }
+.standing progress { grid-column: span 2; width: 100%; height: 5px; }
+.paving { display: flex; align-items: center; gap: 6px; }
+
+.advice {
+  display: flex; justify-content: center; align-items: center; gap: 12px; height: 38px; margin: 0; padding: 0 12px;
+  font: 15px/1.2 var(--font-heading); color: #33220f; background: #f0dfb4;
+}
+
+@media (max-width: 700px) {
+  .masthead { gap: 4px 10px; }
+  .advice { height: 56px; font-size: 14px; }
+}

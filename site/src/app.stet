@@ -3,10 +3,13 @@ import widgets/toasts
 import ./page/dock { Dock }
 import ./page/hand
 import ./page/map { IslandMap }
+import ./page/masthead { Advice, Masthead }
 
 view Page() {
   <main class="game dark" on.keydown.escape={hand.put_down()}>
+    <Masthead></Masthead>
     <IslandMap/>
+    <Advice/>
     <Dock/>
     <toasts.ToastList/>
   </main>

@@ -1,5 +1,5 @@
 import shading { Vec2, vec2 }
-import test_tabs { BrowserTab, TestColor, css, open_blank_tab, open_tab, wait }
+import test_tabs { BrowserTab, TestColor, becomes_true, css, open_blank_tab, open_tab, wait }
 import ./art/buildings
 import ./art/stalls
 import ./art/wilds
@@ -232,4 +232,23 @@ test "the dragon flies to the town that's tapped" {
   look(tab)
   body = Place.silkmere.at() - vec2(0, 9.6)
   expect colors_along(tab, body - vec2(3, 0), body + vec2(3, 0)).count(is_red) >= 8
+}
+
+test "roads use up paving, trade earns a rank, and a pause stops it" {
+  set_time_limit(3m)
+  tab = open_game()
+  expect tab.is_visible("78 leagues of paving") and tab.is_visible("Pennycounter")
+  drag(tab, [Place.hoard.at(), Place.silkmere.at()])
+  tab.pointer_up()
+  expect tab.is_visible("22 leagues of paving")
+  expect tab.has_text(css(".advice"), "No cart calls at Silkmere")
+
+  tab.click("Fast")
+  expect becomes_true(60s, () => tab.is_visible("Moneychanger"))
+  expect tab.is_visible("132 leagues of paving") and tab.is_visible("Violet cart")
+
+  tab.click("Pause")
+  standing = tab.texts(css(".standing"))
+  wait(5s)
+  expect tab.texts(css(".standing")) == standing
 }

@@ -1,6 +1,7 @@
 // The game that's being played. Nothing here is on the GPU, so it all outlasts losing that.
 import widgets/toasts
 import ../realm/carts { Livery, most_stops }
+import ../realm/chronicle { Rank }
 import ../realm/kingdom { Kingdom }
 import ../realm/market { News }
 import ../realm/places { Place }
@@ -9,16 +10,36 @@ import ../realm/roads { Refusal, Road }
 // No step is longer than this, so a slow screen plays the same game as a quick one.
 const longest_step = 0.1
 
+pub table Speed | title: Str | factor: F64 {
+  paused        | "Pause"    | 0
+  normal        | "Play"     | 1
+  fast          | "Fast"     | 3
+}
+
 pub var realm = Kingdom.opening(1)
+pub var speed = Speed.normal
+
+pub fn set_speed(chosen: Speed) { @speed = chosen }
 
 pub fn advance(seconds: F64) -> List<News> {
+  rank = @realm.chronicle.rank()
   var happened = List<News>(), left = seconds
   while left > 0 {
     happened += @realm.step(F32(min(left, longest_step)))
     left -= longest_step
   }
 
+  if @realm.chronicle.rank() != rank { congratulate(rank, @realm.chronicle.rank()) }
   happened
+}
+
+fn congratulate(before: Rank, now: Rank) {
+  cart = if now.carts > before.carts { " and another cart" } else { "" }
+  toasts.show(
+    "You are now {now.title}, with {now.paving - before.paving} more leagues of paving{cart}.",
+    kind: :success,
+    duration: 9s,
+  )
 }
 
 pub fn build_road(road: Road) {

@@ -32,7 +32,7 @@ task play {
     now = await Window.next_frame()
 
     // A hidden tab gets no frames, so the gap is limited.
-    seconds = min((now - last_frame) / 1000, 0.5)
+    seconds = min((now - last_frame) / 1000, 0.25) * game.speed.factor
     last_frame = now
     happened = game.advance(seconds)
     scene.follow(game.realm, happened, F32(seconds))

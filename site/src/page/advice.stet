@@ -1,0 +1,59 @@
+// What the steward thinks that the player should do next.
+import ../money/coins { penny }
+import ../realm/kingdom { Kingdom }
+import ../realm/places { Place, towns }
+import ../realm/roads { Road }
+
+// No road between neighbors needs more leagues than this.
+const usual_road = 65
+
+pub fn of(kingdom: Kingdom) -> Text {
+  about_fair(kingdom)
+    else about_neglect(kingdom)
+    else about_glut(kingdom)
+    else about_paving(kingdom)
+    else "Trade between towns earns renown, and each customer who gives up costs some."
+}
+
+fn has_cart(kingdom: Kingdom, town: Place) -> Bool {
+  kingdom.carts().any(cart => cart.round.has(town)) and kingdom.roads.connects(:hoard, town)
+}
+
+fn about_fair(kingdom: Kingdom) -> Text? {
+  :announced(town) = kingdom.market.fair.stage else return none
+  "{town.title} is getting ready for a fair, and will need plenty of small change."
+}
+
+fn about_neglect(kingdom: Kingdom) -> Text? {
+  open_markets =
+    towns.filter(town => town.is_great_market() and kingdom.roads.neighbors(town).size > 0)
+  town = try open_markets.first_where(market => not has_cart(kingdom, market))
+  if kingdom.roads.connects(:hoard, town) {
+    "No cart calls at {town.title}. Choose a cart below, and then tap the town."
+  } else {
+    "{town.title} is rich, but its small change is draining away. Drag a road to it from the Hoard."
+  }
+}
+
+fn about_glut(kingdom: Kingdom) -> Text? {
+  if kingdom.market.coins_in(:hoard)[penny] > 60 { return none }
+  town = try towns.first_where(
+    village => kingdom.market.coins_in(village)[penny] > 120 and not has_cart(kingdom, village)
+  )
+  "The Hoard is low on pennies, and {town.title} has heaps. Put it on a round to buy them back."
+}
+
+fn about_paving(kingdom: Kingdom) -> Text? {
+  if kingdom.paving_left() < usual_road { return none }
+  town = try towns.first_where(lonely => kingdom.roads.neighbors(lonely).is_empty())
+  "{town.title} trades with nobody. Drag a road to it from another town."
+}
+
+test "the steward leads a new player through a first road and a first round" {
+  var realm = Kingdom.opening(1)
+  expect of(realm).starts_with("Silkmere is rich")
+  realm.build_road(Road(:hoard, :silkmere))
+  expect of(realm).starts_with("No cart calls at Silkmere")
+  expect realm.toggle_stop(:azure, :silkmere)
+  expect of(realm).starts_with("Trade between towns")
+}

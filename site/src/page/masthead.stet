@@ -1,0 +1,63 @@
+// The bar above the map, and the line of advice below it.
+import icons { Icon }
+import ./advice
+import ./game { Speed }
+import ./hand
+
+view SpeedButton(speed: Speed, children: view()) {
+  <button
+    class="icon"
+    aria-label={speed.title}
+    aria-pressed={game.speed == speed}
+    on.click={game.set_speed(speed)}
+  >
+    children()
+  </button>
+}
+
+pub view Masthead(children: view()) {
+  live renown = game.realm.chronicle.renown
+  live rank = game.realm.chronicle.rank()
+
+  <header class="masthead">
+    <h1 class="wide-only">"The Dragon’s Small Change"</h1>
+    <div class="standing">
+      <b>{@rank.title}</b>
+      if @rank.next() is some(next) {
+        <small>"{@renown} of {next.renown} renown"</small>
+        <progress
+          aria-label="Renown"
+          value={@renown - @rank.renown}
+          max={next.renown - @rank.renown}
+        ></progress>
+      } else {
+        <small>"{@renown} renown"</small>
+      }
+    </div>
+    <div class="paving">
+      <Icon name={icons.route}/>"{game.realm.paving_left()} leagues of paving"
+    </div>
+    <div class="segmented end" role="group" aria-label="Speed">
+      <SpeedButton speed={:paused}><Icon name={icons.pause}/></SpeedButton>
+      <SpeedButton speed={:normal}><Icon name={icons.play}/></SpeedButton>
+      <SpeedButton speed={:fast}><Icon name={icons.fast_forward}/></SpeedButton>
+    </div>
+    children()
+  </header>
+}
+
+pub view Advice() {
+  <p class="advice" role="status">
+    match hand.tool {
+      :round(livery) => {
+        "Tap towns to add or drop the {livery.title} cart’s stops, or drag through them in order."
+        <button class="primary small" on.click={hand.put_down()}>"Done"</button>
+      }
+      :dragon => "Tap the town that the dragon should fly to."
+      :road
+        if hand.leagues_drawn
+          > 0 => "This road takes {hand.leagues_drawn} leagues. Let go over a town to build it."
+      :road => "{advice.of(game.realm)}"
+    }
+  </p>
+}
