@@ -56,3 +56,18 @@ html, body { height: 100%; overflow: hidden; }
   .masthead { gap: 4px 10px; }
   .advice { height: 56px; font-size: 14px; }
 }
+
+.place-card {
+  position: absolute; top: 10px; right: 10px; width: 290px; max-height: calc(100% - 20px); overflow-y: auto;
+  display: grid; gap: 5px; padding: 12px; background: #231912ee; border-radius: 10px;
+}
+.place-card.west { left: 10px; }
+.place-card h2 { display: flex; justify-content: space-between; align-items: baseline; margin: 0; }
+.holding { display: flex; align-items: center; gap: 8px; }
+.holding b { width: 26px; font-size: 11px; line-height: 26px; text-align: center; color: #1a1208; background: var(--hue); border-radius: 50%; }
+.receipt { height: 2lh; }
+.copper { --hue: #f2703a; }
+.bronze { --hue: #3fd6a8; }
+.cobalt { --hue: #6288ff; }
+.silver { --hue: #e8edf5; }
+.gold { --hue: #ffcf2e; }

@@ -252,3 +252,14 @@ test "roads use up paving, trade earns a rank, and a pause stops it" {
   wait(5s)
   expect tab.texts(css(".standing")) == standing
 }
+
+test "a place's card counts its coins, and can take up its roads" {
+  set_time_limit(3m)
+  tab = open_game()
+  tap(tab, :hoard)
+  expect tab.texts(css(".holding span"))
+    == ["260 pennies", "186 bits", "226 groats", "189 marks", "143 crowns"]
+  expect tab.is_visible("23,048 pence")
+  tab.click("Take up the road to Highcrown")
+  expect tab.is_visible("118 leagues of paving") and tab.is_visible("No way to Highcrown")
+}

@@ -67,3 +67,5 @@ pub fn set_round(livery: Livery, towns: [Place]) {
 }
 
 pub fn send_dragon(town: Place) -> Bool { @realm.send_dragon(town) }
+
+pub fn remove_road(a: Place, b: Place) { @realm.remove_road(a, b) }

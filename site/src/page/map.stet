@@ -4,6 +4,7 @@ import gpu
 import graphics
 import extra/gestures
 import ../art/scene { Scene }
+import ./card { PlaceCard }
 import ./game
 import ./hand
 import ./signs { Signs }
@@ -64,6 +65,7 @@ pub view IslandMap() {
       on.keydown={pan_by_key(event)}
     ></canvas>
     if hand.viewport is some(viewport) { <Signs viewport={viewport}/> }
+    if hand.selected is some(place) { <PlaceCard place={place}/> }
     if @has_gpu == false {
       <p class="alert" role="alert">"This page needs a browser with WebGPU."</p>
     }

@@ -1,0 +1,48 @@
+// The card for the place that has been tapped: the coins that it holds, and its latest sales.
+import ../art/metals
+import ../money/coins { Purse }
+import ../realm/market { Sale }
+import ../realm/places { Place }
+import ./game
+import ./hand
+
+fn as_sum(handful: Purse) -> Text {
+  var terms = List<Text>()
+  for coin, count in reverse handful {
+    if count > 0 { terms.push("{count}×{coins.worth(coin)}") }
+  }
+
+  if terms.is_empty() { "none" } else { terms.join(" + ") }
+}
+
+expect as_sum([2, 0, 0, 1, 0]) == "1×30 + 2×1"
+
+fn receipt(sale: Sale) -> Text {
+  goods = if sale.errand.is_selling { "stock" } else { sale.town.goods }
+  "{sale.errand.price} for {goods}: paid {as_sum(sale.payment.paid)}, change {as_sum(sale.payment.change)}"
+}
+
+pub view PlaceCard(place: Place) {
+  live held = game.realm.market.coins_in(place)
+
+  <aside class="place-card" class.west={place.x > 120}>
+    <h2>{place.title}<small>"{coins.value(@held).with_commas()} pence"</small></h2>
+    for coin, count in @held key coin {
+      metal = metals.of(coin)
+      <div class="holding {metal.name}">
+        <b>"{coins.worth(coin)}"</b>
+        <span>{count.with_noun(metal.one, metal.many)}</span>
+        if game.realm.market.is_short_of(place, coin) { <small class="danger">"short"</small> }
+      </div>
+    }
+    for k, sale in game.realm.chronicle.tally(place).latest key k {
+      <small class="receipt">{receipt(sale)}</small>
+    }
+    for neighbor in game.realm.roads.neighbors(place) {
+      <button class="small" on.click={game.remove_road(place, neighbor)}>
+        "Take up the road to {neighbor.title}"
+      </button>
+    }
+    <button class="ghost small" on.click={hand.put_down()}>"Close"</button>
+  </aside>
+}
