@@ -124,7 +124,8 @@ test "gray queues stand in a town that has no change, and not in one that has" {
   set_time_limit(3m)
   tab = open_game()
   look(tab)
-  expect grayness(tab, :silkmere) > 12 and grayness(tab, :barleywick) < 4
+  expect tab.is_visible("6 waiting")
+  expect grayness(tab, :silkmere) >= 6 * 2 and grayness(tab, :barleywick) < 4
 }
 
 fn is_copper(color: TestColor) -> Bool {
