@@ -118,11 +118,15 @@ fn Person.wait_in_line(edit self, errand: Errand, seconds: F32, edit market: Mar
   stall = market.stalls[errand.stall]
   position = stall.queue.find(@purse) else panic("someone who is queueing is in the queue")
   @walker.follow([stall.queue_spot(position)])
-  if @seconds <= 0 {
-    market.news.push(:gave_up(stall.town))
-    @leave_counter(errand, edit market)
-  } else if shading.modulo(@seconds, retry_seconds) < seconds {
+
+  // Change may have come since they last asked, so nobody gives up without asking once more.
+  if @seconds <= 0 or shading.modulo(@seconds, retry_seconds) < seconds {
     @ask(errand, edit market)
+  }
+
+  if @seconds <= 0 and @doing is :queueing(_) {
+    market.news.push(:gave_up(market.stalls[errand.stall].town))
+    @leave_counter(errand, edit market)
   }
 }
 

@@ -27,6 +27,19 @@ fn Scene.run(edit self) -> F32 {
   F32(steps) * 0.1
 }
 
+// Changes the till's groat for pennies from the hoard.
+fn Scene.bring_change(edit self) {
+  pennies = Payment { paid: [0, 0, 1, 0, 0], change: [10, 0, 0, 0, 0] }
+  expect @market.ledger.swap(Parties { buyer: 1, seller: ledger.hoard }, pennies)
+}
+
+// Runs until someone who is queueing has just one step's patience left.
+fn Scene.run_to_last_moment(edit self) {
+  var rng = random.new(1)
+  while @person.seconds > 0.1 { @person.step(0.1, edit @market, @roads, edit rng) }
+  expect @person.doing is :queueing(_)
+}
+
 test "a customer pays, takes the change, and carries the goods away" {
   var scene = Scene([0, 1, 0, 0, 0])
   _ = scene.run()
@@ -49,8 +62,7 @@ test "a rich stall with no change gets a queue, which gives up in the end" {
 test "the queue is served within a second of change arriving" {
   var scene = Scene([0, 0, 1, 0, 0])
   _ = scene.run()
-  pennies = Payment { paid: [0, 0, 1, 0, 0], change: [10, 0, 0, 0, 0] }
-  expect scene.market.ledger.swap(Parties { buyer: 1, seller: ledger.hoard }, pennies)
+  scene.bring_change()
   expect scene.run() < 1
   expect scene.person.has_goods and not scene.person.is_glum
 }
@@ -62,4 +74,25 @@ test "a visitor gets home even if the road has been taken up" {
   scene.roads.remove(:applegarth, :highcrown)
   for _ in 0..2 { _ = scene.run() }
   expect scene.person.doing == :resting and places.place_at(scene.person.walker.at) == :applegarth
+}
+
+test "change that arrives at the last moment still makes the sale" {
+  var scene = Scene([0, 0, 1, 0, 0])
+  _ = scene.run()
+  scene.run_to_last_moment()
+  scene.bring_change()
+  _ = scene.run()
+  expect scene.market.news is [:sold(_, _)]
+  expect scene.person.has_goods and scene.market.queueing_in(:highcrown) == 0
+}
+
+test "a stall that has run out of money, and not of change, costs no renown" {
+  var scene = Scene([0, 0, 1, 0, 0])
+  errand = Errand { customer: 2, home: :highcrown, stall: 0, price: 7, is_selling: true }
+  scene.person.set_out(errand, scene.market, scene.roads)
+  _ = scene.run()
+  scene.run_to_last_moment()
+  expect scene.market.ledger.sell(Parties { buyer: 1, seller: ledger.hoard }, 10) is :sold(_)
+  _ = scene.run()
+  expect scene.market.news.is_empty() and scene.market.queueing_in(:highcrown) == 0
 }

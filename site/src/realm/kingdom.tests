@@ -1,4 +1,5 @@
 import ../money/coins { crown, penny }
+import ../money/payment
 
 // Returns how many customers gave up.
 fn Kingdom.run(edit self, seconds: Int) -> Int {
@@ -83,4 +84,27 @@ test "the dragon brings pennies to a town that has no road from the hoard, and t
   expect not kingdom.send_dragon(:highcrown)
   _ = kingdom.run(10)
   expect kingdom.send_dragon(:highcrown)
+}
+
+test "in a long game, nobody leaves a queue unserved while the two purses could settle" {
+  set_time_limit(3m)
+  var kingdom = Kingdom.opening(each(1..=4)), unserved = 0
+  kingdom.build_road(Road(:hoard, :silkmere))
+  expect kingdom.toggle_stop(:azure, :silkmere)
+  for _ in 0..20 * 60 * 10 {
+    (doings, purses) = (kingdom.folk.map(person => person.doing), copy kingdom.market.ledger.purses)
+    _ = kingdom.step(0.1)
+    for number, person in kingdom.folk {
+      :queueing(errand) = doings[number] else continue
+      till = kingdom.market.stalls[errand.stall].till
+      is_untouched = [till, person.purse].all(k => kingdom.market.ledger.purses[k] == purses[k])
+      if person.doing is :queueing(_) or not is_untouched { continue }
+
+      (buyer, seller) = if errand.is_selling { (till, person.purse) } else { (person.purse, till) }
+      expect payment.work_out(purses[buyer], purses[seller], errand.price) is none
+      unserved += 1
+    }
+  }
+
+  expect unserved > 100
 }
