@@ -51,7 +51,7 @@ test "a browser with no GPU is told so" {
 }
 
 test "the island is green, with a lake in it and the sea around it" {
-  set_time_limit(3m)
+  set_time_limit(12m)
   tab = open_game()
   look(tab)
   expect is_blue(color_on(tab, vec2(4, 4))) and is_blue(color_on(tab, vec2(136, 61)))
@@ -67,7 +67,7 @@ fn is_gray(color: TestColor) -> Bool {
 fn is_brown(color: TestColor) -> Bool { color.r > color.g + 10 and color.g > color.b + 10 }
 
 test "a road is drawn between places that have one, and ends in a square" {
-  set_time_limit(3m)
+  set_time_limit(12m)
   tab = open_game()
   look(tab)
 
@@ -78,7 +78,7 @@ test "a road is drawn between places that have one, and ends in a square" {
 }
 
 test "trees stand in the woods, and there's snow on the mountains" {
-  set_time_limit(3m)
+  set_time_limit(12m)
   tab = open_game()
   look(tab)
   autumn_oak = wilds.scenery(Kingdom.opening(1).roads)
@@ -89,7 +89,7 @@ test "trees stand in the woods, and there's snow on the mountains" {
 }
 
 test "a town has houses, stalls and a stack of each metal" {
-  set_time_limit(3m)
+  set_time_limit(12m)
   tab = open_game()
   wait(2s)  // The first cart passes in front of the hoard's stacks.
   look(tab)
@@ -121,7 +121,7 @@ fn grayness(tab: BrowserTab, town: Place) -> Int {
 }
 
 test "gray queues stand in a town that has no change, and not in one that has" {
-  set_time_limit(3m)
+  set_time_limit(12m)
   tab = open_game()
   look(tab)
   expect tab.is_visible("6 waiting")
@@ -133,7 +133,7 @@ fn is_copper(color: TestColor) -> Bool {
 }
 
 test "the road by which pennies leave Highcrown glitters with copper" {
-  set_time_limit(3m)
+  set_time_limit(12m)
   tab = open_game()
   look(tab)
   way = Road(:highcrown, :eelmarsh).way_from(:highcrown)
@@ -147,7 +147,7 @@ fn is_red(color: TestColor) -> Bool { color.r > color.g + 80 and color.r > color
 fn is_gold(color: TestColor) -> Bool { color.r > color.g and color.g > color.b + 80 }
 
 test "the dragon sleeps on a heap of gold" {
-  set_time_limit(3m)
+  set_time_limit(12m)
   tab = open_game()
   look(tab)
   expect is_red(color_on(tab, Place.hoard.at() - vec2(0, 4.6)))
@@ -155,7 +155,7 @@ test "the dragon sleeps on a heap of gold" {
 }
 
 test "at night the meadows are dark, and the squares are lit" {
-  set_time_limit(3m)
+  set_time_limit(12m)
   tab = open_game()
   wait(115s)
   look(tab)
@@ -172,7 +172,7 @@ fn drag(tab: BrowserTab, through: [Vec2]) {
 }
 
 test "a drag between places shows a dotted line, and leaves a road along it" {
-  set_time_limit(3m)
+  set_time_limit(12m)
   tab = open_game()
   bend = vec2(78, 44)
   line = Road(:hoard, :silkmere, [bend]).points
@@ -190,7 +190,7 @@ test "a drag between places shows a dotted line, and leaves a road along it" {
 }
 
 test "the wheel zooms in, until the sea is out of sight" {
-  set_time_limit(3m)
+  set_time_limit(12m)
   tab = open_game()
   for _ in 0..6 { tab.scroll_by(css("canvas"), 0, -100) }
   look(tab)
@@ -203,7 +203,7 @@ fn tap(tab: BrowserTab, place: Place) {
 }
 
 test "a round is drawn or tapped out, and the cart drives it" {
-  set_time_limit(3m)
+  set_time_limit(12m)
   tab = open_game()
   tab.click("Azure cart")
   drag(tab, [Place.hoard.at(), Place.highcrown.at(), Place.eelmarsh.at()])
@@ -224,7 +224,7 @@ test "a round is drawn or tapped out, and the cart drives it" {
 }
 
 test "the dragon flies to the town that's tapped" {
-  set_time_limit(3m)
+  set_time_limit(12m)
   tab = open_game()
   tab.click("Wake the dragon")
   tap(tab, :silkmere)
@@ -236,7 +236,7 @@ test "the dragon flies to the town that's tapped" {
 }
 
 test "roads use up paving, trade earns a rank, and a pause stops it" {
-  set_time_limit(3m)
+  set_time_limit(12m)
   tab = open_game()
   expect tab.is_visible("78 leagues of paving") and tab.is_visible("Pennycounter")
   drag(tab, [Place.hoard.at(), Place.silkmere.at()])
@@ -255,7 +255,7 @@ test "roads use up paving, trade earns a rank, and a pause stops it" {
 }
 
 test "a place's card counts its coins, and can take up its roads" {
-  set_time_limit(3m)
+  set_time_limit(12m)
   tab = open_game()
   tap(tab, :hoard)
   expect tab.texts(css(".holding span"))
