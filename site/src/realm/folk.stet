@@ -23,8 +23,9 @@ const hard_up = 40
 
 pub type Doing = resting | going(Errand) | queueing(Errand) | lingering | returning
 
-// `seconds` is how long is left of resting, queueing or lingering. `way_home` is kept from the
-// start, so that nobody is stranded if their road is taken up.
+// `seconds` is how long is left of resting, queueing or lingering, and someone in a queue asks
+// again as it nears `retry_at`. `way_home` is kept from the start, so that nobody is stranded if
+// their road is taken up.
 pub type Person {
   pub readonly purse: Size,
   pub readonly home: Place,
@@ -33,6 +34,7 @@ pub type Person {
   pub readonly has_goods: Bool = false,
   pub readonly is_glum: Bool = false,
   seconds: F32,
+  retry_at: F32 = 0,
   way_home: List<Vec2> = [],
 }
 
@@ -110,6 +112,7 @@ fn Person.ask(edit self, errand: Errand, edit market: Market) {
     :no_change => if @doing is :going(_) {
       market.stalls[errand.stall].queue.push(@purse)
       (@doing, @seconds, @is_glum) = (:queueing(errand), patience, true)
+      @retry_at = patience - retry_seconds
     }
   }
 }
@@ -120,7 +123,8 @@ fn Person.wait_in_line(edit self, errand: Errand, seconds: F32, edit market: Mar
   @walker.follow([stall.queue_spot(position)])
 
   // Change may have come since they last asked, so nobody gives up without asking once more.
-  if @seconds <= 0 or shading.modulo(@seconds, retry_seconds) < seconds {
+  if @seconds - seconds < @retry_at or @seconds <= 0 {
+    @retry_at -= retry_seconds
     @ask(errand, edit market)
   }
 

@@ -96,3 +96,26 @@ test "a stall that has run out of money, and not of change, costs no renown" {
   _ = scene.run()
   expect scene.market.news.is_empty() and scene.market.queueing_in(:highcrown) == 0
 }
+
+type Milliseconds = Int where 1 <= it <= 100
+type Rhythm = List<Milliseconds> where 1 <= it.size <= 4
+
+// How many seconds a queue takes to be served once change has come, if steps have these lengths.
+fn seconds_to_serve(rhythm: [Milliseconds]) -> F32 {
+  var scene = Scene([0, 0, 1, 0, 0]), rng = random.new(1), waited: F32 = 0
+  _ = scene.run()
+  scene.bring_change()
+  loop {
+    for length in rhythm {
+      scene.person.step(F32(length) / 1000, edit scene.market, scene.roads, edit rng)
+      waited += F32(length) / 1000
+      if scene.person.doing is not :queueing(_) { return waited }
+    }
+  }
+}
+
+test "uneven frames don't keep a queue waiting for longer" (rhythm: Rhythm) {
+  expect seconds_to_serve(rhythm) < 1
+}
+
+test "nor does a fast game on a slow screen" { expect seconds_to_serve([100, each(1..=100)]) < 1 }
