@@ -20,6 +20,7 @@ const sales_remembered = 3
 pub data Tally { sold: Int = 0, lost: Int = 0, latest: List<Sale> = [] }
 
 pub type Chronicle { pub readonly renown: Int = 0, tallies: List<Tally> }
+  claim @renown >= 0
 
 pub fn Chronicle.new() -> Chronicle { Chronicle { tallies: Place.all.map(_ => Tally {}) } }
 
@@ -31,6 +32,9 @@ pub fn Chronicle.rank(self) -> Rank {
 
 // Only trade between towns earns renown. A lost sale costs some, but never costs a rank.
 pub fn Chronicle.note(edit self, news: News) {
+  claim @rank().paving >= (old self).rank().paving and @rank().carts >= (old self).rank().carts
+  claim @renown >= old @renown or news is :gave_up(_)
+
   match news {
     :sold(sale, _) => {
       edit tally = @tallies[Int(sale.town)]

@@ -23,6 +23,8 @@ pub type Kingdom {
   fleet: List<Cart>,
   rng: Rng,
 }
+  // The roads never take more paving than the player has earned.
+  claim @roads.paved() <= @chronicle.rank().paving
 
 // A kingdom with no roads, in which every till has the coins that it likes.
 pub fn Kingdom.new(seed: Int) -> Kingdom {
@@ -64,6 +66,8 @@ pub fn Kingdom.opening(seed: Int) -> Kingdom {
 
 // Moves everything on, and returns what happened.
 pub fn Kingdom.step(edit self, seconds: F32) -> List<News> {
+  claim identical(@roads, old @roads)
+
   @time += seconds
   @market.fair.step(seconds, @roads, edit @rng)
   for edit person in @folk { person.step(seconds, edit @market, @roads, edit @rng) }
@@ -82,7 +86,11 @@ pub fn Kingdom.step(edit self, seconds: F32) -> List<News> {
 // The carts that the player has earned so far.
 pub fn Kingdom.carts(self) -> [Cart] { @fleet[..@chronicle.rank().carts] }
 
-pub fn Kingdom.paving_left(self) -> Int { @chronicle.rank().paving - @roads.leagues() }
+pub fn Kingdom.paving_left(self) -> Int {
+  claim result >= 0 and result + @roads.paved() == @chronicle.rank().paving
+
+  @chronicle.rank().paving - @roads.leagues()
+}
 
 pub fn Kingdom.build_road(edit self, road: Road) { @roads.build(road, @chronicle.rank().paving) }
 

@@ -3,7 +3,7 @@ import shading { Vec2 }
 import ./path
 import ./places { Place }
 
-pub data Road { from: Place, to: Place, points: List<Vec2>, leagues: Int }
+pub data Road { from: Place, to: Place, points: List<Vec2>, leagues: Size }
 
 // A road that follows the sketch, or finds its own way if that's empty.
 pub fn Road.new(from: Place, to: Place, sketch: [Vec2] = []) -> Road {
@@ -25,10 +25,27 @@ pub fn Road.way_from(self, start: Place) -> List<Vec2> {
 pub type Refusal = same_place | already_joined | too_long(leagues_short: Int)
 
 pub type Roads { pub readonly all: List<Road> = [] }
+  // Every road leads somewhere else, and no two join the same places.
+  claim every road in @all { road.from != road.to }
+  claim every later in 0..@all.size {
+    every earlier in 0..later { not joins(@all[earlier], @all[later].from, @all[later].to) }
+  }
+
+spec fn joins(road: Road, a: Place, b: Place) -> Bool {
+  (road.from == a and road.to == b) or (road.from == b and road.to == a)
+}
+
+// The claims add up the roads for themselves, so that a slip in `leagues` can't hide in both
+// places.
+pub spec fn Roads.paved(self) -> Int { @all.sum(road => Int(road.leagues)) }
 
 pub fn Roads.new() -> Roads { Roads {} }
 
-pub fn Roads.leagues(self) -> Int { @all.sum(road => road.leagues) }
+pub fn Roads.leagues(self) -> Int {
+  claim result == @paved()
+
+  @all.sum(road => Int(road.leagues))
+}
 
 pub fn Roads.between(self, a: Place, b: Place) -> read Road? {
   @all.first_where(road => road.other_end(a) == b)
@@ -44,6 +61,11 @@ pub fn Roads.passes_near(self, at: Vec2, distance: F32) -> Bool {
 
 // `paving` is the most leagues that all the roads together may have.
 pub fn Roads.build(edit self, road: Road, paving: Int) {
+  spec is_new = every other in old @all { not joins(other, road.from, road.to) }
+  claim succeeds
+    == (road.from != road.to and is_new and (old self).paved() + road.leagues <= paving)
+  claim if fails { identical(self, old self) } else { identical(@all, old @all + [road]) }
+
   if road.from == road.to { fail Refusal.same_place }
   if @between(road.from, road.to) is not none { fail Refusal.already_joined }
   short = @leagues() + road.leagues - paving
@@ -51,7 +73,12 @@ pub fn Roads.build(edit self, road: Road, paving: Int) {
   @all.push(road)
 }
 
-pub fn Roads.remove(edit self, a: Place, b: Place) { @all.retain(road => road.other_end(a) != b) }
+pub fn Roads.remove(edit self, a: Place, b: Place) {
+  claim identical(@all, (old @all).filter(road => not joins(road, a, b)))
+  claim @paved() <= (old self).paved()
+
+  @all.retain(road => road.other_end(a) != b)
+}
 
 // The first place on the shortest way to `goal`. It's none if there's no way, or no need to move.
 pub fn Roads.next_toward(self, start: Place, goal: Place) -> Place? {

@@ -31,3 +31,9 @@ test "a road can be walked from either end" {
   start = each(Place.hoard, Place.highcrown)
   expect start.reach(Road(:hoard, :highcrown).way_from(start)[0]) < 1.3
 }
+
+test "a road costs the length of its line, so a detour costs more" {
+  // The Hoard is 40 leagues from Highcrown, and 50 from it by way of this point.
+  expect Road(:hoard, :highcrown, [vec2(101, 47)]).leagues == 40
+  expect 47 <= Road(:hoard, :highcrown, [vec2(116, 47)]).leagues <= 50
+}
