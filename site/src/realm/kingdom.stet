@@ -25,6 +25,13 @@ pub type Kingdom {
 }
   // The roads never take more paving than the player has earned.
   claim @roads.paved() <= @chronicle.rank().paving
+  // Each purse has just one owner: the hoard, a stall, a person, a cart or the dragon, in that
+  // order.
+  claim every k, stall in @market.stalls { stall.till == 1 + k }
+  claim every k, person in @folk { person.purse == 1 + @market.stalls.size + k }
+  claim every k, cart in @fleet { cart.purse == 1 + @market.stalls.size + @folk.size + k }
+  claim @dragon.purse == 1 + @market.stalls.size + @folk.size + @fleet.size
+  claim @market.ledger.purses.size == @dragon.purse + 1
 
 // A kingdom with no roads, in which every till has the coins that it likes.
 pub fn Kingdom.new(seed: Int) -> Kingdom {
