@@ -37,12 +37,7 @@ pub fn Ledger.sell(edit self, parties: Parties, price: Int) -> Outcome {
   spec buyer = old @purses[parties.buyer]
   spec seller = old @purses[parties.seller]
 
-  // The payment minus its change is the price, and both purses change by exactly that.
-  claim if result is :sold(made) {
-    settles(made, buyer, seller, price)
-      and pence(@purses[parties.buyer]) == pence(buyer) - price
-      and pence(@purses[parties.seller]) == pence(seller) + price
-  }
+  claim if result is :sold(made) { @has_settled(old self, parties, made, price) }
 
   // A sale only fails if no combination of the two purses works, and then nobody loses a coin.
   claim if result is not :sold(_) {
@@ -62,7 +57,7 @@ pub fn Ledger.sell(edit self, parties: Parties, price: Int) -> Outcome {
 pub fn Ledger.swap(edit self, parties: Parties, deal: Payment) -> Bool {
   require parties.buyer < @purses.size and parties.seller < @purses.size
   claim result == settles(deal, old @purses[parties.buyer], old @purses[parties.seller], 0)
-  claim result or identical(self, old self)
+  claim if result { @has_settled(old self, parties, deal, 0) } else { identical(self, old self) }
   claim @has_same_wealth(old self)
   claim spares_bystanders(old @purses, @purses, parties)
 
@@ -74,6 +69,27 @@ pub fn Ledger.swap(edit self, parties: Parties, deal: Payment) -> Bool {
 
   @hand_over(parties, deal)
   true
+}
+
+// The payment minus its change is the price, and both purses have changed by exactly that. Its
+// coins have crossed the counter, and no others have moved.
+pub spec fn Ledger.has_settled(
+  self,
+  before: Ledger,
+  parties: Parties,
+  made: Payment,
+  price: Int,
+) -> Bool {
+  if max(parties.buyer, parties.seller) >= before.purses.size { return false }
+  (buyer, seller) = (before.purses[parties.buyer], before.purses[parties.seller])
+  settles(made, buyer, seller, price)
+    and spares_bystanders(before.purses, @purses, parties)
+    and pence(@purses[parties.buyer]) == pence(buyer) - price
+    and pence(@purses[parties.seller]) == pence(seller) + price
+    and every coin in 0..size_count {
+      @purses[parties.buyer][coin] == buyer[coin] - made.paid[coin] + made.change[coin]
+        and @purses[parties.seller][coin] == seller[coin] + made.paid[coin] - made.change[coin]
+    }
 }
 
 pub spec fn Ledger.has_same_wealth(self, before: Ledger) -> Bool {

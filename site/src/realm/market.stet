@@ -3,7 +3,7 @@ import shading { Vec2, vec2 }
 import ../money/coins { Coin, Purse }
 import ../money/exchange
 import ../money/ledger { Ledger, Outcome, Parties }
-import ../money/payment { Payment }
+import ../money/payment { Payment, pence, settles }
 import ./fairs { Fair }
 import ./places { Place }
 
@@ -87,6 +87,20 @@ pub fn Market.queueing_in(self, town: Place) -> Int {
 }
 
 pub fn Market.try_sale(edit self, errand: Errand, customer_at: Vec2) -> Outcome {
+  claim (result is :sold(_)) == (old self).can_settle(errand)
+  claim (result is :no_change) == (old self).lacks_change_for(errand)
+  claim if result is :sold(made) {
+    @has_sold(old self, errand, made)
+      and identical(
+        @news,
+        old @news + [
+          News.sold(Sale { town: @stalls[errand.stall].town, errand, payment: made }, customer_at),
+        ],
+      )
+  } else {
+    identical(self, old self)
+  }
+
   (till, town) = (@stalls[errand.stall].till, @stalls[errand.stall].town)
   (buyer, seller) = if errand.is_selling {
     (till, errand.customer)
@@ -100,6 +114,37 @@ pub fn Market.try_sale(edit self, errand: Errand, customer_at: Vec2) -> Outcome 
   }
 
   outcome
+}
+
+// Who should pay whom. It's none if the errand doesn't name two purses of this market.
+spec fn Market.parties_to(self, errand: Errand) -> Parties? {
+  till = (try @stalls.get(errand.stall)).till
+  if till == errand.customer or max(till, errand.customer) >= @ledger.purses.size { return none }
+  if errand.is_selling {
+    Parties { buyer: till, seller: errand.customer }
+  } else {
+    Parties { buyer: errand.customer, seller: till }
+  }
+}
+
+// Some combination of the customer's purse and the stall's till makes the price.
+pub spec fn Market.can_settle(self, errand: Errand) -> Bool {
+  @parties_to(errand) is some(parties) and any way: Payment {
+    settles(way, @ledger.purses[parties.buyer], @ledger.purses[parties.seller], errand.price)
+  }
+}
+
+// The buyer has enough, and yet no combination works.
+pub spec fn Market.lacks_change_for(self, errand: Errand) -> Bool {
+  @parties_to(errand) is some(parties)
+    and pence(@ledger.purses[parties.buyer]) >= errand.price
+    and not @can_settle(errand)
+}
+
+// The errand's whole price has been paid, between its customer and its stall.
+pub spec fn Market.has_sold(self, before: Market, errand: Errand, made: Payment) -> Bool {
+  before.parties_to(errand) is some(parties)
+    and @ledger.has_settled(before.ledger, parties, made, errand.price)
 }
 
 // Someone swaps their loose change for larger coins at a stall, which keeps their purse small.
