@@ -2,7 +2,7 @@
 import random { Rng }
 import shading { Vec2, vec2 }
 import ../money/coins { Purse }
-import ./market { Errand, Market }
+import ./market { Errand, Market, News }
 import ./path { Walker }
 import ./places { Place }
 import ./roads { Roads }
@@ -37,6 +37,15 @@ pub type Person {
   retry_at: F32 = 0,
   way_home: List<Vec2> = [],
 }
+  // Nobody shops with another's purse, or earns renown for another town.
+  claim if errand_of(@doing) is some(errand) { errand.customer == @purse and errand.home == @home }
+
+spec fn errand_of(doing: Doing) -> Errand? {
+  match doing {
+    :going(errand) | :queueing(errand) => errand
+    else => none
+  }
+}
 
 // Makes every town's people, and adds their purses to those that the ledger will open with.
 pub fn settle(edit shares: List<Purse>) -> List<Person> {
@@ -58,6 +67,26 @@ pub fn Person.new(purse: Size, home: Place) -> Person {
 }
 
 pub fn Person.step(edit self, seconds: F32, edit market: Market, roads: Roads, edit rng: Rng) {
+  spec before = old market
+  spec was = old @doing
+
+  // An errand keeps its stall and its price until it's over.
+  claim if errand_of(was) is some(errand) and errand_of(@doing) is not none {
+    errand_of(@doing) == errand
+  }
+
+  // Nobody joins a queue unless change is what's lacking.
+  claim if @doing is :queueing(errand) and was is not :queueing(_) {
+    before.lacks_change_for(errand)
+  }
+
+  // Money only changes hands, and news is only made, as an errand ends.
+  claim if errand_of(was) is some(errand) and errand_of(@doing) is none {
+    market.has_concluded(before, errand)
+  } else {
+    market.ledger.has_same_wealth(before.ledger) and identical(market.news, before.news)
+  }
+
   @walker.advance(seconds * pace * (0.85 + shading.random(@purse * 3) * 0.3))
   @seconds -= seconds
   match @doing {
@@ -91,6 +120,8 @@ fn Person.choose_errand(self, market: Market, roads: Roads, edit rng: Rng) -> Er
 }
 
 fn Person.set_out(edit self, errand: Errand, market: Market, roads: Roads) {
+  proved require errand.customer == @purse and errand.home == @home
+
   stall = market.stalls[errand.stall]
 
   // Everyone keeps to their own side of the road, and of the counter.
@@ -103,6 +134,8 @@ fn Person.set_out(edit self, errand: Errand, market: Market, roads: Roads) {
 }
 
 fn Person.ask(edit self, errand: Errand, edit market: Market) {
+  proved require errand_of(@doing) == errand
+
   match market.try_sale(errand, @walker.at) {
     :sold(_) => {
       (@has_goods, @is_glum) = (not errand.is_selling, false)
@@ -118,6 +151,8 @@ fn Person.ask(edit self, errand: Errand, edit market: Market) {
 }
 
 fn Person.wait_in_line(edit self, errand: Errand, seconds: F32, edit market: Market) {
+  proved require @doing == :queueing(errand)
+
   stall = market.stalls[errand.stall]
   position = stall.queue.find(@purse) else panic("someone who is queueing is in the queue")
   @walker.follow([stall.queue_spot(position)])

@@ -147,6 +147,29 @@ pub spec fn Market.has_sold(self, before: Market, errand: Errand, made: Payment)
     and @ledger.has_settled(before.ledger, parties, made, errand.price)
 }
 
+// An errand ends in its sale if any combination works. Otherwise no coin moves, and it only counts
+// as giving up if change was what's lacking.
+pub spec fn Market.has_concluded(self, before: Market, errand: Errand) -> Bool {
+  if before.can_settle(errand) {
+    @news.last() is some(:sold(sale, _))
+      and identical(@news[..@news.size - 1], before.news)
+      and sale.errand == errand
+      and before.stalls.get(errand.stall)?.town == sale.town
+      and @has_sold(before, errand, sale.payment)
+  } else {
+    town = before.stalls.get(errand.stall)?.town else return false
+    identical(@ledger, before.ledger)
+      and identical(
+        @news,
+        if before.lacks_change_for(errand) {
+          before.news + [News.gave_up(town)]
+        } else {
+          before.news
+        },
+      )
+  }
+}
+
 // Someone swaps their loose change for larger coins at a stall, which keeps their purse small.
 pub fn Market.tidy_purse(edit self, purse: Size, stall: Size) {
   parties = Parties { buyer: @stalls[stall].till, seller: purse }
