@@ -41,6 +41,11 @@ pub fn Fair.prices_in(self, town: Place) -> [Int; 4] {
   if @stage == :open(town) { fair_prices } else { places.prices(town) }
 }
 
+// A town asks the fair's prices while its own fair is open, and its everyday ones otherwise.
+pub spec fn Fair.is_asking(self, town: Place, price: Int) -> Bool {
+  if @stage is :open(host) and host == town { fair_prices.has(price) } else { places.prices(town).has(price) }
+}
+
 test "a fair is announced for a town that has a road, draws crowds there, and ends" {
   var network = Roads(), fair = Fair(), rng = random.new(1)
   network.build(roads.Road(:hoard, :ewesdale), 999)

@@ -2,6 +2,7 @@
 import random { Rng }
 import shading { Vec2, vec2 }
 import ../money/coins { Purse }
+import ../money/payment { pence }
 import ./market { Errand, Market, News }
 import ./path { Walker }
 import ./places { Place }
@@ -69,6 +70,12 @@ pub fn Person.new(purse: Size, home: Place) -> Person {
 pub fn Person.step(edit self, seconds: F32, edit market: Market, roads: Roads, edit rng: Rng) {
   spec before = old market
   spec was = old @doing
+
+  // Someone who sets out to buy can afford it, and it's at a price that the stall's town is asking.
+  claim if errand_of(was) is none and errand_of(@doing) is some(errand) and not errand.is_selling {
+    errand.price <= pence(before.ledger.purses[@purse])
+      and before.fair.is_asking(before.stalls[errand.stall].town, errand.price)
+  }
 
   // An errand keeps its stall and its price until it's over.
   claim if errand_of(was) is some(errand) and errand_of(@doing) is not none {

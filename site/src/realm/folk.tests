@@ -1,5 +1,6 @@
 import ../money/ledger { Ledger, Parties }
 import ../money/payment { Payment }
+import ./fairs { Fair }
 import ./market { News, Stall }
 import ./roads { Road }
 
@@ -119,3 +120,52 @@ test "uneven frames don't keep a queue waiting for longer" (rhythm: Rhythm) {
 }
 
 test "nor does a fast game on a slow screen" { expect seconds_to_serve([100, each(1..=100)]) < 1 }
+
+// The errands that someone from Eelmarsh chooses in 400 tries. Its only road leads to Highcrown.
+fn choices(purse: Purse, fair: Fair = Fair()) -> List<Errand> {
+  var shares: List<Purse> = [purse], network = Roads(), rng = random.new(1)
+  stalls = market.open_stalls(edit shares)
+  towns = Market { ledger: Ledger(shares), stalls, fair }
+  network.build(Road(:eelmarsh, :highcrown), 999) catch _ { panic("there's paving to spare") }
+  List.filled_by(400, _ => Person(1, :eelmarsh).choose_errand(towns, network, edit rng))
+}
+
+// Each price that these errands have at a town's stalls, from the lowest up.
+fn prices_at(town: Place, errands: [Errand]) -> List<Int> {
+  there = errands.filter(errand => places.towns[errand.stall / market.stalls_per_town] == town)
+  Set.of(there.map(errand => errand.price)).keys().sorted()
+}
+
+test "a shopper buys what they can afford, at home or one road away" {
+  errands = choices([0, 0, 1, 1, 0])
+  expect errands.all(errand => not errand.is_selling)
+  expect prices_at(:highcrown, errands) == [19, 28, 29]
+  expect prices_at(:eelmarsh, errands) == [1, 2, 5, 12]
+  expect places.towns.count(town => not prices_at(town, errands).is_empty()) == 2
+}
+
+test "someone who has less than 40 pence goes to sell produce" {
+  errands = choices([0, 3, 0, 1, 0])
+  expect errands.all(errand => errand.is_selling)
+  expect prices_at(:highcrown, errands) == List.filled_by(11, k => 100 + k * 10)
+}
+
+test "every town sells something to the poorest shopper" {
+  expect places.prices(each(places.towns)).any(price => price <= hard_up)
+}
+
+test "a fair's customers pay its prices, once it's open, and only in its town" {
+  var fair = Fair(), network = Roads(), rng = random.new(1)
+  network.build(Road(:hoard, :highcrown), 999)
+  fair.step(50, network, edit rng)
+  expect fair.stage == :announced(:highcrown)
+  expect prices_at(:highcrown, choices([0, 0, 0, 0, 1], fair: fair)) == [19, 28, 29, 98]
+
+  fair.step(25, network, edit rng)
+  errands = choices([0, 0, 0, 0, 1], fair: fair)
+  expect prices_at(:highcrown, errands) == [9, 27, 29, 96]
+  expect prices_at(:eelmarsh, errands) == [1, 2, 5, 12]
+
+  // Ten in eleven go to the fair, where two in three would go on another day.
+  expect errands.count(errand => not [1, 2, 5, 12].has(errand.price)) > 340
+}
