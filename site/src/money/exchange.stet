@@ -10,12 +10,18 @@ const handful: Purse = [9, 6, 5, 4, 4]
 // The buyer buys rolls of the coins that it lacks, smallest first, until it has what's `wanted`.
 // The seller won't go below what's `kept`. Returns the swaps that were made.
 pub fn top_up(edit book: Ledger, parties: Parties, wanted: Purse, kept: Purse) -> List<Payment> {
+  require parties.buyer < book.purses.size and parties.seller < book.purses.size
+
   // Nobody is a penny richer or poorer for it.
   claim book.has_same_wealth(old book)
+  claim ledger.spares_bystanders(old book.purses, book.purses, parties)
+  claim has_kept(old book.purses, book.purses, parties.seller, kept)
 
   var swaps = List<Payment>()
   for coin in 0..size_count {
     invariant book.has_same_wealth(old book)
+    invariant ledger.spares_bystanders(old book.purses, book.purses, parties)
+    invariant has_kept(old book.purses, book.purses, parties.seller, kept)
 
     on_offer = beyond(book.purses[parties.seller], kept)
     deal = propose(coin, book.purses[parties.buyer], wanted, on_offer) else continue
@@ -25,8 +31,18 @@ pub fn top_up(edit book: Ledger, parties: Parties, wanted: Purse, kept: Purse) -
   swaps
 }
 
+// This purse has given up no coin that it needed to make up `kept`.
+spec fn has_kept(before: [Purse], after: [Purse], number: Size, kept: Purse) -> Bool {
+  number < min(before.size, after.size)
+    and every coin in 0..size_count { after[number][coin] >= min(before[number][coin], kept[coin]) }
+}
+
 // A deal for the longest roll of one coin that the buyer lacks and can pay for.
 fn propose(coin: Coin, buyer: Purse, wanted: Purse, on_offer: Purse) -> Payment? {
+  claim if result is some(deal) {
+    every other in 0..size_count { deal.change[other] - deal.paid[other] <= on_offer[other] }
+  }
+
   // Small coins matter most, so any larger one may be spent on them.
   surplus = beyond(buyer, wanted)
   funds = counter(purse_by(other => if other > coin { buyer[other] } else { surplus[other] }), coin)

@@ -97,7 +97,7 @@ pub spec fn Ledger.has_same_wealth(self, before: Ledger) -> Bool {
     and every number in 0..@purses.size { pence(@purses[number]) == pence(before.purses[number]) }
 }
 
-spec fn spares_bystanders(before: [Purse], after: [Purse], parties: Parties) -> Bool {
+pub spec fn spares_bystanders(before: [Purse], after: [Purse], parties: Parties) -> Bool {
   after.size == before.size and every other in 0..before.size {
     other == parties.buyer or other == parties.seller or after[other] == before[other]
   }

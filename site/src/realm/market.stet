@@ -185,6 +185,13 @@ pub fn Market.change_money(edit self, changer: Changer, place: Place) {
   // However the coins are shuffled, every purse in the kingdom is worth what it was.
   claim @ledger.has_same_wealth(old @ledger)
 
+  // Only the changer and that place's own purses take part.
+  claim every number, purse in old @ledger.purses {
+    number == changer.purse
+      or (old self).is_kept_at(place, number)
+      or @ledger.purses[number] == purse
+  }
+
   if place == :hoard { @collect(changer, ledger.hoard, coins.empty, place.at()) }
   stalls = @stalls.filter(stall => stall.town == place)
   for stall in stalls {
@@ -198,6 +205,11 @@ pub fn Market.change_money(edit self, changer: Changer, place: Place) {
 
     @collect(changer, stall.till, float, stall.at())
   }
+}
+
+spec fn Market.is_kept_at(self, place: Place, purse: Int) -> Bool {
+  (place == :hoard and purse == ledger.hoard)
+    or any stall in @stalls { stall.town == place and stall.till == purse }
 }
 
 fn Market.deliver(edit self, changer: Changer, stall: Stall) {

@@ -19,3 +19,58 @@ test "a stall pays the whole price for produce" {
     == :sold(Payment { paid: [0, 0, 0, 0, 2], change: [0, 0, 1, 2, 0] })
   expect market.ledger.purses[1] == [0, 0, 1, 2, 0] and market.ledger.purses[2] == [0, 0, 1, 0, 2]
 }
+
+const changer = Changer { purse: 2, load: [40, 20, 10, 5, 0], at: vec2(5, 6) }
+
+test "a changer brings a till up to its float" {
+  var market = one_stall([0, 0, 6, 3, 4], [60, 40, 30, 20, 0])
+  market.change_money(changer, :silkmere)
+  for coin, count in [12, 8, 6, 3] { expect market.ledger.purses[1][coin] >= count }
+  expect market.ledger.value_of(1) == 550
+}
+
+test "a till that has just its float is left alone" {
+  var market = one_stall([12, 8, 6, 3, 4], each([60, 40, 30, 20, 0], [0, 0, 0, 0, 9]))
+  market.change_money(changer, :silkmere)
+  expect market.ledger.purses[1] == [12, 8, 6, 3, 4] and market.news.is_empty()
+}
+
+test "a changer takes the pennies that a till has beyond its float" {
+  var market = one_stall([32, 8, 6, 3, 0], [0, 20, 12, 5, 0])
+  market.change_money(changer, :silkmere)
+  expect market.ledger.purses[1] == [12, 8, 8, 3, 0]
+    and market.ledger.purses[2] == [20, 20, 10, 5, 0]
+  expect market.news
+    == [News.swapped(changer.at, market.stalls[0].at(), [0, 0, 2, 0, 0], [20, 0, 0, 0, 0])]
+}
+
+test "a changer takes no more than its load" {
+  var market = one_stall([99, 8, 6, 3, 0], [10, 20, 10, 6, 0])
+  market.change_money(changer, :silkmere)
+  expect market.ledger.purses[1] == [69, 8, 6, 4, 0] and market.ledger.purses[2] == changer.load
+}
+
+test "a changer fills up at the hoard, and leaves the towns alone" {
+  var market = one_stall([0, 0, 0, 0, 4], [0, 0, 0, 0, 9])
+  market.change_money(changer, :hoard)
+  for coin in 0..coins.size_count { expect market.ledger.purses[2][coin] >= changer.load[coin] }
+  expect market.ledger.purses[1] == [0, 0, 0, 0, 4]
+}
+
+test "someone's loose pennies go to a till, unless it's full" {
+  (pennies, left) = each((12, 0), (140, 10), (150, 20))
+  var market = one_stall([pennies, 0, 20, 8, 0], [20, 0, 0, 0, 0])
+  market.tidy_purse(2, 0)
+  expect market.ledger.purses[2] == [left, 0, (20 - left) / 10, 0, 0]
+}
+
+type Few = Int where 0 <= it <= 30
+
+test "a changer never leaves a till with fewer pennies, short of its float" (
+  a: [Few; 5],
+  b: [Few; 5],
+) {
+  var market = one_stall(coins.purse_by(coin => a[coin]), coins.purse_by(coin => b[coin]))
+  market.change_money(changer, :silkmere)
+  expect market.ledger.purses[1][coins.penny] >= min(a[coins.penny], 12)
+}
