@@ -76,6 +76,8 @@ pub fn Cart.status(self, roads: Roads) -> Status {
 }
 
 pub fn Cart.step(edit self, seconds: F32, edit market: Market, roads: Roads) {
+  claim market.has_not_traded(old market)
+
   @walker.advance(seconds * pace)
   @pause = max(@pause - seconds, 0)
   if not @walker.has_arrived() or @pause > 0 { return }

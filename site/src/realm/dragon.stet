@@ -44,6 +44,8 @@ fn Dragon.fly_to(edit self, place: Place) {
 }
 
 pub fn Dragon.step(edit self, seconds: F32, edit market: Market) {
+  claim market.has_not_traded(old market)
+
   @aloft = shading.saturate(@aloft + (if @doing is :sleeping { -seconds } else { seconds }))
   @seconds = max(@seconds - seconds, 0)
   @walker.advance(seconds * pace * @aloft)

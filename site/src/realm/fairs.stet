@@ -43,7 +43,11 @@ pub fn Fair.prices_in(self, town: Place) -> [Int; 4] {
 
 // A town asks the fair's prices while its own fair is open, and its everyday ones otherwise.
 pub spec fn Fair.is_asking(self, town: Place, price: Int) -> Bool {
-  if @stage is :open(host) and host == town { fair_prices.has(price) } else { places.prices(town).has(price) }
+  if @stage is :open(host) and host == town {
+    fair_prices.has(price)
+  } else {
+    places.prices(town).has(price)
+  }
 }
 
 test "a fair is announced for a town that has a road, draws crowds there, and ends" {

@@ -2,13 +2,14 @@
 import random { Rng }
 import ../money/coins { Purse }
 import ../money/ledger { Ledger }
+import ../money/payment { pence }
 import ./carts { Cart, Livery }
 import ./chronicle { Chronicle }
 import ./dragon { Dragon }
 import ./drift { Drift }
 import ./fairs { Fair }
 import ./folk { Person }
-import ./market { Market, News }
+import ./market { Market, News, trade_in }
 import ./places { Place }
 import ./roads { Road, Roads }
 
@@ -32,6 +33,8 @@ pub type Kingdom {
   claim every k, cart in @fleet { cart.purse == 1 + @market.stalls.size + @folk.size + k }
   claim @dragon.purse == 1 + @market.stalls.size + @folk.size + @fleet.size
   claim @market.ledger.purses.size == @dragon.purse + 1
+  // No news is left over, to be scored twice.
+  claim @market.news.is_empty()
 
 // A kingdom with no roads, in which every till has the coins that it likes.
 pub fn Kingdom.new(seed: Int) -> Kingdom {
@@ -75,10 +78,35 @@ pub fn Kingdom.opening(seed: Int) -> Kingdom {
 pub fn Kingdom.step(edit self, seconds: F32) -> List<News> {
   claim identical(@roads, old @roads)
 
+  // A purse's worth only changes by the prices of the sales that are reported.
+  claim is_accounted_for(old @market.ledger, @market.ledger, result)
+
+  // The dragon's own wealth never changes, whether it's in the hoard, on a cart or in the air.
+  claim spares_the_dragon(old @market.ledger, @market.ledger, @market.stalls.size + @folk.size)
+
+  // Renown is only lost when a customer gives up.
+  claim @chronicle.renown >= old @chronicle.renown or result.any(news => news is :gave_up(_))
+
   @time += seconds
   @market.fair.step(seconds, @roads, edit @rng)
-  for edit person in @folk { person.step(seconds, edit @market, @roads, edit @rng) }
-  for edit cart in @fleet { cart.step(seconds, edit @market, @roads) }
+  for edit person in @folk {
+    invariant is_accounted_for(old @market.ledger, @market.ledger, @market.news)
+    invariant spares_the_dragon(
+      old @market.ledger,
+      @market.ledger,
+      @market.stalls.size + @folk.size,
+    )
+
+    person.step(seconds, edit @market, @roads, edit @rng)
+  }
+
+  spec traded = @market
+  for edit cart in @fleet {
+    invariant @market.has_not_traded(traded)
+
+    cart.step(seconds, edit @market, @roads)
+  }
+
   @dragon.step(seconds, edit @market)
 
   @drift.fade(seconds)
@@ -88,6 +116,34 @@ pub fn Kingdom.step(edit self, seconds: F32) -> List<News> {
   }
 
   replace(edit @market.news, [])
+}
+
+spec fn is_accounted_for(before: Ledger, after: Ledger, news: [News]) -> Bool {
+  after.purses.size == before.purses.size and every number in 0..before.purses.size {
+    pence(after.purses[number]) - pence(before.purses[number])
+      == trade_in(news).sum(item => income(number, item))
+  }
+}
+
+// The stalls and the townsfolk have the purses from 1 to `last_trader`, and the rest are the
+// dragon's.
+spec fn spares_the_dragon(before: Ledger, after: Ledger, last_trader: Int) -> Bool {
+  after.purses.size == before.purses.size and every number in 0..before.purses.size {
+    1 <= number <= last_trader or pence(after.purses[number]) == pence(before.purses[number])
+  }
+}
+
+// What a purse gains by this piece of news. It's negative for the one that pays.
+spec fn income(purse: Int, news: News) -> Int {
+  :sold(sale, _) = news else return 0
+  to_till = if sale.errand.is_selling { -sale.errand.price } else { sale.errand.price }
+  if purse == 1 + sale.errand.stall {
+    to_till
+  } else if purse == sale.errand.customer {
+    -to_till
+  } else {
+    0
+  }
 }
 
 // The carts that the player has earned so far.

@@ -35,6 +35,16 @@ pub type News =
 
 pub data Market { ledger: Ledger, stalls: List<Stall>, fair: Fair = Fair(), news: List<News> = [] }
 
+// The news that the player is scored on: the sales that were made, and those that were given up.
+pub spec fn trade_in(news: [News]) -> [News] {
+  news.filter(item => item is :sold(_, _) | :gave_up(_))
+}
+
+// Coins may have been shuffled, but every purse is worth what it was, and there's no news of trade.
+pub spec fn Market.has_not_traded(self, before: Market) -> Bool {
+  @ledger.has_same_wealth(before.ledger) and identical(trade_in(@news), trade_in(before.news))
+}
+
 // Sets up every town's stalls, and adds their tills to the purses that the ledger will open with.
 pub fn open_stalls(edit shares: List<Purse>) -> List<Stall> {
   var stalls = List<Stall>()
@@ -183,7 +193,7 @@ pub data Changer { purse: Size, load: Purse, at: Vec2 }
 // that a till can spare until it has its own load again.
 pub fn Market.change_money(edit self, changer: Changer, place: Place) {
   // However the coins are shuffled, every purse in the kingdom is worth what it was.
-  claim @ledger.has_same_wealth(old @ledger)
+  claim @has_not_traded(old self)
 
   // Only the changer and that place's own purses take part.
   claim every number, purse in old @ledger.purses {
@@ -195,13 +205,13 @@ pub fn Market.change_money(edit self, changer: Changer, place: Place) {
   if place == :hoard { @collect(changer, ledger.hoard, coins.empty, place.at()) }
   stalls = @stalls.filter(stall => stall.town == place)
   for stall in stalls {
-    invariant @ledger.has_same_wealth(old @ledger)
+    invariant @has_not_traded(old self)
 
     @deliver(changer, stall)
   }
 
   for stall in stalls {
-    invariant @ledger.has_same_wealth(old @ledger)
+    invariant @has_not_traded(old self)
 
     @collect(changer, stall.till, float, stall.at())
   }
