@@ -77,6 +77,7 @@ pub fn Cart.status(self, roads: Roads) -> Status {
 
 pub fn Cart.step(edit self, seconds: F32, edit market: Market, roads: Roads) {
   claim market.has_not_traded(old market)
+  claim market.spares_all_but(old market, @purse)
 
   @walker.advance(seconds * pace)
   @pause = max(@pause - seconds, 0)

@@ -45,6 +45,7 @@ fn Dragon.fly_to(edit self, place: Place) {
 
 pub fn Dragon.step(edit self, seconds: F32, edit market: Market) {
   claim market.has_not_traded(old market)
+  claim market.spares_all_but(old market, @purse)
 
   @aloft = shading.saturate(@aloft + (if @doing is :sleeping { -seconds } else { seconds }))
   @seconds = max(@seconds - seconds, 0)

@@ -71,6 +71,8 @@ pub fn Person.step(edit self, seconds: F32, edit market: Market, roads: Roads, e
   spec before = old market
   spec was = old @doing
 
+  claim market.spares_all_but(before, @purse)
+
   // Someone who sets out to buy can afford it, and it's at a price that the stall's town is asking.
   claim if errand_of(was) is none and errand_of(@doing) is some(errand) and not errand.is_selling {
     errand.price <= pence(before.ledger.purses[@purse])

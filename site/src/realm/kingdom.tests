@@ -108,3 +108,36 @@ test "in a long game, nobody leaves a queue unserved while the two purses could 
 
   expect unserved > 100
 }
+
+type Order = build(Place, Place) | take_up(u8) | stop(Livery, Place) | wake(Place) | wait(u8)
+type Orders = List<Order> where it.size <= 30
+
+fn Kingdom.obey(edit self, order: Order) {
+  match order {
+    :build(from, to) => @build_road(Road(from, to)) catch _ { return }
+    :take_up(number) => if not @roads.all.is_empty() {
+      road = copy @roads.all[Int(number) % @roads.all.size]
+      @remove_road(road.to, road.from)
+    }
+    :stop(livery, town) => _ = @toggle_stop(livery, town)
+    :wake(town) => _ = @send_dragon(town)
+    :wait(tenths) => for _ in 0..tenths { _ = @step(0.1) }
+  }
+}
+
+test "whatever the player does, each queue has just those who are waiting there" (
+  seed: u8,
+  orders: Orders,
+) {
+  var kingdom = Kingdom.opening(seed)
+  for order in orders {
+    kingdom.obey(order)
+    _ = kingdom.run(1)
+    for number, stall in kingdom.market.stalls {
+      waiting =
+        kingdom.folk.filter(person => person.doing is :queueing(errand) and errand.stall == number)
+      expect stall.queue.sorted() == waiting.map(person => person.purse)
+      expect waiting.all(person => person.is_glum)
+    }
+  }
+}

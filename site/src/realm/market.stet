@@ -45,6 +45,16 @@ pub spec fn Market.has_not_traded(self, before: Market) -> Bool {
   @ledger.has_same_wealth(before.ledger) and identical(trade_in(@news), trade_in(before.news))
 }
 
+// No coin has moved, except in this purse, the tills and the hoard.
+pub spec fn Market.spares_all_but(self, before: Market, own: Size) -> Bool {
+  @ledger.purses.size == before.ledger.purses.size and every number, purse in before.ledger.purses {
+    number == own
+      or number == ledger.hoard
+      or (any stall in before.stalls { stall.till == number })
+      or @ledger.purses[number] == purse
+  }
+}
+
 // Sets up every town's stalls, and adds their tills to the purses that the ledger will open with.
 pub fn open_stalls(edit shares: List<Purse>) -> List<Stall> {
   var stalls = List<Stall>()
