@@ -42,3 +42,11 @@ pub fn Drift.fade(edit self, seconds: F32) {
     for edit count in counts { count *= 1 - seconds / memory_seconds }
   }
 }
+
+test "old movements fade to about a third in forty seconds" {
+  var drift = Drift()
+  drift.note(:carted(:hoard, :silkmere, [400, 0, 0, 0, 0]))
+  expect drift.net(:hoard, :silkmere, coins.penny) == 100
+  for _ in 0..400 { drift.fade(0.1) }
+  expect -37 < drift.net(:silkmere, :hoard, coins.penny) < -36
+}
