@@ -1,10 +1,16 @@
+import random
 import shading { Vec2, vec2 }
 import test_tabs { BrowserTab, TestColor, becomes_true, css, open_blank_tab, open_tab, wait }
 import ./art/buildings
+import ./art/festivities
+import ./art/glitter { Spark }
+import ./art/metals { Metal }
+import ./art/sky { Sky }
 import ./art/stalls
 import ./art/wilds
 import ./page/lens { Lens }
 import ./realm/carts { Livery }
+import ./realm/fairs { Fair }
 import ./realm/kingdom { Kingdom }
 import ./realm/market { Stall }
 import ./realm/places { Place }
@@ -13,13 +19,14 @@ import ./realm/roads { Road, Roads }
 with test_tabs
 
 // The GPU is drawn in software, which is slow, so only `look` turns drawing on.
-fn open_game() -> BrowserTab {
+fn open_game(is_paused: Bool = false) -> BrowserTab {
   tab = open_blank_tab()
   tab.add_gpu()
   tab.resize(1100, 800)
   tab.set_frame_rate(4)
   tab.visit("/")
   tab.set_gpu_drawing(false)
+  if is_paused { tab.click("Pause") }
   wait(500ms)
   tab
 }
@@ -140,6 +147,88 @@ test "the road by which pennies leave Highcrown glitters with copper" {
   expect way[2..12].any(
     point => colors_along(tab, point - vec2(1.6, 0), point + vec2(1.6, 0)).any(is_copper)
   )
+}
+
+// Whether this is a metal's own color, give or take a highlight.
+fn is_metal(color: TestColor, metal: Metal) -> Bool {
+  [(color.r, 16), (color.g, 8), (color.b, 0)].all(
+    ((drawn, shift)) => -10 <= drawn - Int((metal.color >> shift) & 0xff) <= 35
+  )
+}
+
+// How many of these sparks are drawn in this metal. Their middles are white, so it looks beside
+// them.
+fn count_shining(tab: BrowserTab, sparks: [Spark], metal: Metal) -> Int {
+  sparks.count(spark => {
+    [vec2(1, 0), vec2(-1, 0), vec2(0, 1), vec2(0, -1)].any(
+      arm => is_metal(color_on(tab, spark.at + arm * spark.radius * 0.25), metal)
+    )
+  })
+}
+
+test "the roads glitter in all five metals, each where its coins are drifting" {
+  set_time_limit(12m)
+  tab = open_game(is_paused: true)
+  look(tab)
+  opening = Kingdom.opening(1)
+  sparks = glitter.on_roads(opening.roads, opening.drift, Sky(opening.time, 1))
+  for coin, metal in Metal.all {
+    large = sparks.filter(spark => spark.color == metals.tint(coin) and spark.radius > 1)
+
+    // Walkers and other sparks cover some.
+    expect not large.is_empty() and count_shining(tab, large, metal) * 3 >= large.size
+  }
+}
+
+test "a fair has a maypole once it's announced, and fireworks once it's open" {
+  set_time_limit(12m)
+  tab = open_game(is_paused: true)
+  tab.click("Fast")
+  wait(18s)
+  tab.click("Pause")
+  host = places.towns.first_where(
+    town => tab.has_text(css(".advice"), "{town.title} is getting ready")
+  ) else panic("no fair has been announced")
+  look(tab)
+  for town in places.towns {
+    pole = colors_along(tab, town.at() + vec2(0, 7), town.at() + vec2(0, 2))
+    expect (pole.count(is_red) >= 5 and pole.count(is_pale) >= 3) == (town == host)
+  }
+
+  // These are the fireworks that there will be, nine seconds from now at three times the speed.
+  var fair = Fair(), network = Roads(), rng = random.new(1)
+  network.build(Road(:hoard, host), 999)
+  for _ in 0..2 { fair.step(fair.seconds, network, edit rng) }
+  sparks = festivities.fireworks(fair, Sky(Kingdom.opening(1).time + (18 + 9) * 3, 1))
+  expect Metal.all.sum(metal => count_shining(tab, sparks, metal)) < 10
+  tab.click("Fast")
+  wait(9s)
+  tab.click("Pause")
+  look(tab)
+  expect Metal.all.sum(metal => count_shining(tab, sparks, metal)) > 40
+}
+
+test "the dragon's coins are seen in the air, until they land" {
+  set_time_limit(12m)
+  tab = open_game()
+  tab.click("Wake the dragon")
+  tap(tab, :silkmere)
+  expect becomes_true(10s, () => tab.has_text(css(".dragon"), "Changing coins"))
+  wait(500ms)
+  look(tab)
+  expect bronze_above(tab, :silkmere) >= 3
+  wait(2s)
+  look(tab)
+  expect bronze_above(tab, :silkmere) == 0
+}
+
+// How much bronze there is in the air above a town's stalls.
+fn bronze_above(tab: BrowserTab, town: Place) -> Int {
+  [6, 8, 10, 12, 14, 16].sum(height => {
+    middle = town.at() - vec2(0, F32(height))
+    colors_along(tab, middle - vec2(6, 0), middle + vec2(6, 0))
+      .count(color => color.g > color.r + 60 and color.b > color.r + 40)
+  })
 }
 
 fn is_red(color: TestColor) -> Bool { color.r > color.g + 80 and color.r > color.b + 80 }
