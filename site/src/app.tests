@@ -131,7 +131,7 @@ test "gray queues stand in a town that has no change, and not in one that has" {
   set_time_limit(12m)
   tab = open_game()
   look(tab)
-  expect tab.is_visible("6 waiting")
+  expect tab.texts(css(".sign", showing: "Silkmere")) == ["Silkmere 6 waiting"]
   expect grayness(tab, :silkmere) >= 6 * 2 and grayness(tab, :barleywick) < 4
 }
 
@@ -286,6 +286,78 @@ test "the wheel zooms in, until the sea is out of sight" {
   expect not is_blue(tab.color_at(css("canvas"), 20, 20))
 }
 
+// Where a place's sign is in the window, which shows how the map has moved.
+fn sign_of(tab: BrowserTab, place: Place) -> Vec2 {
+  box = tab.bounding_box(css(".sign", showing: place.title))
+  vec2(F32(box.x + box.width / 2), F32(box.y + box.height / 2))
+}
+
+// How many pixels there are between two signs, which shows how far the map is zoomed.
+fn span(tab: BrowserTab) -> F32 { (sign_of(tab, :highcrown) - sign_of(tab, :hoard)).length() }
+
+test "a drag on the land pans the map, as far as its edge" {
+  set_time_limit(12m)
+  tab = open_game(is_paused: true)
+  for _ in 0..6 { tab.scroll_by(css("canvas"), 0, -100) }
+  (before, zoomed) = (sign_of(tab, :highcrown), span(tab))
+  tab.point_at(css("canvas"), 300, 200)
+  tab.pointer_down()
+  tab.point_at(css("canvas"), 380, 150)
+  tab.pointer_up()
+  expect (sign_of(tab, :highcrown) - before - vec2(80, -50)).length() < 1
+  expect (span(tab) - zoomed).abs() < 1
+
+  // With the button up, the map stays where it is.
+  tab.point_at(css("canvas"), 300, 200)
+  expect (sign_of(tab, :highcrown) - before - vec2(80, -50)).length() < 1
+
+  // These drags start between towns. Highcrown is 100 leagues from the western edge, and 40 from
+  // the Hoard.
+  for _ in 0..4 {
+    tab.point_at(css("canvas"), 10, 260)
+    tab.pointer_down()
+    tab.point_at(css("canvas"), 1000, 260)
+    tab.pointer_up()
+  }
+
+  expect (sign_of(tab, :highcrown).x - zoomed * 100 / 40.05).abs() < 3
+}
+
+test "a pinch zooms in and out, and draws no road even if it starts and ends on towns" {
+  set_time_limit(12m)
+  tab = open_game(is_paused: true)
+  whole = span(tab)
+  (x, y) = pixel_of(tab, Place.hoard.at())
+  (west, south) = pixel_of(tab, Place.silkmere.at())
+
+  // The second finger goes where the first one's move to Silkmere doubles the gap between them.
+  tab.finger_down(css("canvas"), x, y)
+  tab.finger_down(css("canvas"), 2 * x - west, 2 * y - south, finger: 2)
+  tab.finger_move(css("canvas"), west, south)
+  expect (span(tab) - 2 * whole).abs() < 2
+  tab.finger_up(finger: 2)
+  tab.finger_up()
+  expect tab.is_visible("78 leagues of paving") and tab.count(css(".toast, .place-card")) == 0
+
+  tab.finger_down(css("canvas"), 200, 300)
+  tab.finger_down(css("canvas"), 800, 300, finger: 2)
+  tab.finger_move(css("canvas"), 300, 300, finger: 2)
+  expect (span(tab) - whole).abs() < 1
+}
+
+test "one finger draws a road, unless it's interrupted" {
+  set_time_limit(12m)
+  tab = open_game(is_paused: true)
+  (x, y) = pixel_of(tab, Place.hoard.at())
+  (west, south) = pixel_of(tab, Place.silkmere.at())
+  for is_interrupted in [true, false] {
+    tab.finger_down(css("canvas"), x, y)
+    tab.finger_move(css("canvas"), west, south)
+    if is_interrupted { tab.cancel_touch() } else { tab.finger_up() }
+    expect tab.is_visible("78 leagues of paving") == is_interrupted
+  }
+}
+
 fn tap(tab: BrowserTab, place: Place) {
   drag(tab, [place.at()])
   tab.pointer_up()
@@ -352,4 +424,28 @@ test "a place's card counts its coins, and can take up its roads" {
   expect tab.is_visible("23,048 pence")
   tab.click("Take up the road to Highcrown")
   expect tab.is_visible("118 leagues of paving") and tab.is_visible("No way to Highcrown")
+}
+
+// What a sum such as "1×30 + 2×1" comes to.
+fn total_of(sum: Str) -> Int {
+  if sum == "none" { return 0 }
+  sum.split_text(" + ").list().sum(term => {
+    (count, some(worth)) = term.cut_text("×") else panic("a term has a count and a worth")
+    (count.to_int() else panic("no count")) * (worth.to_int() else panic("no worth"))
+  })
+}
+
+test "on each receipt of a town's card, the payment minus its change is the price" {
+  set_time_limit(12m)
+  tab = open_game()
+  wait(10s)
+  tab.click("Pause")
+  tap(tab, :highcrown)
+  receipts = tab.texts(css(".receipt"))
+  expect receipts.size == 3 and receipts.any(receipt => not receipt.ends_with("change none"))
+  for receipt in receipts {
+    (price, some(sums)) = receipt.cut_text(": paid ") else panic("nothing was paid")
+    (paid, some(change)) = sums.cut_text(", change ") else panic("there's no word of change")
+    expect price.cut(' ').0.to_int() == total_of(paid) - total_of(change)
+  }
 }
