@@ -1,4 +1,5 @@
 import ../money/ledger { Ledger }
+import ./market { News }
 import ./roads { Road }
 
 // The places where a cart with this round trades, in its first two minutes.
@@ -38,4 +39,24 @@ test "a round has up to four towns, and choosing one again takes it off" {
   expect not cart.toggle_stop(:ewesdale)
   expect cart.toggle_stop(:silkmere)
   expect cart.round == [Place.highcrown, :saltmarket, :barleywick]
+}
+
+test "a cart that's cut off from the hoard goes round the towns that it can reach" {
+  var shares: List<Purse> = [load]
+  stalls = market.open_stalls(edit shares)
+  var towns = Market { ledger: Ledger(shares), stalls }, network = Roads(), cart = Cart(:crimson, 1)
+  network.build(Road(:hoard, :highcrown), 999)
+  network.build(Road(:highcrown, :eelmarsh), 999)
+  expect cart.status(network) == :idle
+  expect cart.toggle_stop(:highcrown) and cart.toggle_stop(:eelmarsh)
+  cart.step(0.1, edit towns, network)
+  expect towns.news == [News.carted(:hoard, :highcrown, load)]
+
+  network.remove(:hoard, :highcrown)
+  for _ in 0..300 { cart.step(0.1, edit towns, network) }
+  expect towns.news[1..4].map(news => news is :carted(_, :eelmarsh, _)) == [true, false, true]
+
+  network.remove(:highcrown, :eelmarsh)
+  for _ in 0..200 { cart.step(0.1, edit towns, network) }
+  expect cart.status(network) == :cut_off
 }

@@ -169,3 +169,19 @@ test "a fair's customers pay its prices, once it's open, and only in its town" {
   // Ten in eleven go to the fair, where two in three would go on another day.
   expect errands.count(errand => not [1, 2, 5, 12].has(errand.price)) > 340
 }
+
+test "someone who comes home swaps their loose change for larger coins" {
+  var scene = Scene([0, 0, 1, 0, 0])
+  _ = scene.run()
+  scene.bring_change()
+  _ = scene.run()
+  expect scene.market.ledger.purses[2] == [3, 0, 0, 0, 0]
+
+  // The till has 7 pennies and a groat. With 7 more, the customer can buy that groat back.
+  for _ in 0..7 {
+    expect scene.market.ledger.sell(Parties { buyer: 1, seller: 2 }, 1) is :sold(_)
+  }
+
+  for _ in 0..2 { _ = scene.run() }
+  expect scene.person.doing == :resting and scene.market.ledger.purses[2] == [0, 0, 1, 0, 0]
+}

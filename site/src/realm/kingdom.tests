@@ -75,6 +75,7 @@ test "the dragon brings pennies to a town that has no road from the hoard, and t
   var kingdom = Kingdom.opening(1)
   expect kingdom.market.is_short_of(:silkmere, penny)
     or kingdom.market.is_short_of(:silkmere, coins.bit)
+  expect not kingdom.send_dragon(:hoard)
   expect kingdom.send_dragon(:silkmere) and not kingdom.send_dragon(:highcrown)
   _ = kingdom.run(5)
   expect not kingdom.market.is_short_of(:silkmere, penny)
@@ -83,6 +84,7 @@ test "the dragon brings pennies to a town that has no road from the hoard, and t
   _ = kingdom.run(60)
   expect not kingdom.send_dragon(:highcrown)
   _ = kingdom.run(10)
+  expect kingdom.market.ledger.purses[kingdom.dragon.purse][penny] >= 50  // It has filled up again.
   expect kingdom.send_dragon(:highcrown)
 }
 
@@ -107,6 +109,20 @@ test "in a long game, nobody leaves a queue unserved while the two purses could 
   }
 
   expect unserved > 100
+}
+
+test "each piece of news is counted once, in the chronicle and in the drift" {
+  var kingdom = crossroads(1), chronicle = Chronicle(), drift = Drift()
+  for _ in 0..900 {
+    drift.fade(0.1)
+    for news in kingdom.step(0.1) {
+      chronicle.note(news)
+      drift.note(news)
+    }
+  }
+
+  expect chronicle.renown > 0 and chronicle.tally(:highcrown).lost > 0
+  expect kingdom.chronicle == chronicle and kingdom.drift == drift
 }
 
 type Order = build(Place, Place) | take_up(u8) | stop(Livery, Place) | wake(Place) | wait(u8)

@@ -74,3 +74,21 @@ test "a changer never leaves a till with fewer pennies, short of its float" (
   market.change_money(changer, :silkmere)
   expect market.ledger.purses[1][coins.penny] >= min(a[coins.penny], 12)
 }
+
+test "a delivery is reported with the coins that the till got, and those that it gave" {
+  var market = one_stall([2, 8, 7, 3, 0], [50, 20, 9, 5, 0])
+  market.change_money(changer, :silkmere)
+  expect market.news
+    == [News.swapped(changer.at, market.stalls[0].at(), [10, 0, 0, 0, 0], [0, 0, 1, 0, 0])]
+}
+
+test "the hoard gives a changer its last pennies" {
+  var market = one_stall([ledger.minted[coins.penny] - 40, 0, 0, 0, 0], [0, 20, 14, 5, 0])
+  market.change_money(changer, :hoard)
+  expect market.ledger.purses[2] == changer.load and market.coins_in(:hoard)[coins.penny] == 0
+}
+
+test "a town is short of a coin below a quarter of its three floats" {
+  expect one_stall([8, 6, 0, 0, 0], coins.empty).is_short_of(:silkmere, coins.penny)
+  expect not one_stall([9, 0, 0, 0, 0], coins.empty).is_short_of(:silkmere, coins.penny)
+}
