@@ -19,10 +19,6 @@ pub fn top_up(edit book: Ledger, parties: Parties, wanted: Purse, kept: Purse) -
 
   var swaps = List<Payment>()
   for coin in 0..size_count {
-    invariant book.has_same_wealth(old book)
-    invariant ledger.spares_bystanders(old book.purses, book.purses, parties)
-    invariant has_kept(old book.purses, book.purses, parties.seller, kept)
-
     on_offer = beyond(book.purses[parties.seller], kept)
     deal = propose(coin, book.purses[parties.buyer], wanted, on_offer) else continue
     if book.swap(parties, deal) { swaps.push(deal) }

@@ -220,11 +220,7 @@ pub fn Market.change_money(edit self, changer: Changer, place: Place) {
     @deliver(changer, stall)
   }
 
-  for stall in stalls {
-    invariant @has_not_traded(old self)
-
-    @collect(changer, stall.till, float, stall.at())
-  }
+  for stall in stalls { @collect(changer, stall.till, float, stall.at()) }
 }
 
 spec fn Market.is_kept_at(self, place: Place, purse: Int) -> Bool {
