@@ -32,6 +32,7 @@ pub fn Chronicle.rank(self) -> Rank {
 
 // Only trade between towns earns renown. A lost sale costs some, but never costs a rank.
 pub fn Chronicle.note(edit self, news: News) {
+  claim Int(@rank()) >= Int((old self).rank())
   claim @rank().paving >= (old self).rank().paving and @rank().carts >= (old self).rank().carts
   claim @renown >= old @renown or news is :gave_up(_)
 

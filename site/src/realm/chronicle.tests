@@ -34,3 +34,12 @@ test "a rank is reached at its renown exactly, and is never lost" {
   for _ in 0..50 { chronicle.note(:gave_up(:highcrown)) }
   expect chronicle.rank() == :changer
 }
+
+// The claims about paving rely on `rank`, so each of its steps is spelled out here.
+test "each rank begins at its own renown, with its paving and its carts" {
+  earned = [0, 199, 200, 799, 800, 1999, 2000, 3999, 4000, 999_999].map(
+    renown => Chronicle { ..Chronicle(), renown }.rank()
+  )
+  expect earned.map(rank => rank.paving) == [260, 260, 370, 370, 480, 480, 600, 600, 900, 900]
+  expect earned.map(rank => rank.carts) == [2, 2, 3, 3, 4, 4, 5, 5, 5, 5]
+}

@@ -35,6 +35,9 @@ pub type Kingdom {
   claim @market.ledger.purses.size == @dragon.purse + 1
   // No news is left over, to be scored twice.
   claim @market.news.is_empty()
+  // Coins only move as time passes, and never by the player's order. No rank is ever lost.
+  claim every method except [step] { identical(@market.ledger, old @market.ledger) }
+  claim every method { Int(@chronicle.rank()) >= Int((old @chronicle).rank()) }
 
 // A kingdom with no roads, in which every till has the coins that it likes.
 pub fn Kingdom.new(seed: Int) -> Kingdom {
