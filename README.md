@@ -20,17 +20,39 @@ Trade between towns earns renown, which brings more paving and more carts. Nothi
 
 These are proved, of calls that return:
 
-- Every payment minus its change equals the price exactly. Both purses change by that much, and no
-  other purse changes.
-- A sale fails for lack of change only when no combination of the two purses works. No coin moves.
-- The number of coins of each size never changes.
-- Changing money leaves every purse worth just what it was.
+- **Every payment minus its change equals the price exactly,** whether a customer buys or a stall
+  buys produce. Just those coins cross the counter, between that customer's purse and that stall's
+  till. A purse's worth changes only by the prices of the sales that are reported.
+- **A sale fails for lack of change only when no combination of the two purses works.** No coin
+  moves. That holds as a customer joins a queue, and again as they give up, since they ask once more
+  first. If the buyer simply hasn't enough, the customer leaves, and that isn't giving up.
+- **The number of coins of each size never changes.**
+- Each purse belongs to just one stall, person, cart or dragon, or is the hoard's. Each person, cart
+  and dragon moves coins only in its own purse, the tills and the hoard. The player's orders move
+  none.
+- Changing money leaves every purse worth just what it was, so the dragon gains and loses nothing.
+- A shopper sets out for something that they can afford, at a price that its town is asking then,
+  which is a fair's price while its fair is open. They keep that price even if a fair opens or ends.
+- The roads' leagues never add up to more than the rank's paving. A road is refused only if it would
+  go over that, leads back to where it began, or joins two places that already have one.
+- Renown is only lost when a customer gives up, and a rank is never lost.
 
-Only the ledger can move a coin. These are only tested: that a payment uses the fewest coins, that
-the right purses and prices reach the ledger, which swaps a cart chooses, and routes, queues, fairs
-and ranks. Page tests read the page's text, and look in the picture for land, roads, glitter, towns,
-coin stacks, queues, a cart, the dragon and the night. Tossed coins, maypoles, fireworks, sheep and
-boats have no test of their own, and nor have panning and pinching.
+The proofs stop short of these, which are only tested:
+
+- That a customer gets to the stall, asks again within a second of change arriving, and gives up
+  after 16 seconds, and that each queue has just those who are waiting there.
+- Which stall a customer chooses, what's asked for produce, and that a payment uses the fewest coins.
+- Which swaps a changer makes, such as that it brings a till up to its float and takes the pennies
+  beyond that, and the carts' routes, the dragon's flight and the fairs' timing.
+- That a road's leagues are the length of its line, which rank some renown earns, and how much renown
+  a sale is worth.
+- All that's shown. Page tests read the page's text, add up its receipts, and draw, pan, zoom and
+  pinch. They look in the picture for land, roads, each metal's glitter, towns, coin stacks, queues,
+  tossed coins, a cart, the dragon, a maypole, fireworks and the night.
+
+Nothing proves that the game never panics. It checks as it runs that a sale names two different
+purses that exist, and that someone who is queueing is in the queue. A test gives it random orders.
+Sheep, boats, the growth of towns, panning by keyboard and losing the GPU have no test.
 
 ## The code
 
