@@ -41,11 +41,12 @@ The proofs stop short of these, which are only tested:
 
 - That a customer gets to the stall, asks again within a second of change arriving, and gives up
   after 16 seconds, and that each queue has just those who are waiting there.
-- Which stall a customer chooses, what's asked for produce, and that a payment uses the fewest coins.
+- Which stall a customer chooses, what's asked for produce, and that a payment uses the fewest
+  coins.
 - Which swaps a changer makes, such as that it brings a till up to its float and takes the pennies
   beyond that, and the carts' routes, the dragon's flight and the fairs' timing.
-- That a road's leagues are the length of its line, which rank some renown earns, and how much renown
-  a sale is worth.
+- That a road's leagues are the length of its line, which rank some renown earns, and how much
+  renown a sale is worth.
 - All that's shown. Page tests read the page's text, add up its receipts, and draw, pan, zoom and
   pinch. They look in the picture for land, roads, each metal's glitter, towns, coin stacks, queues,
   tossed coins, a cart, the dragon, a maypole, fireworks and the night.
