@@ -92,3 +92,23 @@ test "a town is short of a coin below a quarter of its three floats" {
   expect one_stall([8, 6, 0, 0, 0], coins.empty).is_short_of(:silkmere, coins.penny)
   expect not one_stall([9, 0, 0, 0, 0], coins.empty).is_short_of(:silkmere, coins.penny)
 }
+
+// Silkmere, with a stall for each of these tills. The changer's purse comes after theirs.
+fn town_with(tills: [Purse], carried: Purse) -> Market {
+  Market {
+    ledger: Ledger(tills + [carried]),
+    stalls: List.filled_by(tills.size, slot => Stall { town: :silkmere, slot, till: slot + 1 }),
+  }
+}
+
+test "pennies that a changer buys at one stall go to the next, if that has none" {
+  var market = town_with([[0, 8, 6, 3, 4], [42, 8, 6, 3, 4]], [0, 20, 10, 5, 1])
+  market.change_money(Changer { ..changer, purse: 3 }, :silkmere)
+  expect market.ledger.purses[1][coins.penny] == 12
+}
+
+test "a till with no bits gets ten for a mark, if it can't pay for just the eight that it wants" {
+  var market = one_stall([0, 0, 6, 4, 4], [0, 34, 30, 10, 1])
+  market.change_money(changer, :silkmere)
+  expect market.ledger.purses[1] == [0, 10, 6, 3, 4]
+}
