@@ -1,3 +1,5 @@
+import ../money/payment
+
 // Silkmere's only stall has purse 1, and its customer has purse 2.
 fn one_stall(till: Purse, customer: Purse) -> Market {
   Market { ledger: Ledger([till, customer]), stalls: [Stall { town: :silkmere, slot: 0, till: 1 }] }
@@ -111,4 +113,36 @@ test "a till with no bits gets ten for a mark, if it can't pay for just the eigh
   var market = one_stall([0, 0, 6, 4, 4], [0, 34, 30, 10, 1])
   market.change_money(changer, :silkmere)
   expect market.ledger.purses[1] == [0, 10, 6, 3, 4]
+}
+
+// Purses that have none of a coin are the interesting ones, so half of the draws are none.
+type Holding = nothing | coins(Few)
+
+fn purse_of(holdings: [Holding; 5]) -> Purse {
+  coins.purse_by(coin => if holdings[coin] is :coins(count) { count } else { 0 })
+}
+
+// Whether a till could buy any number of a coin, if each side put down up to four of each other
+// size.
+fn could_buy(coin: Coin, till: Purse, carried: Purse) -> Bool {
+  larger = coins.purse_by(other => if other > coin { min(till[other], 4) } else { 0 })
+  change = coins.purse_by(other => if other == coin { 0 } else { min(carried[other], 4) })
+  for count in 1..=carried[coin] {
+    if payment.work_out(larger, change, count * coins.worth(coin)) is not none { return true }
+  }
+
+  false
+}
+
+test "no till is left under half its float of a coin that the changer could have sold it" (
+  tills: [[Holding; 5]; 3],
+  carried: [Holding; 5],
+) {
+  var market = town_with(tills.map(purse_of), purse_of(carried))
+  market.change_money(Changer { ..changer, purse: 4 }, :silkmere)
+  for till in market.ledger.purses[1..4] {
+    for coin, half in [6, 4, 3, 2] {
+      expect till[coin] >= half or not could_buy(coin, till, market.ledger.purses[4])
+    }
+  }
 }
