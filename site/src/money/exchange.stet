@@ -33,7 +33,9 @@ spec fn has_kept(before: [Purse], after: [Purse], number: Size, kept: Purse) -> 
     and every coin in 0..size_count { after[number][coin] >= min(before[number][coin], kept[coin]) }
 }
 
-// A deal for the longest roll of one coin that the buyer lacks and can pay for.
+// A deal for the longest roll of one coin that the buyer lacks and can pay for. If there's none, a
+// buyer who has under half of what's wanted takes the shortest roll beyond that, such as ten bits
+// for a mark.
 fn propose(coin: Coin, buyer: Purse, wanted: Purse, on_offer: Purse) -> Payment? {
   claim if result is some(deal) {
     every other in 0..size_count { deal.change[other] - deal.paid[other] <= on_offer[other] }
@@ -42,14 +44,25 @@ fn propose(coin: Coin, buyer: Purse, wanted: Purse, on_offer: Purse) -> Payment?
   // Small coins matter most, so any larger one may be spent on them.
   surplus = beyond(buyer, wanted)
   funds = counter(purse_by(other => if other > coin { buyer[other] } else { surplus[other] }), coin)
-  longest = min(min(wanted[coin] - buyer[coin], on_offer[coin]), coins.value(funds) / worth(coin))
-  for length in reverse 1..=longest {
-    var deal = work_out(funds, counter(on_offer, coin), length * worth(coin)) else continue
-    deal.change[coin] += length
-    return deal
+  lacking = wanted[coin] - buyer[coin]
+  longest = min(on_offer[coin], coins.value(funds) / worth(coin))
+  for length in reverse 1..=min(lacking, longest) {
+    if roll(coin, length, funds, on_offer) is some(deal) { return deal }
+  }
+
+  if lacking <= buyer[coin] { return none }
+  for length in lacking + 1..=longest {
+    if roll(coin, length, funds, on_offer) is some(deal) { return deal }
   }
 
   none
+}
+
+// A deal for just this many of a coin.
+fn roll(coin: Coin, length: Int, funds: Purse, on_offer: Purse) -> Payment? {
+  var deal = try work_out(funds, counter(on_offer, coin), length * worth(coin))
+  deal.change[coin] += length
+  deal
 }
 
 fn beyond(purse: Purse, kept: Purse) -> Purse { purse_by(coin => max(purse[coin] - kept[coin], 0)) }

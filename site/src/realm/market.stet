@@ -214,18 +214,37 @@ pub fn Market.change_money(edit self, changer: Changer, place: Place) {
 
   if place == :hoard { @collect(changer, ledger.hoard, coins.empty, place.at()) }
   stalls = @stalls.filter(stall => stall.town == place)
+  @serve(changer, stalls)
   for stall in stalls {
     invariant @has_not_traded(old self)
 
-    @deliver(changer, stall)
+    @collect(changer, stall.till, float, stall.at())
   }
 
-  for stall in stalls { @collect(changer, stall.till, float, stall.at()) }
+  // What one till could spare may be just what another lacks.
+  @serve(changer, stalls)
 }
 
 spec fn Market.is_kept_at(self, place: Place, purse: Int) -> Bool {
   (place == :hoard and purse == ledger.hoard)
     or any stall in @stalls { stall.town == place and stall.till == purse }
+}
+
+// One swap can give the changer the coins for another, so it goes on until no more can be made.
+// Each brings a till nearer its float in one coin, without costing it a smaller one that it needs.
+fn Market.serve(edit self, changer: Changer, stalls: [Stall]) {
+  claim @has_not_traded(old self)
+  claim every number, purse in old @ledger.purses {
+    number == changer.purse
+      or (any stall in stalls { stall.till == number })
+      or @ledger.purses[number] == purse
+  }
+
+  loop {
+    reported = @news.size
+    for stall in stalls { @deliver(changer, stall) }
+    if @news.size == reported { return }
+  }
 }
 
 fn Market.deliver(edit self, changer: Changer, stall: Stall) {
