@@ -57,3 +57,21 @@ test "the steward leads a new player through a first road and a first round" {
   expect realm.toggle_stop(:azure, :silkmere)
   expect of(realm).starts_with("Trade between towns")
 }
+
+test "a spare cart that's sent where the steward says refills the Hoard with pennies" {
+  var realm = Kingdom.opening(1)
+  realm.build_road(Road(:hoard, :silkmere))
+  expect realm.toggle_stop(:azure, :silkmere)
+  for _ in 0..6 * 60 * 10 { _ = realm.step(0.1) }
+  advised = about_glut(realm) else panic("the steward has noticed nothing")
+  village = towns.first_where(town => advised.contains(town.title)) else panic("no town is named")
+
+  expect realm.market.coins_in(:hoard)[penny] < 20 and realm.toggle_stop(:violet, village)
+  var most = 0
+  for _ in 0..2 * 60 * 10 {
+    _ = realm.step(0.1)
+    most = max(most, realm.market.coins_in(:hoard)[penny])
+  }
+
+  expect most > 40
+}
