@@ -1,5 +1,5 @@
 import ../money/ledger { Ledger }
-import ./market { News }
+import ./market { News, Stall }
 import ./roads { Road }
 
 // The places where a cart with this round trades, in its first two minutes.
@@ -59,4 +59,30 @@ test "a cart that's cut off from the hoard goes round the towns that it can reac
   network.remove(:highcrown, :eelmarsh)
   for _ in 0..200 { cart.step(0.1, edit towns, network) }
   expect cart.status(network) == :cut_off
+}
+
+type Heap = Int where 0 <= it <= 200
+
+test "a cart brings home the pennies and bits that a town has heaped up" (
+  pennies: [Heap; 3],
+  bits: [Heap; 3],
+) {
+  town = each(places.towns)
+  var shares: List<Purse> = [load], stalls = List<Stall>()
+  for slot in 0..3 {
+    shares.push([12 + pennies[slot], 8 + bits[slot], 6, 3, 1])
+    stalls.push(Stall { town, slot, till: shares.size })
+  }
+
+  var towns = Market { ledger: Ledger(shares), stalls }, network = Roads(), cart = Cart(:crimson, 1)
+  before = towns.coins_in(:hoard)
+  network.build(Road(:hoard, town), 999)
+  expect cart.toggle_stop(town)
+  for _ in 0..60 * 60 { cart.step(1, edit towns, network) }
+  expect cart.toggle_stop(town)
+  for _ in 0..60 { cart.step(1, edit towns, network) }
+
+  // Each till and the cart may keep up to nine, since it can take ten to make an even swap.
+  expect towns.coins_in(:hoard)[coins.penny] - before[coins.penny] >= pennies.sum() - 4 * 9
+  expect towns.coins_in(:hoard)[coins.bit] - before[coins.bit] >= bits.sum() - 4 * 9
 }
