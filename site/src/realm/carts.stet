@@ -11,6 +11,9 @@ pub const most_stops = 4
 // What a cart sets out with, if the hoard and the towns can spare it.
 pub const load: Purse = [54, 36, 24, 10, 1]
 
+// In a town, it spends its crown on more pennies and bits than that, to bring home to the hoard.
+const full_load: Purse = [108, 48, 24, 10, 0]
+
 // In leagues a second.
 const pace: F32 = 9
 const trading_seconds: F32 = 2.5
@@ -87,10 +90,15 @@ pub fn Cart.step(edit self, seconds: F32, edit market: Market, roads: Roads) {
   if goal != @place {
     @drive_toward(goal, edit market, roads)
   } else if goal != :hoard or not @called_at.is_empty() {
-    market.change_money(Changer { purse: @purse, load, at: @walker.at }, @place)
+    @trade(edit market)
     if goal == :hoard { @called_at.clear() } else { @called_at.push(goal) }
     @pause = trading_seconds
   }
+}
+
+fn Cart.trade(self, edit market: Market) {
+  wanted = if @place == :hoard { load } else { full_load }
+  market.change_money(Changer { purse: @purse, load: wanted, at: @walker.at }, @place)
 }
 
 fn Cart.drive_toward(edit self, goal: Place, edit market: Market, roads: Roads) {

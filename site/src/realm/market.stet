@@ -17,6 +17,9 @@ const opening_till: Purse = [12, 8, 6, 3, 4]
 // A till takes no more of anyone's loose change once it has this much.
 const full_till: Purse = [150, 60, 20, 8, 0]
 
+// The hoard buys back every penny and bit that a changer can spare.
+const hoard_wants: Purse = [ledger.minted[coins.penny], ledger.minted[coins.bit], 0, 0, 0]
+
 // `till` is a purse's number in the ledger. So is each customer in `queue`, who is waiting for
 // change.
 pub data Stall { town: Place, slot: Int, till: Size, queue: List<Size> = [] }
@@ -200,7 +203,8 @@ pub fn Market.tidy_purse(edit self, purse: Size, stall: Size) {
 pub data Changer { purse: Size, load: Purse, at: Vec2 }
 
 // A changer calls at a place. It gives each till the small coins that it lacks, and then takes any
-// that a till can spare until it has its own load again.
+// that a till can spare until it has its own load again. At the hoard, it hands in the pennies and
+// bits that are beyond its load, and makes up the rest.
 pub fn Market.change_money(edit self, changer: Changer, place: Place) {
   // However the coins are shuffled, every purse in the kingdom is worth what it was.
   claim @has_not_traded(old self)
@@ -212,7 +216,11 @@ pub fn Market.change_money(edit self, changer: Changer, place: Place) {
       or @ledger.purses[number] == purse
   }
 
-  if place == :hoard { @collect(changer, ledger.hoard, coins.empty, place.at()) }
+  if place == :hoard {
+    @deliver(changer, ledger.hoard, hoard_wants, changer.load, place.at())
+    @collect(changer, ledger.hoard, coins.empty, place.at())
+  }
+
   stalls = @stalls.filter(stall => stall.town == place)
   @serve(changer, stalls)
   for stall in stalls {
@@ -242,15 +250,18 @@ fn Market.serve(edit self, changer: Changer, stalls: [Stall]) {
 
   loop {
     reported = @news.size
-    for stall in stalls { @deliver(changer, stall) }
+    for stall in stalls {
+      @deliver(changer, stall.till, float, coins.empty, stall.at())
+    }
+
     if @news.size == reported { return }
   }
 }
 
-fn Market.deliver(edit self, changer: Changer, stall: Stall) {
-  parties = Parties { buyer: stall.till, seller: changer.purse }
-  for deal in exchange.top_up(edit @ledger, parties, float, coins.empty) {
-    @news.push(:swapped(changer.at, stall.at(), deal.change, deal.paid))
+fn Market.deliver(edit self, changer: Changer, buyer: Size, wanted: Purse, kept: Purse, at: Vec2) {
+  parties = Parties { buyer, seller: changer.purse }
+  for deal in exchange.top_up(edit @ledger, parties, wanted, kept) {
+    @news.push(:swapped(changer.at, at, deal.change, deal.paid))
   }
 }
 
