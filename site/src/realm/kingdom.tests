@@ -157,3 +157,21 @@ test "whatever the player does, each queue has just those who are waiting there"
     }
   }
 }
+
+type Leftover = Int where 0 <= it <= 60
+
+test "whatever is left in their purses, a cart and the dragon leave a full hoard with their loads" (
+  left: [Leftover; 4],
+) {
+  purse: Purse = [left[0], left[1], left[2], left[3], 9]
+  var towns = Market { ledger: Ledger([purse, purse]), stalls: [] }, network = Roads()
+  var cart = Cart(:crimson, 1), beast = Dragon(2)
+  network.build(Road(:hoard, :highcrown), 999)
+  expect cart.toggle_stop(:highcrown) and beast.send(:highcrown)
+  cart.step(0.1, edit towns, network)
+  beast.step(0.1, edit towns)
+  for coin in 0..crown {
+    expect towns.ledger.purses[1][coin] >= carts.load[coin]
+    expect towns.ledger.purses[2][coin] >= dragon.load[coin]
+  }
+}
