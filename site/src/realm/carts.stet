@@ -108,6 +108,9 @@ fn Cart.drive_toward(edit self, goal: Place, edit market: Market, roads: Roads) 
     return
   }
 
+  // The hoard may have had more coins since the cart last traded there.
+  if @place == :hoard { @trade(edit market) }
+
   road = roads.between(@place, next) else panic("a way is made of roads")
   @walker.follow(road.way_from(@place) + [@livery.parking_spot(next)])
   market.news.push(:carted(@place, next, market.ledger.purses[@purse]))

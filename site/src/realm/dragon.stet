@@ -47,16 +47,23 @@ pub fn Dragon.step(edit self, seconds: F32, edit market: Market) {
   claim market.has_not_traded(old market)
   claim market.spares_all_but(old market, @purse)
 
+  // It tops up its bag as it takes off, since the hoard may have had more coins while it slept.
+  if @doing is :flying_to(_) and @aloft == 0 { @trade(:hoard, edit market) }
+
   @aloft = shading.saturate(@aloft + (if @doing is :sleeping { -seconds } else { seconds }))
   @seconds = max(@seconds - seconds, 0)
   @walker.advance(seconds * pace * @aloft)
   match @doing {
     :flying_to(place) if @walker.has_arrived() => {
-      market.change_money(Changer { purse: @purse, load, at: @walker.at - vec2(0, 9) }, place)
+      @trade(place, edit market)
       @seconds = if place == :hoard { nap_seconds } else { hovering_seconds }
       @doing = if place == :hoard { :sleeping } else { :hovering }
     }
     :hovering if @seconds == 0 => @fly_to(:hoard)
     else => {}
   }
+}
+
+fn Dragon.trade(self, place: Place, edit market: Market) {
+  market.change_money(Changer { purse: @purse, load, at: @walker.at - vec2(0, 9) }, place)
 }

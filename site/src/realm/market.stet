@@ -265,9 +265,12 @@ fn Market.deliver(edit self, changer: Changer, buyer: Size, wanted: Purse, kept:
   }
 }
 
+// A long roll may need more change than fits on the counter, so it's bought in parts.
 fn Market.collect(edit self, changer: Changer, source: Size, kept: Purse, at: Vec2) {
   parties = Parties { buyer: changer.purse, seller: source }
-  for deal in exchange.top_up(edit @ledger, parties, changer.load, kept) {
-    @news.push(:swapped(changer.at, at, deal.paid, deal.change))
+  loop {
+    deals = exchange.top_up(edit @ledger, parties, changer.load, kept)
+    if deals.is_empty() { return }
+    for deal in deals { @news.push(:swapped(changer.at, at, deal.paid, deal.change)) }
   }
 }
