@@ -86,3 +86,17 @@ test "a cart brings home the pennies and bits that a town has heaped up" (
   expect towns.coins_in(:hoard)[coins.penny] - before[coins.penny] >= pennies.sum() - 4 * 9
   expect towns.coins_in(:hoard)[coins.bit] - before[coins.bit] >= bits.sum() - 4 * 9
 }
+
+test "a cart that's cut off on its way home goes back to its only stop" {
+  var shares: List<Purse> = [load]
+  stalls = market.open_stalls(edit shares)
+  var towns = Market { ledger: Ledger(shares), stalls }, network = Roads(), cart = Cart(:crimson, 1)
+  network.build(Road(:hoard, :highcrown), 999)
+  network.build(Road(:highcrown, :eelmarsh), 999)
+  expect cart.toggle_stop(:eelmarsh)
+  while cart.status(network) != :bound_for(:hoard) { cart.step(0.1, edit towns, network) }
+
+  network.remove(:hoard, :highcrown)
+  for _ in 0..300 { cart.step(0.1, edit towns, network) }
+  expect places.place_at(cart.walker.at) == :eelmarsh
+}
