@@ -100,3 +100,28 @@ test "a cart that's cut off on its way home goes back to its only stop" {
   for _ in 0..300 { cart.step(0.1, edit towns, network) }
   expect places.place_at(cart.walker.at) == :eelmarsh
 }
+
+test "whenever a road is taken up, a cart goes on calling at the stops that it can reach" (
+  tapped: List<Place>,
+  seconds: u8,
+) {
+  var shares: List<Purse> = [load]
+  stalls = market.open_stalls(edit shares)
+  var towns = Market { ledger: Ledger(shares), stalls }, network = Roads(), cart = Cart(:crimson, 1)
+  for place in Place.all {
+    if place != :highcrown { network.build(Road(place, :highcrown), 999) }
+  }
+
+  for town in tapped { _ = cart.toggle_stop(town) }
+  for _ in 0..seconds { cart.step(1, edit towns, network) }
+  network.remove(each(Place.all), :highcrown)
+  for _ in 0..150 { cart.step(1, edit towns, network) }
+
+  var visited = Set<Place>()
+  for _ in 0..150 {
+    cart.step(1, edit towns, network)
+    if cart.walker.has_arrived() { visited.add(cart.place) }
+  }
+
+  expect cart.round.all(stop => visited.has(stop) or not network.connects(cart.place, stop))
+}
