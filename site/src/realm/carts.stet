@@ -104,7 +104,7 @@ fn Cart.trade(self, edit market: Market) {
 fn Cart.drive_toward(edit self, goal: Place, edit market: Market, roads: Roads) {
   next = roads.next_toward(@place, goal) else {
     // With no road to the hoard, it starts its round again from where it is.
-    if @called_at.size > 1 { @called_at = [@place] }
+    @called_at.retain(stop => stop == @place)
     return
   }
 
