@@ -449,3 +449,31 @@ test "on each receipt of a town's card, the payment minus its change is the pric
     expect price.cut(' ').0.to_int() == total_of(paid) - total_of(change)
   }
 }
+
+test "a tap that slips a little doesn't replace a cart's whole round" {
+  set_time_limit(12m)
+  tab = open_game(is_paused: true)
+  tab.click("Crimson cart")
+  drag(tab, [Place.eelmarsh.at(), Place.eelmarsh.at() + vec2(3, 0)])
+  tab.pointer_up()
+  expect tab.texts(css(".round"))[0] == "Highcrown → Eelmarsh"
+}
+
+test "dragging the dragon to a town sends it there, and spends no paving" {
+  set_time_limit(12m)
+  tab = open_game(is_paused: true)
+  tab.click("Wake the dragon")
+  drag(tab, [Place.hoard.at(), Place.silkmere.at()])
+  tab.pointer_up()
+  expect tab.is_visible("78 leagues of paving") and tab.is_visible("Flying to Silkmere")
+}
+
+test "a right click on a town gives no order" {
+  set_time_limit(12m)
+  tab = open_game(is_paused: true)
+  tab.click("Crimson cart")
+  (x, y) = pixel_of(tab, Place.highcrown.at())
+  tab.point_at(css("canvas"), x, y)
+  tab.right_click(css("canvas"))
+  expect tab.texts(css(".round"))[0] == "Highcrown"
+}
