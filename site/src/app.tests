@@ -477,3 +477,74 @@ test "a right click on a town gives no order" {
   tab.right_click(css("canvas"))
   expect tab.texts(css(".round"))[0] == "Highcrown"
 }
+
+// What the player's orders have come to.
+data Orders {
+  paving: Text = "78 leagues of paving",
+  round: Text = "Highcrown",
+  dragon: Text = "Flies change to any town",
+  cards: Int = 0,
+}
+
+fn orders_in(tab: BrowserTab) -> Orders {
+  Orders {
+    paving: tab.texts(css(".paving"))[0],
+    round: tab.texts(css(".round"))[0],
+    dragon: tab.texts(css(".dragon span"))[0],
+    cards: tab.count(css(".place-card")),
+  }
+}
+
+type Held = nothing | cart | dragon
+
+// Each is on or to Silkmere, except a stray drag, which runs from the Hoard to open land.
+type Gesture = tap | slip | drag | stray | right_click
+
+table meaning(held: Held, gesture: Gesture) -> Orders {
+  _        | :stray or :right_click => Orders {}
+  :nothing | :tap or :slip          => Orders { cards: 1 }
+  :nothing | :drag                  => Orders { paving: "22 leagues of paving" }
+  :cart    | :tap or :slip          => Orders { round: "Highcrown → Silkmere" }
+  :cart    | :drag                  => Orders { round: "Silkmere" }
+  :dragon  | _                      => Orders { dragon: "Flying to Silkmere" }
+}
+
+fn perform(tab: BrowserTab, gesture: Gesture) {
+  (hoard, town) = (Place.hoard.at(), Place.silkmere.at())
+  match gesture {
+    :tap => drag(tab, [town])
+    :slip => drag(tab, [town, town + vec2(3, 0)])
+    :drag => drag(tab, [hoard, town])
+    :stray => drag(tab, [hoard, vec2(78, 44)])
+    :right_click => {
+      (x, y) = pixel_of(tab, town)
+      tab.point_at(css("canvas"), x, y)
+      tab.right_click(css("canvas"))
+      return
+    }
+  }
+
+  tab.pointer_up()
+}
+
+test "with each tool, each gesture gives its own order and no other" {
+  set_time_limit(12m)
+  tab = open_game(is_paused: true)
+  for held in Held.all {
+    for gesture in Gesture.all {
+      if held == :cart { tab.click("Crimson cart") }
+      if held == :dragon { tab.click("Wake the dragon") }
+      perform(tab, gesture)
+      expect (held, gesture, orders_in(tab)) == (held, gesture, meaning(held, gesture))
+      start_again(tab)
+    }
+  }
+}
+
+// A new tab would take much longer.
+fn start_again(tab: BrowserTab) {
+  tab.reload()
+  tab.set_gpu_drawing(false)
+  tab.click("Pause")
+  wait(500ms)
+}
