@@ -9,6 +9,8 @@ import ./game
 import ./lens { Lens }
 import ./sketch { Sketch }
 
+const main_button = 0
+
 // What a tap or a drag on a place is for.
 pub type Tool = road | round(Livery) | dragon
 
@@ -47,6 +49,7 @@ pub fn pan(motion: Motion) {
 }
 
 pub fn press(event: PointerEvent) {
+  if event.button != main_button { return }
   at = @viewport?.to_map(event.x, event.y) else return
   @pointers.press(event)
 
@@ -65,18 +68,20 @@ pub fn move(event: PointerEvent) {
 pub fn lift(event: PointerEvent) {
   is_tap = @pointers.lift(event)
   if @drawing.take() is some(drawn) {
-    if is_tap { choose(drawn.from) } else { finish(drawn) }
+    if drawn.has_left() { finish(drawn) } else { choose(drawn.from) }
   } else if is_tap {
     put_down()
   }
 }
 
 fn finish(drawn: Sketch) {
-  if @tool is :round(livery) {
-    game.set_round(livery, drawn.towns())
-    put_down()
-  } else if drawn.road() is some(road) {
-    game.build_road(road)
+  match @tool {
+    :road => if drawn.road() is some(road) { game.build_road(road) }
+    :round(livery) => if not drawn.towns().is_empty() {
+      game.set_round(livery, drawn.towns())
+      put_down()
+    }
+    :dragon => if drawn.end() is some(town) { choose(town) }
   }
 }
 

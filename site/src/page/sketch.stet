@@ -6,9 +6,15 @@ import ../realm/roads { Road }
 
 pub data Sketch { from: Place, points: List<Vec2> = [] }
 
+// Until it has left its own place, it's only a tap that has slipped.
+pub fn Sketch.has_left(self) -> Bool { @points.any(point => place_at(point) != @from) }
+
+// The place that it has reached, if any.
+pub fn Sketch.end(self) -> Place? { place_at(try @points.last()) }
+
 // The road that letting go now would ask for.
 pub fn Sketch.road(self) -> Road? {
-  to = try place_at(try @points.last())
+  to = try @end()
   if to == @from { return none }
   Road(@from, to, @points.filter(point => place_at(point) != @from and place_at(point) != to))
 }
