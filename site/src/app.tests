@@ -548,3 +548,17 @@ fn start_again(tab: BrowserTab) {
   tab.click("Pause")
   wait(500ms)
 }
+
+// Opens a place's card, and its menu of the roads that could be built from there.
+fn open_road_menu(tab: BrowserTab, place: Place) {
+  tab.press_in(place.title, "enter")
+  tab.press_in("Build a road", "enter")
+}
+
+test "a road can be built with the keyboard alone" {
+  set_time_limit(12m)
+  tab = open_game(is_paused: true)
+  open_road_menu(tab, :hoard)
+  tab.press("enter")
+  expect tab.is_visible("22 leagues of paving") and tab.is_visible("Take up the road to Silkmere")
+}
