@@ -562,3 +562,26 @@ test "a road can be built with the keyboard alone" {
   tab.press("enter")
   expect tab.is_visible("22 leagues of paving") and tab.is_visible("Take up the road to Silkmere")
 }
+
+test "from each place, the keyboard can ask for every road that isn't there yet, at its cost" {
+  set_time_limit(12m)
+  tab = open_game(is_paused: true)
+  opening = Kingdom.opening(1).roads
+  for from in Place.all {
+    ends = Place.all.filter(to => to != from and not opening.neighbors(from).has(to))
+    for position, to in ends {
+      leagues = Road(from, to).leagues
+      open_road_menu(tab, from)
+      expect tab.count(css("[role=menuitem]")) == ends.size
+      expect tab.texts(css("[role=menuitem]"))[position] == "{to.title}, {leagues} leagues"
+      for _ in 0..position { tab.press("down") }
+      tab.press("enter")
+      if leagues <= 78 {
+        expect tab.is_visible("{78 - leagues} leagues of paving")
+        tab.press_in("Take up the road to {to.title}", "enter")
+      }
+
+      expect tab.is_visible("78 leagues of paving")
+    }
+  }
+}
