@@ -1,8 +1,10 @@
-// The card for the place that has been tapped: the coins that it holds, and its latest sales.
+// The card for the place that has been tapped: its coins, its latest sales and its roads.
+import widgets/menus
 import ../art/metals
 import ../money/coins { Purse }
 import ../realm/market { Sale }
 import ../realm/places { Place }
+import ../realm/roads { Road }
 import ./game
 import ./hand
 
@@ -43,6 +45,23 @@ pub view PlaceCard(place: Place) {
         "Take up the road to {neighbor.title}"
       </button>
     }
+    <RoadMenu place={place}/>
     <button class="ghost small" on.click={hand.put_down()}>"Close"</button>
   </aside>
+}
+
+// This is how a road is built without a pointer.
+view RoadMenu(place: Place) {
+  live joined = game.realm.roads.neighbors(place)
+  live unjoined = Place.all.filter(other => other != place and not @joined.has(other))
+
+  <menus.Menu class="small" disabled={@unjoined.is_empty()}>
+    view label() { "Build a road" }
+    for end in @unjoined {
+      road = Road(place, end)
+      <menus.MenuItem on.click={game.build_road(road)}>
+        "{end.title}, {road.leagues} leagues"
+      </menus.MenuItem>
+    }
+  </menus.Menu>
 }
