@@ -35,8 +35,10 @@ pub type Kingdom {
   claim @market.ledger.purses.size == @dragon.purse + 1
   // No news is left over, to be scored twice.
   claim @market.news.is_empty()
-  // Coins only move as time passes, and never by the player's order. No rank is ever lost.
+  // Coins and renown only change as time passes, and never by the player's order. No rank is ever
+  // lost.
   claim every method except [step] { identical(@market.ledger, old @market.ledger) }
+  claim every method except [step] { @chronicle.renown == old @chronicle.renown }
   claim every method { Int(@chronicle.rank()) >= Int((old @chronicle).rank()) }
 
 // A kingdom with no roads, in which every till has the coins that it likes.
@@ -158,7 +160,16 @@ pub fn Kingdom.paving_left(self) -> Int {
   @chronicle.rank().paving - @roads.leagues()
 }
 
-pub fn Kingdom.build_road(edit self, road: Road) { @roads.build(road, @chronicle.rank().paving) }
+pub fn Kingdom.build_road(edit self, road: Road) {
+  claim succeeds == (old @roads).has_room_for(road, (old @chronicle).rank().paving)
+  claim if fails {
+    identical(self, old self)
+  } else {
+    identical(@roads.all, old @roads.all + [road])
+  }
+
+  @roads.build(road, @chronicle.rank().paving)
+}
 
 pub fn Kingdom.remove_road(edit self, a: Place, b: Place) { @roads.remove(a, b) }
 

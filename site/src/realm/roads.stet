@@ -39,6 +39,13 @@ spec fn joins(road: Road, a: Place, b: Place) -> Bool {
 // places.
 pub spec fn Roads.paved(self) -> Int { @all.sum(road => Int(road.leagues)) }
 
+// The road leads somewhere else, its places have none between them, and there's paving for it.
+pub spec fn Roads.has_room_for(self, road: Road, paving: Int) -> Bool {
+  road.from != road.to
+    and @paved() + road.leagues <= paving
+    and every other in @all { not joins(other, road.from, road.to) }
+}
+
 pub fn Roads.new() -> Roads { Roads {} }
 
 pub fn Roads.leagues(self) -> Int {
@@ -61,9 +68,7 @@ pub fn Roads.passes_near(self, at: Vec2, distance: F32) -> Bool {
 
 // `paving` is the most leagues that all the roads together may have.
 pub fn Roads.build(edit self, road: Road, paving: Int) {
-  spec is_new = every other in old @all { not joins(other, road.from, road.to) }
-  claim succeeds
-    == (road.from != road.to and is_new and (old self).paved() + road.leagues <= paving)
+  claim succeeds == (old self).has_room_for(road, paving)
   claim if fails { identical(self, old self) } else { identical(@all, old @all + [road]) }
 
   if road.from == road.to { fail Refusal.same_place }
