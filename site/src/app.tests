@@ -585,3 +585,36 @@ test "from each place, the keyboard can ask for every road that isn't there yet,
     }
   }
 }
+
+test "keys zoom and pan the map" {
+  set_time_limit(12m)
+  tab = open_game(is_paused: true)
+  whole = span(tab)
+  tab.focus(css("canvas"))
+  for _ in 0..2 { tab.press("+") }
+  expect span(tab) > whole * 1.5
+
+  // An arrow moves by a tenth of the canvas.
+  before = sign_of(tab, :highcrown)
+  tab.press("left")
+  expect (sign_of(tab, :highcrown) - before - vec2(110, 0)).length() < 1
+  tab.press("0")
+  expect (span(tab) - whole).abs() < 1
+}
+
+test "the game waits while the GPU is away, and is drawn again once it's back" {
+  set_time_limit(12m)
+  tab = open_game()
+  drag(tab, [Place.hoard.at(), Place.silkmere.at()])
+  tab.pointer_up()
+  tab.lose_gpu(missing_for: 10s)
+  wait(1s)
+  standing = tab.texts(css(".standing"))
+  wait(8s)
+  expect tab.texts(css(".standing")) == standing and tab.count(css(".alert")) == 1
+
+  wait(10s)
+  look(tab)
+  expect tab.texts(css(".standing")) != standing and tab.count(css(".alert")) == 0
+  expect tab.is_visible("22 leagues of paving") and is_green(color_on(tab, vec2(86, 48)))
+}

@@ -116,3 +116,12 @@ pub fn paint_windmill(edit ink: Ink, mill: Figure, sky: Sky) {
 }
 
 expect of_town(:highcrown, 0, Roads()).size == 5 and of_town(:highcrown, 900, Roads()).size == 21
+
+test "a town that makes more sales keeps its buildings, and has them all on land" (
+  sales: u16,
+  more: u16,
+) {
+  town = each(places.towns)
+  (before, after) = (of_town(town, sales, Roads()), of_town(town, Int(sales) + more, Roads()))
+  expect after[..before.size] == before and after.all(building => land.dryness(building.at) > 0)
+}

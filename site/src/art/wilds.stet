@@ -128,3 +128,13 @@ pub fn paint_boat(edit ink: Ink, boat: Figure, sky: Sky) {
   ink.paint(max(ink.peak(vec2(0, 0.42), 0.55, 0.8), ink.at.x + 0.07), srgb(0xd9604c))
   ink.paint(max(ink.oval(vec2(0, 0.32), 0.75, 0.34), ink.at.y - 0.27), bark)
 }
+
+test "boats stay at sea" (seconds: u16) {
+  expect boats(Sky(F64(seconds), 1)).all(boat => land.inland(boat.at) < 0)
+}
+
+test "sheep graze in the fields round Ewesdale" {
+  flock = scenery(Roads()).filter(figure => figure.kind == :sheep)
+  expect flock.size >= 5
+  expect flock.all(sheep => Place.all.min_by(place => place.reach(sheep.at)) == :ewesdale)
+}
