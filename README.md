@@ -9,12 +9,26 @@ customers who can't get change turn gray and queue.
 
 - **Drag from one place to another** to draw a road.
 - **Choose a cart, and drag through towns or tap them** to set its round. It swaps small coins for
-  large ones of equal value. The hoard's pennies run out, so fetch them back from the villages.
-- **Wake the dragon** to fly change to one town, as when a fair is coming.
-- **Tap a place** to see its coins and latest sales, or to take up a road. Drag the land to pan,
-  and use the wheel or a pinch to zoom.
+  large ones of equal value. The hoard's pennies run out, so put a village on a round, and the cart
+  brings its spare pennies and bits home. A cart that's cut off from the hoard goes round the stops
+  that it can reach, or waits at its only one.
+- **Wake the dragon, and tap a town or drag to it,** to fly change there, as when a fair is coming.
+- **Tap a place** to see its coins and latest sales, or to build or take up a road. Drag the land to
+  pan, and use the wheel or a pinch to zoom.
+- **With a keyboard,** Enter on a place's name taps it. On the map, the arrows pan, and +, - and 0
+  zoom.
 
 Trade between towns earns renown, which brings more paving and more carts. Nothing is saved.
+
+## Open questions
+
+The spec doesn't settle these.
+
+- Should a game be saved? A reload starts again, with no warning.
+- Should a shopper pay the price that's asked when they arrive? They keep the one that they set out
+  with, so about one purchase in forty is at a fair's price after it has ended, or the reverse.
+- Should a cart that's cut off at its only stop go on changing coins there? It does so once, and
+  then waits for a road.
 
 ## Its rules
 
@@ -43,21 +57,25 @@ The proofs stop short of these, which are only tested:
   after 16 seconds, and that each queue has just those who are waiting there.
 - Which stall a customer chooses, what's asked for produce, and that a payment uses the fewest
   coins.
-- Which swaps a changer makes, such as that it brings a till up to its float and takes the pennies
-  beyond that, and the carts' routes, the dragon's flight and the fairs' timing.
+- Which swaps a changer makes. It brings a till up to its float, takes the pennies beyond that, and
+  makes up its load as it leaves the hoard. It leaves no till under half its float of a coin that it
+  could sell there for a handful of others, but it doesn't look for larger swaps than that.
+- The carts' routes, the dragon's flight and the fairs' timing.
 - That a road's leagues are the length of its line, which rank some renown earns, and how much
   renown a sale is worth.
 - All that's shown. Page tests read the page's text, add up its receipts, and draw, pan, zoom and
-  pinch. They look in the picture for land, roads, each metal's glitter, towns, coin stacks, queues,
-  tossed coins, a cart, the dragon, a maypole, fireworks and the night.
+  pinch. They try each tool with each gesture, build roads by keyboard and take the GPU away. They
+  look in the picture for land, roads, each metal's glitter, towns, coin stacks, queues, tossed
+  coins, a cart, the dragon, a maypole, fireworks and the night.
 
-Nothing proves that the game never panics. It checks as it runs that a sale names two different
-purses that exist, and that someone who is queueing is in the queue. A test gives it random orders.
-Sheep, boats, the growth of towns, panning by keyboard and losing the GPU have no test.
+Nothing proves that the game never panics, or that its loops end. It checks as it runs that a sale
+names two different purses that exist, and that someone who is queueing is in the queue. A test
+gives it random orders. Tests say where sheep, boats and new houses go, but don't look for them in
+the picture.
 
 ## The code
 
 In site/src, money/ has the coins and their rules, realm/ the kingdom, art/ the shaders, and page/
-the controls. There are no images. The page uses Stet's look, icons, toasts, gestures and the rules
-of extra/zoomable. It leaves the `Zoomable` view, since a drag here may draw, and widgets/shortcuts,
-since its only shortcut is Escape.
+the controls. There are no images. The page uses Stet's look, icons, toasts, menus, gestures and the
+rules of extra/zoomable. It leaves the `Zoomable` view, since a drag here may draw, and
+widgets/shortcuts, since its only shortcut is Escape.
