@@ -11,7 +11,7 @@ pub const most_stops = 4
 // What a cart sets out with, if the hoard and the towns can spare it.
 pub const load: Purse = [54, 36, 24, 10, 1]
 
-// In a town, it spends its crown on more pennies and bits than that, to bring home to the hoard.
+// In a town, it buys more pennies and bits than that, to bring home to the hoard.
 const full_load: Purse = [108, 48, 24, 10, 0]
 
 // In leagues a second.

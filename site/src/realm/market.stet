@@ -210,11 +210,7 @@ pub fn Market.change_money(edit self, changer: Changer, place: Place) {
   claim @has_not_traded(old self)
 
   // Only the changer and that place's own purses take part.
-  claim every number, purse in old @ledger.purses {
-    number == changer.purse
-      or (old self).is_kept_at(place, number)
-      or @ledger.purses[number] == purse
-  }
+  claim @has_only_dealt_at(old self, changer, place)
 
   if place == :hoard {
     @deliver(changer, ledger.hoard, hoard_wants, changer.load, place.at())
@@ -224,13 +220,19 @@ pub fn Market.change_money(edit self, changer: Changer, place: Place) {
   stalls = @stalls.filter(stall => stall.town == place)
   @serve(changer, stalls)
   for stall in stalls {
-    invariant @has_not_traded(old self)
+    invariant @has_not_traded(old self) and @has_only_dealt_at(old self, changer, place)
 
     @collect(changer, stall.till, float, stall.at())
   }
 
   // What one till could spare may be just what another lacks.
   @serve(changer, stalls)
+}
+
+spec fn Market.has_only_dealt_at(self, before: Market, changer: Changer, place: Place) -> Bool {
+  @ledger.purses.size == before.ledger.purses.size and every number, purse in before.ledger.purses {
+    number == changer.purse or before.is_kept_at(place, number) or @ledger.purses[number] == purse
+  }
 }
 
 spec fn Market.is_kept_at(self, place: Place, purse: Int) -> Bool {
@@ -267,6 +269,11 @@ fn Market.deliver(edit self, changer: Changer, buyer: Size, wanted: Purse, kept:
 
 // A long roll may need more change than fits on the counter, so it's bought in parts.
 fn Market.collect(edit self, changer: Changer, source: Size, kept: Purse, at: Vec2) {
+  claim @has_not_traded(old self)
+  claim every number, purse in old @ledger.purses {
+    number == changer.purse or number == source or @ledger.purses[number] == purse
+  }
+
   parties = Parties { buyer: changer.purse, seller: source }
   loop {
     deals = exchange.top_up(edit @ledger, parties, changer.load, kept)
