@@ -11,24 +11,29 @@ customers who can't get change turn gray and queue.
 - **Choose a cart, and drag through towns or tap them** to set its round. It swaps small coins for
   large ones of equal value. The hoard's pennies run out, so put a village on a round, and the cart
   brings its spare pennies and bits home. A cart that's cut off from the hoard goes round the stops
-  that it can reach, or waits at its only one.
+  that it can reach. At its only one, it changes coins once, and waits.
 - **Wake the dragon, and tap a town or drag to it,** to fly change there, as when a fair is coming.
 - **Tap a place** to see its coins and latest sales, or to build or take up a road. Drag the land to
   pan, and use the wheel or a pinch to zoom.
 - **With a keyboard,** Enter on a place's name taps it. On the map, the arrows pan, and +, - and 0
   zoom.
 
-Trade between towns earns renown, which brings more paving and more carts. Nothing is saved.
+Trade between towns earns renown, which brings more paving and more carts. A shopper keeps the price
+that they set out with, even if a fair opens or ends on their way.
 
-## Open questions
+## Saving
 
-The spec doesn't settle these.
-
-- Should a game be saved? A reload starts again, with no warning.
-- Should a shopper pay the price that's asked when they arrive? They keep the one that they set out
-  with, so about one purchase in forty is at a fair's price after it has ended, or the reverse.
-- Should a cart that's cut off at its only stop go on changing coins there? It does so once, and
-  then waits for a road.
+- The game saves itself in the browser after each order, on pausing, and at least every five real
+  seconds of play.
+- Opening the page brings back the latest save, paused, with a line that says so. No time has
+  passed, and it plays on just as it would have. The zoom and the chosen tool aren't kept.
+- **New game** asks first, and then replaces the game and its save with the opening, which plays at
+  once.
+- A save that can't be read, or that breaks the kingdom's rules, is refused whole. You're told, and
+  get a new game, whose first save replaces it.
+- If the browser won't save, play goes on, and you're told once.
+- **There's one save for all tabs.** Each tab plays its own game, and the last to save wins. A tab
+  whose game hasn't changed since it last loaded or saved doesn't save.
 
 ## Its rules
 
