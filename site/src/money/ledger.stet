@@ -1,5 +1,6 @@
 // Every purse in the kingdom. Other modules can read the purses, but can only move coins by the
 // methods here, so these rules hold whatever the rest of the world does.
+import json { Json }
 import ./coins { Coin, Purse, size_count }
 import ./payment { Payment, pence, settles, work_out }
 
@@ -12,6 +13,8 @@ pub const hoard = 0
 pub type Ledger { pub readonly purses: List<Purse> }
   // The number of coins of each size never changes.
   claim every coin in 0..size_count { total(@purses, coin) == minted[coin] }
+
+pub Ledger is Json
 
 // Two purses that deal with each other, by their numbers in the ledger.
 pub data Parties { buyer: Size, seller: Size } where buyer != seller

@@ -1,4 +1,5 @@
 // The dragon's coin carts. Each goes from the hoard to the towns on its round, and back again.
+import json { Json }
 import shading
 import ../money/coins { Purse }
 import ./market { Changer, Market }
@@ -38,6 +39,8 @@ pub type Cart {
   called_at: List<Place> = [],
   pause: F32 = 0,
 }
+
+pub Cart is Json
 
 pub fn Cart.new(livery: Livery, purse: Size) -> Cart {
   Cart { livery, purse, walker: Walker(livery.parking_spot(:hoard)) }

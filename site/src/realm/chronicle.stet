@@ -1,4 +1,5 @@
 // The record of each town's trade, and the renown that the player has earned by it.
+import json { Json }
 import ./market { News, Sale }
 import ./places { Place }
 
@@ -21,6 +22,8 @@ pub data Tally { sold: Int = 0, lost: Int = 0, latest: List<Sale> = [] }
 
 pub type Chronicle { pub readonly renown: Int = 0, tallies: List<Tally> }
   claim @renown >= 0
+
+pub Chronicle is Json
 
 pub fn Chronicle.new() -> Chronicle { Chronicle { tallies: Place.all.map(_ => Tally {}) } }
 

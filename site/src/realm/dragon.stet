@@ -1,5 +1,6 @@
 // The dragon, who would rather sleep. Once woken, it flies a great bag of change to any one town,
 // with no need of a road, and then has to have a nap.
+import json { Json }
 import shading { Vec2, vec2 }
 import ../money/coins { Purse }
 import ./market { Changer, Market }
@@ -24,6 +25,8 @@ pub type Dragon {
   pub readonly seconds: F32 = 0,
   pub readonly aloft: F32 = 0,
 }
+
+pub Dragon is Json
 
 pub fn perch(place: Place) -> Vec2 { place.at() + vec2(0, 1) }
 

@@ -1,4 +1,5 @@
 // Which way each size of coin has lately been moving between neighboring places.
+import json { Json }
 import ../money/coins { Coin, size_count }
 import ./market { News }
 import ./places { Place }
@@ -12,6 +13,8 @@ const cart_weight: F32 = 0.25
 
 // For each place that coins have left and place that they've reached, how many of each size.
 pub type Drift { carried: Map<(Place, Place), [F32; 5]> = Map() }
+
+pub Drift is Json
 
 pub fn Drift.new() -> Drift { Drift {} }
 

@@ -1,4 +1,5 @@
 // Now and then a town holds a fair. Its neighbors flock in, and empty its tills of small change.
+import json { Json }
 import random { Rng }
 import ./places { Place }
 import ./roads { Roads }
@@ -14,6 +15,8 @@ pub type Stage = quiet | announced(Place) | open(Place)
 
 // `seconds` is how long is left of this stage.
 pub type Fair { pub readonly stage: Stage = :quiet, pub readonly seconds: F32 = quiet_seconds }
+
+pub Fair is Json
 
 pub fn Fair.new() -> Fair { Fair {} }
 

@@ -1,4 +1,5 @@
 // The townsfolk. Each walks to a stall at home or one road away, makes one sale, and walks back.
+import json { Json }
 import random { Rng }
 import shading { Vec2, vec2 }
 import ../money/coins { Purse }
@@ -40,6 +41,8 @@ pub type Person {
 }
   // Nobody shops with another's purse, or earns renown for another town.
   claim if errand_of(@doing) is some(errand) { errand.customer == @purse and errand.home == @home }
+
+pub Person is Json
 
 spec fn errand_of(doing: Doing) -> Errand? {
   match doing {

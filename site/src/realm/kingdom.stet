@@ -1,4 +1,5 @@
 // The whole kingdom: its market, its roads, and everyone who travels them.
+import json { Json }
 import random { Rng }
 import ../money/coins { Purse }
 import ../money/ledger { Ledger }
@@ -40,6 +41,8 @@ pub type Kingdom {
   claim every method except [step] { identical(@market.ledger, old @market.ledger) }
   claim every method except [step] { @chronicle.renown == old @chronicle.renown }
   claim every method { Int(@chronicle.rank()) >= Int((old @chronicle).rank()) }
+
+pub Kingdom is Json { is_saved = true }
 
 // A kingdom with no roads, in which every till has the coins that it likes.
 pub fn Kingdom.new(seed: Int) -> Kingdom {

@@ -1,5 +1,6 @@
 import ../money/coins { crown, penny }
 import ../money/payment
+import ./save
 
 // Returns how many customers gave up.
 fn Kingdom.run(edit self, seconds: Int) -> Int {
@@ -174,4 +175,29 @@ test "whatever is left in their purses, a cart and the dragon leave a full hoard
     expect towns.ledger.purses[1][coin] >= carts.load[coin]
     expect towns.ledger.purses[2][coin] >= dragon.load[coin]
   }
+}
+
+// It names each part, since a generator has no `==`.
+fn Kingdom.is_same_as(self, other: Kingdom) -> Bool {
+  (@market, @roads, @folk, @fleet) == (other.market, other.roads, other.folk, other.fleet)
+    and (@dragon, @chronicle, @drift) == (other.dragon, other.chronicle, other.drift)
+    and (@time, @rng.stand_in()) == (other.time, other.rng.stand_in())
+}
+
+test "whatever the player has done, a saved game comes back the same, and plays on the same" (
+  seed: u8,
+  before: Orders,
+  after: Orders,
+) {
+  var kingdom = Kingdom.opening(seed)
+  for order in before { kingdom.obey(order) }
+  var loaded = save.read(save.write(kingdom)) else panic("a true save was refused")
+  expect loaded.is_same_as(kingdom)
+
+  for order in after + [Order.wait(100)] {
+    kingdom.obey(order)
+    loaded.obey(order)
+  }
+
+  expect loaded.is_same_as(kingdom)
 }

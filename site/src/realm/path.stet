@@ -1,4 +1,5 @@
 // Paths across the map, and things that follow them.
+import json { Json }
 import math { pi }
 import shading { Vec2, saturate, sin }
 
@@ -49,6 +50,8 @@ pub type Walker {
   pub readonly faces_west: Bool = false,
   ahead: List<Vec2> = [],
 }
+
+pub Walker is Json
 
 pub fn Walker.new(at: Vec2) -> Walker { Walker { at } }
 

@@ -1,4 +1,5 @@
 // The roads between places, and the ways that they make.
+import json { Json }
 import shading { Vec2 }
 import ./path
 import ./places { Place }
@@ -30,6 +31,8 @@ pub type Roads { pub readonly all: List<Road> = [] }
   claim every later in 0..@all.size {
     every earlier in 0..later { not joins(@all[earlier], @all[later].from, @all[later].to) }
   }
+
+pub Roads is Json
 
 spec fn joins(road: Road, a: Place, b: Place) -> Bool {
   (road.from == a and road.to == b) or (road.from == b and road.to == a)
