@@ -39,11 +39,24 @@ pub type Cart {
   called_at: List<Place> = [],
   pause: F32 = 0,
 }
+  // A round has a few towns, and none of them twice.
+  claim @round.size <= most_stops and not @round.has(:hoard)
+  // allow(slow-guard): the claim above is tested first, and keeps the round short.
+  claim every later in 0..@round.size {
+    every earlier in 0..later { @round[earlier] != @round[later] }
+  }
 
 pub Cart is Json
 
 pub fn Cart.new(livery: Livery, purse: Size) -> Cart {
   Cart { livery, purse, walker: Walker(livery.parking_spot(:hoard)) }
+}
+
+pub fn Cart.is_sound(self) -> Bool {
+  @walker.is_sound()
+    and places.place_at(@walker.destination()) == @place
+    and 0 <= @pause <= trading_seconds
+    and (@pause == 0 or @walker.has_arrived())
 }
 
 pub fn Livery.parking_spot(self, place: Place) -> shading.Vec2 {

@@ -22,10 +22,21 @@ pub data Tally { sold: Int = 0, lost: Int = 0, latest: List<Sale> = [] }
 
 pub type Chronicle { pub readonly renown: Int = 0, tallies: List<Tally> }
   claim @renown >= 0
+  claim @tallies.size == Place.all.size
 
 pub Chronicle is Json
 
 pub fn Chronicle.new() -> Chronicle { Chronicle { tallies: Place.all.map(_ => Tally {}) } }
+
+// Every receipt is its own town's and adds up, and there's no renown without a sale behind it.
+pub fn Chronicle.is_sound(self, most_errands: F64) -> Bool {
+  Place.all.all(town => {
+    tally = @tally(town)
+    [tally.sold, tally.lost].all(count => 0 <= F64(count) <= most_errands)
+      and tally.latest.size == min(tally.sold, sales_remembered)
+      and tally.latest.all(sale => sale.town == town and sale.is_sound())
+  }) and @renown <= @tallies.sum(tally => tally.sold)
+}
 
 pub fn Chronicle.tally(self, town: Place) -> read Tally { @tallies[Int(town)] }
 

@@ -32,6 +32,17 @@ pub fn perch(place: Place) -> Vec2 { place.at() + vec2(0, 1) }
 
 pub fn Dragon.new(purse: Size) -> Dragon { Dragon { purse, walker: Walker(perch(:hoard)) } }
 
+pub fn Dragon.is_sound(self) -> Bool {
+  is_in_place = match @doing {
+    :sleeping => @walker.has_arrived() and @walker.at == perch(:hoard)
+    :flying_to(place) => @walker.destination() == perch(place)
+    :hovering => @walker.has_arrived() and places.towns.any(town => @walker.at == perch(town))
+  }
+
+  longest = if @doing is :sleeping { nap_seconds } else { hovering_seconds }
+  is_in_place and @walker.is_sound() and 0 <= @seconds <= longest and 0 <= @aloft <= 1
+}
+
 pub fn Dragon.can_wake(self) -> Bool { @doing is :sleeping and @seconds == 0 }
 
 // Returns false if it won't go.

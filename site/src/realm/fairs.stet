@@ -20,6 +20,14 @@ pub Fair is Json
 
 pub fn Fair.new() -> Fair { Fair {} }
 
+pub fn Fair.is_sound(self) -> Bool {
+  match @stage {
+    :quiet => 0 < @seconds <= quiet_seconds
+    :announced(town) => town != :hoard and 0 < @seconds <= notice_seconds
+    :open(town) => town != :hoard and 0 < @seconds <= open_seconds
+  }
+}
+
 pub fn Fair.step(edit self, seconds: F32, roads: Roads, edit rng: Rng) {
   @seconds -= seconds
   if @seconds > 0 { return }
@@ -42,6 +50,10 @@ pub fn Fair.appeal_of(self, town: Place) -> F64 {
 
 pub fn Fair.prices_in(self, town: Place) -> [Int; 4] {
   if @stage == :open(town) { fair_prices } else { places.prices(town) }
+}
+
+pub fn ever_asks(town: Place, price: Int) -> Bool {
+  places.prices(town).has(price) or fair_prices.has(price)
 }
 
 // A town asks the fair's prices while its own fair is open, and its everyday ones otherwise.

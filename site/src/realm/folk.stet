@@ -4,6 +4,7 @@ import random { Rng }
 import shading { Vec2, vec2 }
 import ../money/coins { Purse }
 import ../money/payment { pence }
+import ./fairs
 import ./market { Errand, Market, News }
 import ./path { Walker }
 import ./places { Place }
@@ -22,6 +23,10 @@ const retry_seconds: F32 = 0.8
 // Someone who has less than this goes out to sell, and not to buy. Every town sells something
 // cheaper.
 const hard_up = 40
+
+// What they ask for their produce, in tens of pence.
+const fewest_tens = 10
+const most_tens = 20
 
 pub type Doing = resting | going(Errand) | queueing(Errand) | lingering | returning
 
@@ -68,6 +73,23 @@ pub fn Person.new(purse: Size, home: Place) -> Person {
   door =
     home.at() + shading.direction(2.6 + shading.random(purse) * 4.2) * places.square_radii * 1.1
   Person { purse, home, walker: Walker(door), seconds: shading.random(-purse) * 12 }
+}
+
+pub fn Person.is_sound(self, market: Market) -> Bool {
+  if @doing is :going(errand) | :queueing(errand) {
+    stall = market.stalls.get(errand.stall) else return false
+    is_usual_price = if errand.is_selling {
+      errand.price % 10 == 0 and fewest_tens <= errand.price / 10 <= most_tens
+    } else {
+      fairs.ever_asks(stall.town, errand.price)
+    }
+
+    if not is_usual_price { return false }
+  }
+
+  // Whoever is in a queue asks again within a second.
+  if @doing is :queueing(_) and @seconds - @retry_at > 1 { return false }
+  @walker.is_sound() and @way_home.all(path.is_in_reach) and max(@seconds, @retry_at) <= patience
 }
 
 pub fn Person.step(edit self, seconds: F32, edit market: Market, roads: Roads, edit rng: Rng) {
@@ -127,7 +149,12 @@ fn Person.choose_errand(self, market: Market, roads: Roads, edit rng: Rng) -> Er
 
   stall = nearby[rng.weighted(pulls) else panic("every stall has some pull")]
   affordable = market.fair.prices_in(market.stalls[stall].town).filter(price => price <= wealth)
-  price = if is_selling { rng.between(10, 20) * 10 } else { affordable[rng.below(affordable.size)] }
+  price = if is_selling {
+    rng.between(fewest_tens, most_tens) * 10
+  } else {
+    affordable[rng.below(affordable.size)]
+  }
+
   Errand { customer: @purse, home: @home, stall, price, is_selling }
 }
 

@@ -82,6 +82,45 @@ pub fn Kingdom.opening(seed: Int) -> Kingdom {
   kingdom
 }
 
+// Whether it keeps the rules that no type's claim states. Play never breaks them, but a save might.
+pub fn Kingdom.is_sound(self) -> Bool {
+  founding = Kingdom(0)
+  @has_the_members_of(founding)
+    and @has_the_dragons_wealth_of(founding)
+    and @roads.all.all(road => road.is_sound())
+    and @folk.all(person => person.is_sound(@market))
+    and @has_true_queues()
+    and @fleet.all(cart => cart.is_sound())
+    and @dragon.is_sound()
+    and @market.fair.is_sound()
+    and 0 <= @time < @time + 0.1                            // The clock can still tick.
+    and @chronicle.is_sound(F64(@folk.size) * (@time + 1))  // An errand takes over a second.
+    and @fleet[@carts().size..] == founding.fleet[@carts().size..]
+}
+
+fn Kingdom.has_the_members_of(self, other: Kingdom) -> Bool {
+  @market.stalls.map(stall => (stall.town, stall.slot))
+      == other.market.stalls.map(stall => (stall.town, stall.slot))
+    and @folk.map(person => person.home) == other.folk.map(person => person.home)
+    and @fleet.map(cart => cart.livery) == other.fleet.map(cart => cart.livery)
+}
+
+fn Kingdom.has_the_dragons_wealth_of(self, other: Kingdom) -> Bool {
+  (@fleet.map(cart => cart.purse) + [ledger.hoard, @dragon.purse]).all(
+    purse => @market.ledger.value_of(purse) == other.market.ledger.value_of(purse)
+  )
+}
+
+// Each queue has just those who are waiting there.
+fn Kingdom.has_true_queues(self) -> Bool {
+  for number, stall in @market.stalls {
+    waiting = @folk.filter(person => person.doing is :queueing(errand) and errand.stall == number)
+    if stall.queue.sorted() != waiting.map(person => person.purse) { return false }
+  }
+
+  true
+}
+
 // Moves everything on, and returns what happened.
 pub fn Kingdom.step(edit self, seconds: F32) -> List<News> {
   claim identical(@roads, old @roads)

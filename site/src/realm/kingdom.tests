@@ -1,3 +1,4 @@
+import shading
 import ../money/coins { crown, penny }
 import ../money/payment
 import ./save
@@ -150,6 +151,7 @@ test "whatever the player does, each queue has just those who are waiting there"
   for order in orders {
     kingdom.obey(order)
     _ = kingdom.run(1)
+    expect kingdom.is_sound()
     for number, stall in kingdom.market.stalls {
       waiting =
         kingdom.folk.filter(person => person.doing is :queueing(errand) and errand.stall == number)
@@ -200,4 +202,29 @@ test "whatever the player has done, a saved game comes back the same, and plays 
   }
 
   expect loaded.is_same_as(kingdom)
+}
+
+test "at no moment of a long game would its save be refused" {
+  set_time_limit(3m)
+  var kingdom = Kingdom.opening(1), rng = random.new(each(1..=2))
+  kingdom.build_road(Road(:hoard, :silkmere))
+  for tick in 0..20 * 60 * 10 {
+    (from, to) = (Place.all[rng.below(8)], Place.all[rng.below(8)])
+    match tick % 100 {
+      0 => kingdom.obey(:stop(Livery.all[rng.below(5)], to))
+      25 => kingdom.obey(:wake(to))
+      50 => kingdom.remove_road(from, to)
+      75 => {
+        // This may be far out to sea.
+        bend = shading.vec2(F32(rng.between(-50, 250)), F32(rng.between(-50, 170)))
+        kingdom.build_road(Road(from, to, [bend])) catch _ {}
+      }
+      else => {}
+    }
+
+    _ = kingdom.step(0.1)
+    expect kingdom.is_sound()
+  }
+
+  expect kingdom.carts().size >= 4  // It has been through most of the ranks.
 }

@@ -29,6 +29,15 @@ pub data Errand { customer: Size, home: Place, stall: Size, price: Int, is_selli
 
 pub data Sale { town: Place, errand: Errand, payment: Payment }
 
+// Its coins exist, and the payment minus its change is the price.
+pub fn Sale.is_sound(self) -> Bool {
+  for coin, count in ledger.minted {
+    if max(@payment.paid[coin], @payment.change[coin]) > count { return false }
+  }
+
+  coins.value(@payment.paid) - coins.value(@payment.change) == @errand.price
+}
+
 // Things that have just happened, for those who keep score or draw.
 pub type News =
   | sold(sale: Sale, customer_at: Vec2)

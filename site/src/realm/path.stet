@@ -59,6 +59,14 @@ pub fn Walker.follow(edit self, points: [Vec2]) { @ahead = points.reversed() }
 
 pub fn Walker.has_arrived(self) -> Bool { @ahead.is_empty() }
 
+// Where it will stop, or has.
+pub fn Walker.destination(self) -> Vec2 { @ahead.first() else @at }
+
+pub fn Walker.is_sound(self) -> Bool { is_in_reach(@at) and @ahead.all(is_in_reach) }
+
+// A road can be drawn off the edge of the map, but no rank has the paving to go this far.
+pub fn is_in_reach(point: Vec2) -> Bool { point.length() < 1000 }
+
 pub fn Walker.advance(edit self, distance: F32) {
   var left = distance
   loop {

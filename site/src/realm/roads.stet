@@ -10,7 +10,17 @@ pub data Road { from: Place, to: Place, points: List<Vec2>, leagues: Size }
 pub fn Road.new(from: Place, to: Place, sketch: [Vec2] = []) -> Road {
   line = if sketch.is_empty() { path.meander(from.at(), to.at()) } else { sketch.list() }
   points = path.smoothed(from.at(), line, to.at())
-  Road { from, to, points, leagues: path.length(points).round().to_int_clamped() }
+  Road { from, to, points, leagues: leagues_along(points) }
+}
+
+fn leagues_along(points: [Vec2]) -> Int { path.length(points).round().to_int_clamped() }
+
+// It runs from one place to the other through open country, and costs the length of its line.
+pub fn Road.is_sound(self) -> Bool {
+  @points.first() == @from.at()
+    and @points.last() == @to.at()
+    and @leagues == leagues_along(@points)
+    and @way_from(@from).size >= 2
 }
 
 pub fn Road.other_end(self, place: Place) -> Place? {
@@ -28,6 +38,7 @@ pub type Refusal = same_place | already_joined | too_long(leagues_short: Int)
 pub type Roads { pub readonly all: List<Road> = [] }
   // Every road leads somewhere else, and no two join the same places.
   claim every road in @all { road.from != road.to }
+  // allow(slow-guard): eight places have at most 28 roads, so a longer list soon fails.
   claim every later in 0..@all.size {
     every earlier in 0..later { not joins(@all[earlier], @all[later].from, @all[later].to) }
   }
