@@ -1,6 +1,6 @@
 import random
 import shading { Vec2, vec2 }
-import test_tabs { BrowserTab, TestColor, becomes_true, css, open_blank_tab, open_tab, wait }
+import test_tabs { BrowserTab, TestColor, becomes_true, css, open_tab, wait }
 import ./art/buildings
 import ./art/festivities
 import ./art/glitter { Spark }
@@ -8,7 +8,8 @@ import ./art/metals { Metal }
 import ./art/sky { Sky }
 import ./art/stalls
 import ./art/wilds
-import ./page/lens { Lens }
+import ./page/keeper
+import ./playing { drag, open_game, pixel_of, tap }
 import ./realm/carts { Livery }
 import ./realm/fairs { Fair }
 import ./realm/kingdom { Kingdom }
@@ -18,29 +19,10 @@ import ./realm/roads { Road, Roads }
 
 with test_tabs
 
-// The GPU is drawn in software, which is slow, so only `look` turns drawing on.
-fn open_game(is_paused: Bool = false) -> BrowserTab {
-  tab = open_blank_tab()
-  tab.add_gpu()
-  tab.resize(1100, 800)
-  tab.set_frame_rate(4)
-  tab.visit("/")
-  tab.set_gpu_drawing(false)
-  if is_paused { tab.click("Pause") }
-  wait(500ms)
-  tab
-}
-
 fn look(tab: BrowserTab) {
   tab.set_gpu_drawing(true)
   wait(500ms)
   tab.set_gpu_drawing(false)
-}
-
-fn pixel_of(tab: BrowserTab, at: Vec2) -> (F64, F64) {
-  box = tab.bounding_box(css("canvas"))
-  pixel = Lens(box.width, box.height).to_pixels(at)
-  (F64(pixel.x), F64(pixel.y))
 }
 
 // The color that's drawn at a point of the map.
@@ -252,14 +234,6 @@ test "at night the meadows are dark, and the squares are lit" {
   expect color_on(tab, Place.saltmarket.at() + vec2(3.3, 6)).r > 170
 }
 
-fn drag(tab: BrowserTab, through: [Vec2]) {
-  for k, at in through {
-    (x, y) = pixel_of(tab, at)
-    tab.point_at(css("canvas"), x, y)
-    if k == 0 { tab.pointer_down() }
-  }
-}
-
 test "a drag between places shows a dotted line, and leaves a road along it" {
   set_time_limit(12m)
   tab = open_game()
@@ -356,11 +330,6 @@ test "one finger draws a road, unless it's interrupted" {
     if is_interrupted { tab.cancel_touch() } else { tab.finger_up() }
     expect tab.is_visible("78 leagues of paving") == is_interrupted
   }
-}
-
-fn tap(tab: BrowserTab, place: Place) {
-  drag(tab, [place.at()])
-  tab.pointer_up()
 }
 
 test "a round is drawn or tapped out, and the cart drives it" {
@@ -543,6 +512,7 @@ test "with each tool, each gesture gives its own order and no other" {
 
 // A new tab would take much longer.
 fn start_again(tab: BrowserTab) {
+  tab.store(:local, keeper.key, none)
   tab.reload()
   tab.set_gpu_drawing(false)
   tab.click("Pause")

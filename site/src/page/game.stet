@@ -6,6 +6,7 @@ import ../realm/kingdom { Kingdom }
 import ../realm/market { News }
 import ../realm/places { Place }
 import ../realm/roads { Refusal, Road }
+import ./keeper
 
 // No step is longer than this, so a slow screen plays the same game as a quick one.
 const longest_step = 0.1
@@ -16,10 +17,16 @@ pub table Speed | title: Str | factor: F64 {
   fast          | "Fast"     | 3
 }
 
-pub var realm = Kingdom.opening(1)
-pub var speed = Speed.normal
+pub var realm = keeper.loaded else Kingdom.opening(1)
 
-pub fn set_speed(chosen: Speed) { @speed = chosen }
+// A saved game has been brought back, and hasn't been played yet.
+pub var is_brought_back = keeper.loaded is not none
+pub var speed = if @is_brought_back { Speed.paused } else { Speed.normal }
+
+pub fn set_speed(chosen: Speed) {
+  @speed = chosen
+  if chosen == :paused { keeper.keep(@realm) } else { @is_brought_back = false }
+}
 
 pub fn advance(seconds: F64) -> List<News> {
   rank = @realm.chronicle.rank()
@@ -30,6 +37,7 @@ pub fn advance(seconds: F64) -> List<News> {
   }
 
   if @realm.chronicle.rank() != rank { congratulate(rank, @realm.chronicle.rank()) }
+  if seconds > 0 { keeper.keep_if_due(@realm) }
   happened
 }
 
@@ -44,6 +52,7 @@ fn congratulate(before: Rank, now: Rank) {
 
 pub fn build_road(road: Road) {
   @realm.build_road(road) catch refusal { toasts.show(explain(refusal), kind: :warning) }
+  keeper.keep(@realm)
 }
 
 fn explain(refusal: Refusal) -> Text {
@@ -55,17 +64,29 @@ fn explain(refusal: Refusal) -> Text {
   }
 }
 
-pub fn toggle_stop(livery: Livery, town: Place) {
-  if not @realm.toggle_stop(livery, town) {
-    toasts.show("A round starts at the hoard, and calls at up to {most_stops} towns.")
-  }
-}
+pub fn toggle_stop(livery: Livery, town: Place) { toggle_stops(livery, [town]) }
 
 pub fn set_round(livery: Livery, towns: [Place]) {
-  for stop in copy @realm.carts()[Int(livery)].round { toggle_stop(livery, stop) }
-  for town in towns { toggle_stop(livery, town) }
+  toggle_stops(livery, @realm.carts()[Int(livery)].round + towns)
 }
 
-pub fn send_dragon(town: Place) -> Bool { @realm.send_dragon(town) }
+fn toggle_stops(livery: Livery, towns: [Place]) {
+  for town in towns {
+    if not @realm.toggle_stop(livery, town) {
+      toasts.show("A round starts at the hoard, and calls at up to {most_stops} towns.")
+    }
+  }
 
-pub fn remove_road(a: Place, b: Place) { @realm.remove_road(a, b) }
+  keeper.keep(@realm)
+}
+
+pub fn send_dragon(town: Place) -> Bool {
+  is_sent = @realm.send_dragon(town)
+  keeper.keep(@realm)
+  is_sent
+}
+
+pub fn remove_road(a: Place, b: Place) {
+  @realm.remove_road(a, b)
+  keeper.keep(@realm)
+}

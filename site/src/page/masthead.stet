@@ -57,6 +57,7 @@ pub view Advice() {
       :road
         if hand.leagues_drawn
           > 0 => "This road takes {hand.leagues_drawn} leagues. Let go over a town to build it."
+      :road if game.is_brought_back => "Your saved game was brought back, and is paused."
       :road => "{advice.of(game.realm)}"
     }
   </p>
