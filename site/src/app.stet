@@ -1,4 +1,5 @@
 // The Dragon's Small Change. README.md says how the folders fit together.
+import widgets/dialog
 import widgets/toasts
 import ./page/dock { Dock }
 import ./page/hand
@@ -12,5 +13,6 @@ view Page() {
     <Advice/>
     <Dock/>
     <toasts.ToastList/>
+    <dialog.ConfirmDialog/>
   </main>
 }

@@ -1,8 +1,11 @@
 // What the page's tests share.
 import shading { Vec2 }
 import test_tabs { BrowserTab, css, open_blank_tab, wait }
+import ./page/keeper
 import ./page/lens { Lens }
+import ./realm/kingdom { Kingdom }
 import ./realm/places { Place }
+import ./realm/save
 
 // The GPU is drawn in software, which is slow, so drawing starts off.
 pub fn open_game(is_paused: Bool = false) -> BrowserTab {
@@ -15,6 +18,23 @@ pub fn open_game(is_paused: Bool = false) -> BrowserTab {
   if is_paused { tab.click("Pause") }
   wait(500ms)
   tab
+}
+
+// Opens a game that has been played outside the page, which is much quicker. It's paused.
+pub fn open_saved(realm: Kingdom) -> BrowserTab {
+  tab = open_game(is_paused: true)
+  tab.store(:local, keeper.key, save.write(realm))
+  tab.reload()
+  tab.set_gpu_drawing(false)
+  wait(500ms)
+  tab
+}
+
+// A game that has earned all five carts, on the roads that it began with.
+pub fn master_of_the_mint() -> Kingdom {
+  var realm = Kingdom.opening(1)
+  while realm.chronicle.rank() != :master { _ = realm.step(0.1) }
+  realm
 }
 
 pub fn pixel_of(tab: BrowserTab, at: Vec2) -> (F64, F64) {

@@ -2,7 +2,7 @@ import json
 import shading { vec2 }
 import test_tabs { BrowserTab, css, open_tab, wait }
 import ./page/keeper
-import ./playing { drag, open_game, tap }
+import ./playing { drag, master_of_the_mint, open_game, open_saved, tap }
 import ./realm/kingdom { Kingdom }
 import ./realm/places { Place }
 import ./realm/roads { Road }
@@ -191,4 +191,48 @@ test "two tabs that are both playing keep their own games, and the last to save 
   expect saved_game(first).paving_left() == 78
   second.click("Pause")
   expect saved_game(first).paving_left() == 118
+}
+
+fn start_again(tab: BrowserTab) {
+  tab.click("New game")
+  tab.click("Start again")
+}
+
+test "a new game asks first, and then replaces the game and its save" {
+  set_time_limit(12m)
+  tab = open_game(is_paused: true)
+  take_up_the_hoards_road(tab)
+  tab.reload()
+  expect tab.is_visible("118 leagues of paving")
+
+  (shown, saved) = (tab.texts(css(".masthead, .advice, .dock")), save_in(tab))
+  tab.click("New game")
+  tab.click("Keep this game")
+  expect tab.texts(css(".masthead, .advice, .dock")) == shown and save_in(tab) == saved
+
+  start_again(tab)
+  expect tab.is_visible("78 leagues of paving") and not tab.is_visible(brought_back)
+  expect tab.attribute("Play", "aria-pressed") == "true"
+  expect save_in(tab) == save.write(Kingdom.opening(1))
+  tab.reload()
+  expect tab.is_visible("78 leagues of paving") and tab.is_visible(brought_back)
+}
+
+test "a new game replaces another tab's save, even if this tab's game had only just begun" {
+  (first, second) = (open_tab("/"), open_tab("/"))
+  start_again(first)
+  second.store(:local, keeper.key, overpaved())
+  start_again(first)
+  expect save_in(first) == save.write(Kingdom.opening(1))
+}
+
+test "a new game puts down a cart that it hasn't earned" {
+  set_time_limit(12m)
+  tab = open_saved(master_of_the_mint())
+  expect tab.is_visible("Master of the Mint") and tab.count(css(".toast")) == 0
+  tab.click("Rose cart")
+  start_again(tab)
+  wait(5s)
+  expect tab.is_visible("Pennycounter") and not tab.is_visible("0 of 200 renown")
+  expect tab.count(css(".order")) == 3 and not tab.is_visible("Done")
 }

@@ -17,7 +17,9 @@ pub table Speed | title: Str | factor: F64 {
   fast          | "Fast"     | 3
 }
 
-pub var realm = keeper.loaded else Kingdom.opening(1)
+fn opening() -> Kingdom { Kingdom.opening(1) }
+
+pub var realm = keeper.loaded else opening()
 
 // A saved game has been brought back, and hasn't been played yet.
 pub var is_brought_back = keeper.loaded is not none
@@ -26,6 +28,12 @@ pub var speed = if @is_brought_back { Speed.paused } else { Speed.normal }
 pub fn set_speed(chosen: Speed) {
   @speed = chosen
   if chosen == :paused { keeper.keep(@realm) } else { @is_brought_back = false }
+}
+
+pub fn start_over() {
+  @realm = opening()
+  set_speed(:normal)
+  keeper.replace_with(@realm)
 }
 
 pub fn advance(seconds: F64) -> List<News> {

@@ -44,3 +44,9 @@ pub fn keep(realm: Kingdom) {
 pub fn keep_if_due(realm: Kingdom) {
   if Clock.monotonic() - @tried_at >= interval { keep(realm) }
 }
+
+// Saves even a game that this tab has saved before, since another tab may have saved since.
+pub fn replace_with(realm: Kingdom) {
+  @kept = none
+  keep(realm)
+}

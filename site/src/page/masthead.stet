@@ -1,5 +1,6 @@
 // The bar above the map, and the line of advice below it.
 import icons { Icon }
+import widgets/dialog
 import ./advice
 import ./game { Speed }
 import ./hand
@@ -13,6 +14,23 @@ view SpeedButton(speed: Speed, children: view()) {
   >
     children()
   </button>
+}
+
+action offer_new_game() {
+  skip if running
+
+  is_agreed = await dialog.confirm(
+    "Start a new game?",
+    detail: "This game and its save will be lost.",
+    accept: "Start again",
+    decline: "Keep this game",
+    is_destructive: true,
+  )
+
+  if is_agreed {
+    hand.put_down()  // It may hold a cart that the new game hasn't earned.
+    game.start_over()
+  }
 }
 
 pub view Masthead(children: view()) {
@@ -37,7 +55,8 @@ pub view Masthead(children: view()) {
     <div class="paving">
       <Icon name={icons.route}/>"{game.realm.paving_left()} leagues of paving"
     </div>
-    <div class="segmented end" role="group" aria-label="Speed">
+    <button class="ghost small end" on.click={offer_new_game()}>"New game"</button>
+    <div class="segmented" role="group" aria-label="Speed">
       <SpeedButton speed={:paused}><Icon name={icons.pause}/></SpeedButton>
       <SpeedButton speed={:normal}><Icon name={icons.play}/></SpeedButton>
       <SpeedButton speed={:fast}><Icon name={icons.fast_forward}/></SpeedButton>
