@@ -55,3 +55,9 @@ pub fn tap(tab: BrowserTab, place: Place) {
   drag(tab, [place.at()])
   tab.pointer_up()
 }
+
+pub fn take_up_the_hoards_road(tab: BrowserTab) {
+  tap(tab, :hoard)
+  tab.click("Take up the road to Highcrown")
+  tab.click("Close")
+}

@@ -2,7 +2,7 @@ import json
 import shading { vec2 }
 import test_tabs { BrowserTab, css, open_tab, wait }
 import ./page/keeper
-import ./playing { drag, master_of_the_mint, open_game, open_saved, tap }
+import ./playing { drag, master_of_the_mint, open_game, open_saved, take_up_the_hoards_road, tap }
 import ./realm/kingdom { Kingdom }
 import ./realm/places { Place }
 import ./realm/roads { Road }
@@ -15,11 +15,6 @@ const brought_back = "Your saved game was brought back, and is paused."
 fn save_in(tab: BrowserTab) -> Text { tab.stored(:local, keeper.key) else panic("there's no save") }
 
 fn saved_game(tab: BrowserTab) -> Kingdom { save.read(save_in(tab)) else panic("it was refused") }
-
-fn take_up_the_hoards_road(tab: BrowserTab) {
-  tap(tab, :hoard)
-  tab.click("Take up the road to Highcrown")
-}
 
 // All that the page says of the kingdom, with every place's card.
 fn readings(tab: BrowserTab) -> List<Text> {
