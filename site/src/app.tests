@@ -392,7 +392,7 @@ test "a place's card counts its coins, and can take up its roads" {
     == ["260 pennies", "186 bits", "226 groats", "189 marks", "143 crowns"]
   expect tab.is_visible("23,048 pence")
   tab.click("Take up the road to Highcrown")
-  expect tab.is_visible("118 leagues of paving") and tab.is_visible("No way to Highcrown")
+  expect tab.is_visible("118 leagues of paving") and tab.is_visible("Cut off from the Hoard")
 }
 
 // What a sum such as "1×30 + 2×1" comes to.

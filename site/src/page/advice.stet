@@ -16,7 +16,8 @@ pub fn of(kingdom: Kingdom) -> Text {
 }
 
 fn has_cart(kingdom: Kingdom, town: Place) -> Bool {
-  kingdom.carts().any(cart => cart.round.has(town)) and kingdom.roads.connects(:hoard, town)
+  kingdom.carts().any(cart => cart.round.has(town) and not cart.is_cut_off(kingdom.roads))
+    and kingdom.roads.connects(:hoard, town)
 }
 
 fn about_fair(kingdom: Kingdom) -> Text? {
@@ -56,6 +57,16 @@ test "the steward leads a new player through a first road and a first round" {
   expect of(realm).starts_with("No cart calls at Silkmere")
   expect realm.toggle_stop(:azure, :silkmere)
   expect of(realm).starts_with("Trade between towns")
+}
+
+test "the steward doesn't count on a cart that can't get to a town" {
+  var realm = Kingdom.opening(1)
+  expect realm.toggle_stop(:crimson, :silkmere)
+  _ = realm.step(0.1)
+  realm.remove_road(:hoard, :highcrown)
+  realm.build_road(Road(:hoard, :silkmere))
+  expect not has_cart(realm, :silkmere)
+  expect realm.toggle_stop(:azure, :silkmere) and has_cart(realm, :silkmere)
 }
 
 test "a spare cart that's sent where the steward says refills the Hoard with pennies" {

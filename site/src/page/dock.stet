@@ -6,16 +6,23 @@ import ./game
 import ./hand
 
 fn cart_status(cart: Cart, roads: Roads) -> Text {
-  if cart.round.first_where(stop => not roads.connects(:hoard, stop)) is some(stop) {
-    return "No way to {stop.title}"
-  }
-
   match cart.status(roads) {
     :idle => "Idle"
-    :cut_off => "Cut off from the hoard"
+    :waiting => "Waiting for a road"
     :trading(_) => "Changing coins"
     :bound_for(place) => "To {place.title}"
   }
+}
+
+// A line for the stops that the cart can't reach, and one for the Hoard.
+fn road_warnings(cart: Cart, roads: Roads) -> List<Text> {
+  var lines = List<Text>(), names = cart.stops_out_of_reach(roads).map(stop => stop.title)
+  if names.pop() is some(last) {
+    lines.push("No way to {if names.is_empty() { "" } else { names.join(", ") + " and " }}{last}")
+  }
+
+  if cart.is_cut_off(roads) { lines.push("Cut off from the Hoard") }
+  lines
 }
 
 fn dragon_status(beast: Dragon) -> Text {
@@ -42,6 +49,7 @@ view CartButton(cart: Cart) {
         {cart.round.map(stop => stop.title).join(" → ")}
       }
     </span>
+    for line in road_warnings(cart, game.realm.roads) { <small class="warning">{line}</small> }
   </button>
 }
 

@@ -5,7 +5,9 @@ import ../realm/places { Place }
 import ../realm/roads { Road }
 
 // What the cart's button says, starting with what it's doing.
-fn words(cart: Cart, network: Roads) -> List<Text> { [cart_status(cart, network)] }
+fn words(cart: Cart, network: Roads) -> List<Text> {
+  [cart_status(cart, network)] + road_warnings(cart, network)
+}
 
 // It's where the cart is, or the end of the road that it's heading for.
 fn whereabouts(cart: Cart) -> Place {

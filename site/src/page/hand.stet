@@ -2,9 +2,10 @@
 import shading { srgb, white }
 import extra/gestures { Motion, Pointers }
 import ../art/marks { Dot }
-import ../realm/carts { Livery }
+import ../realm/carts { Cart, Livery }
 import ../realm/path
 import ../realm/places { Place, place_at }
+import ../realm/roads { Roads }
 import ./game
 import ./lens { Lens }
 import ./sketch { Sketch }
@@ -93,7 +94,11 @@ pub fn cancel(event: PointerEvent) {
 pub fn leave() { @hovered = none }
 
 pub fn dots() -> List<Dot> {
-  var shown = if @tool is :round(livery) { round_dots(livery) } else { List<Dot>() }
+  var shown = List<Dot>()
+  if @tool is :round(livery) {
+    shown = round_dots(game.realm.carts()[Int(livery)], game.realm.roads)
+  }
+
   for ringed in [@hovered, @selected] {
     if ringed is some(place) { shown += marks.ring(place, white) }
   }
@@ -107,10 +112,13 @@ fn pen_color() -> shading.Rgb {
 }
 
 // A ring round each stop, and a line along the roads that the cart will take.
-fn round_dots(livery: Livery) -> List<Dot> {
-  (roads, color) = (game.realm.roads, srgb(livery.color))
-  var shown = List<Dot>(), here = Place.hoard
-  for stop in game.realm.carts()[Int(livery)].round + [Place.hoard] {
+fn round_dots(cart: Cart, roads: Roads) -> List<Dot> {
+  (calls, color) = (cart.round + [Place.hoard], srgb(cart.livery.color))
+
+  // A lap starts where the last one ended, which is the Hoard unless the cart is cut off.
+  var here = calls.last_where(stop => roads.connects(cart.place, stop)) else cart.place
+  var shown = List<Dot>()
+  for stop in calls {
     shown += marks.ring(stop, color)
     while roads.next_toward(here, stop) is some(next) {
       shown += marks.line(roads.between(here, next)?.way_from(here) else [], color)

@@ -37,7 +37,9 @@ pub fn keep(realm: Kingdom) {
     @kept = text
   } else if not @has_warned {
     @has_warned = true
-    warn("This browser won’t save your game. You can play on, but a reload will lose your progress.")
+    warn(
+      "This browser won’t save your game. You can play on, but a reload will lose your progress."
+    )
   }
 }
 

@@ -35,7 +35,7 @@ pub type Cart {
   pub readonly purse: Size,
   pub readonly walker: Walker,
   pub readonly round: List<Place> = [],
-  place: Place = :hoard,
+  pub readonly place: Place = :hoard,
   called_at: List<Place> = [],
   pause: F32 = 0,
 }
@@ -82,17 +82,46 @@ pub fn Cart.goal(self, roads: Roads) -> Place {
   @round.first_where(stop => not @called_at.has(stop) and roads.connects(@place, stop)) else :hoard
 }
 
-pub type Status = idle | cut_off | trading(Place) | bound_for(Place)
+// The stops that roads don't lead to from the cart, in the round's order.
+pub fn Cart.stops_out_of_reach(self, roads: Roads) -> List<Place> {
+  claim result == @round.filter(stop => not roads.has_way(@place, stop))
+
+  @round.filter(stop => not roads.connects(@place, stop))
+}
+
+pub fn Cart.is_cut_off(self, roads: Roads) -> Bool {
+  claim result == not roads.has_way(@place, :hoard)
+
+  not roads.connects(@place, :hoard)
+}
+
+// A cart is `waiting` if it's standing still for lack of a road.
+pub type Status = idle | waiting | trading(Place) | bound_for(Place)
 
 pub fn Cart.status(self, roads: Roads) -> Status {
-  if @pause > 0 { return :trading(@place) }
-  goal = @goal(roads)
-  if not @walker.has_arrived() or roads.next_toward(@place, goal) is not none {
-    return :bound_for(goal)
+  // It never heads for a place that it can't reach, or waits while it could reach another.
+  claim if result is :bound_for(place) { roads.has_way(@place, place) }
+  claim if result is :waiting {
+    every place in @round + [Place.hoard] { place == @place or not roads.has_way(@place, place) }
   }
 
-  if @round.is_empty() and @place == :hoard { :idle } else { :cut_off }
+  if @pause > 0 { return :trading(@place) }
+  goal = @goal(roads)
+
+  // With no road to the hoard, it will start its round again, or else stay where it is.
+  next = if roads.connects(@place, goal) {
+    goal
+  } else {
+    @round.first_where(stop => stop != @place and roads.connects(@place, stop)) else @place
+  }
+
+  if next != @place or not @walker.has_arrived() { return :bound_for(next) }
+  if goal == @place and @has_trade_here() { return :trading(@place) }
+  if @round.is_empty() and @place == :hoard { :idle } else { :waiting }
 }
+
+// Whether it changes coins on reaching its goal. At the hoard, that's only to end a round.
+fn Cart.has_trade_here(self) -> Bool { @place != :hoard or not @called_at.is_empty() }
 
 pub fn Cart.step(edit self, seconds: F32, edit market: Market, roads: Roads) {
   claim market.has_not_traded(old market)
@@ -105,7 +134,7 @@ pub fn Cart.step(edit self, seconds: F32, edit market: Market, roads: Roads) {
   goal = @goal(roads)
   if goal != @place {
     @drive_toward(goal, edit market, roads)
-  } else if goal != :hoard or not @called_at.is_empty() {
+  } else if @has_trade_here() {
     @trade(edit market)
     if goal == :hoard { @called_at.clear() } else { @called_at.push(goal) }
     @pause = trading_seconds

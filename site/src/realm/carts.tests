@@ -58,7 +58,7 @@ test "a cart that's cut off from the hoard goes round the towns that it can reac
 
   network.remove(:highcrown, :eelmarsh)
   for _ in 0..200 { cart.step(0.1, edit towns, network) }
-  expect cart.status(network) == :cut_off
+  expect cart.status(network) == :waiting
 }
 
 type Heap = Int where 0 <= it <= 200

@@ -99,24 +99,120 @@ pub fn Roads.remove(edit self, a: Place, b: Place) {
   @all.retain(road => road.other_end(a) != b)
 }
 
+// A proof's count has no limit, unlike an Int.
+spec data Hops { count: Int }
+
+// Some way leads from `start` to `goal`, by any number of roads.
+pub spec fn Roads.has_way(self, start: Place, goal: Place) -> Bool {
+  any hops: Hops { @has_way_within(start, goal, hops.count) }
+}
+
+spec fn Roads.has_way_within(self, start: Place, goal: Place, count: Int) -> Bool {
+  decreases count
+
+  start == goal
+    or (count > 0 and any next: Place {
+      (any road in @all { joins(road, start, next) }) and @has_way_within(next, goal, count - 1)
+    })
+}
+
+// A way can be made one road longer.
+proof fn Roads.way_extends(self, number: Int, far: Place, near: Place, goal: Place) {
+  require 0 <= number < @all.size and joins(@all[number], far, near) and @has_way(near, goal)
+  claim @has_way(far, goal)
+
+  prove every hops: Hops {
+    if @has_way_within(near, goal, hops.count) { @has_way(far, goal) }
+  } by {
+    spec longer = Hops { count: max(hops.count, 0) + 1 }
+    prove @has_way_within(far, goal, longer.count)
+  }
+}
+
+// If no road leads out of the places that have been found, every way to them starts among them.
+proof fn Roads.none_is_missed(self, found: Map<Place, Int>, start: Place, goal: Place, count: Int) {
+  require found.has(goal) and every road in @all { found.has(road.from) == found.has(road.to) }
+  claim if @has_way_within(start, goal, count) { found.has(start) }
+  decreases count
+
+  if count > 0 {
+    prove every next: Place {
+      if @has_way_within(next, goal, count - 1) { found.has(next) }
+    } by {
+      @none_is_missed(found, next, goal, count - 1)
+    }
+  }
+}
+
 // The first place on the shortest way to `goal`. It's none if there's no way, or no need to move.
 pub fn Roads.next_toward(self, start: Place, goal: Place) -> Place? {
-  var leagues_to_goal = Map<Place, Int>(), next = Map<Place, Place>()
-  leagues_to_goal[goal] = 0
+  claim (result is none) == (start == goal or not @has_way(start, goal))
 
-  // No shortest way has as many roads as there are places, so this many passes find them all.
-  for _ in Place.all {
-    for road in @all {
-      for (far, near) in [(road.from, road.to), (road.to, road.from)] {
+  var leagues_to_goal = Map<Place, Int>(), next = Map<Place, Place>(), is_settled = false
+  leagues_to_goal[goal] = 0
+  prove @has_way_within(goal, goal, Hops { count: 0 }.count)
+  while not is_settled {
+    invariant @is_true_search(leagues_to_goal, next, goal)
+    invariant not is_settled or every road in @all {
+      leagues_to_goal.has(road.from) == leagues_to_goal.has(road.to)
+    }
+
+    is_settled = true
+    for number, road in @all {
+      invariant @is_true_search(leagues_to_goal, next, goal)
+      invariant not is_settled or every done in @all[..number] {
+        leagues_to_goal.has(done.from) == leagues_to_goal.has(done.to)
+      }
+
+      for side, (far, near) in [(road.from, road.to), (road.to, road.from)] {
+        invariant @is_true_search(leagues_to_goal, next, goal)
+        invariant not is_settled or every done in @all[..number] {
+          leagues_to_goal.has(done.from) == leagues_to_goal.has(done.to)
+        }
+
+        invariant if is_settled and side > 0 and leagues_to_goal.has(road.to) {
+          leagues_to_goal.has(road.from)
+        }
+
+        invariant if is_settled and side > 1 and leagues_to_goal.has(road.from) {
+          leagues_to_goal.has(road.to)
+        }
+
         through = (leagues_to_goal.get(near) else continue) + road.leagues
         if leagues_to_goal.get(far) is some(known) and known <= through { continue }
+        proof @way_extends(number, far, near, goal)
         leagues_to_goal[far] = through
         next[far] = near
+        is_settled = false
       }
     }
+  }
+
+  prove every hops: Hops {
+    if @has_way_within(start, goal, hops.count) { leagues_to_goal.has(start) }
+  } by {
+    @none_is_missed(leagues_to_goal, start, goal, hops.count)
   }
 
   next.get(start)
 }
 
-pub fn Roads.connects(self, a: Place, b: Place) -> Bool { a == b or @next_toward(a, b) is not none }
+// Each place that has been found has a way to the goal, and all but the goal have a next place.
+spec fn Roads.is_true_search(
+  self,
+  found: Map<Place, Int>,
+  next: Map<Place, Place>,
+  goal: Place,
+) -> Bool {
+  found.get(goal) == 0 and every place: Place {
+    next.has(place) == (found.has(place) and place != goal)
+      and if found.get(place) is some(leagues) { leagues >= 0 and @has_way(place, goal) }
+  }
+}
+
+pub fn Roads.connects(self, a: Place, b: Place) -> Bool {
+  claim result == @has_way(a, b)
+
+  prove @has_way_within(a, a, Hops { count: 0 }.count)
+  a == b or @next_toward(a, b) is not none
+}
