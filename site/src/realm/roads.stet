@@ -150,7 +150,6 @@ pub fn Roads.next_toward(self, start: Place, goal: Place) -> Place? {
 
   var leagues_to_goal = Map<Place, Int>(), next = Map<Place, Place>(), is_settled = false
   leagues_to_goal[goal] = 0
-  prove @has_way_within(goal, goal, Hops { count: 0 }.count)
   while not is_settled {
     invariant @is_true_search(leagues_to_goal, next, goal)
     invariant not is_settled or every road in @all {
@@ -213,6 +212,5 @@ spec fn Roads.is_true_search(
 pub fn Roads.connects(self, a: Place, b: Place) -> Bool {
   claim result == @has_way(a, b)
 
-  prove @has_way_within(a, a, Hops { count: 0 }.count)
   a == b or @next_toward(a, b) is not none
 }
