@@ -228,3 +228,25 @@ test "at no moment of a long game would its save be refused" {
 
   expect kingdom.carts().size >= 4  // It has been through most of the ranks.
 }
+
+// The answers were recorded from the game as it was before it had saves.
+test "ten minutes of assorted orders give the trade that they always have" {
+  var kingdom = Kingdom.opening(1), rng = random.new(7), fingerprint = 0
+  for _ in 0..10 * 60 / 3 {
+    (from, to) = (Place.all[rng.below(8)], Place.all[rng.below(8)])
+    kingdom.obey(match rng.below(8) {
+      0 => :take_up(u8(rng.below(256)))
+      1 => :wake(to)
+      2..=4 => :build(from, to)
+      else => :stop(Livery.all[rng.below(5)], to)
+    })
+
+    kingdom.obey(:wait(30))
+  }
+
+  for purse in kingdom.market.ledger.purses {
+    for count in purse { fingerprint = (fingerprint * 31 + count) % 1_000_000_007 }
+  }
+
+  expect (kingdom.chronicle.renown, fingerprint) == (1200, 798876781)
+}
