@@ -1,5 +1,13 @@
-import test_tabs { BrowserTab, css, wait }
-import ./playing { drag, open_game, take_up_the_hoards_road, tap }
+import shading { vec2 }
+import test_tabs { BoundingBox, BrowserTab, css, wait }
+import ./art/metals
+import ./art/stalls
+import ./money/coins { crown }
+import ./playing {
+  drag, master_of_the_mint, open_game, open_saved, pixel_of, take_up_the_hoards_road, tap,
+}
+import ./realm/carts { Livery }
+import ./realm/kingdom { Kingdom }
 import ./realm/places { Place }
 
 with test_tabs
@@ -67,4 +75,84 @@ test "a cart with no way to its only stop waits at the Hoard, until there's a ro
   expect watch(tab, "azure", 3) == ["Waiting for a road. No way to Silkmere"]
   build_from_the_hoard(tab, :silkmere)
   expect status_of(tab, "azure") == ["To Silkmere"]
+}
+
+fn give_every_cart(edit realm: Kingdom, round: [Place]) {
+  for livery in Livery.all {
+    for town in realm.carts()[Int(livery)].round + round { expect realm.toggle_stop(livery, town) }
+  }
+}
+
+fn resize(tab: BrowserTab, width: Int, height: Int) -> BoundingBox {
+  tab.resize(width, height)
+  wait(250ms)
+  BoundingBox { x: 0, y: 0, width: F64(width), height: F64(height) }
+}
+
+// Layout rounds to fractions of a pixel.
+fn is_inside(inner: BoundingBox, outer: BoundingBox) -> Bool {
+  inner.x > outer.x - 0.5
+    and inner.y > outer.y - 0.5
+    and inner.x + inner.width < outer.x + outer.width + 0.5
+    and inner.y + inner.height < outer.y + outer.height + 0.5
+}
+
+// The target is in the window, and so is everything in it, with no line cut short.
+fn expect_readable(tab: BrowserTab, selector: Str, window: BoundingBox) {
+  whole = tab.bounding_box(css(selector))
+  expect (selector, is_inside(whole, window)) == (selector, true)
+  expect tab.bounding_boxes(css("{selector} *")).all(part => is_inside(part, whole))
+  expect not tab.overflows_horizontally(css(selector))
+  if tab.count(css("{selector} .round")) > 0 {
+    expect not tab.overflows_horizontally(css("{selector} .round"))
+  }
+}
+
+fn expect_all_in_view(tab: BrowserTab, window: BoundingBox) {
+  for livery in Livery.all { expect_readable(tab, ".order.{livery.name}", window) }
+  expect_readable(tab, ".order.dragon", window)
+  expect tab.bounding_box(css(".map")).height * 2 >= window.height
+}
+
+fn open_with_five_long_rounds() -> BrowserTab {
+  var realm = master_of_the_mint()
+  give_every_cart(edit realm, long_round)
+  open_saved(realm)
+}
+
+const long_round_text = "Applegarth → Barleywick → Silkmere → Saltmarket"
+
+test "in a wide window, five long rounds and their missing roads can all be read" {
+  set_time_limit(12m)
+  tab = open_with_five_long_rounds()
+  for (width, height) in [(1280, 720), (1100, 800)] {
+    expect_all_in_view(tab, resize(tab, width, height))
+    expect tab.texts(css(".order .round")) == List<Text>.filled(5, long_round_text)
+    expect Livery.all.all(livery => status_of(tab, livery.name).has(no_way))
+  }
+}
+
+test "on a phone, all six buttons are in view, and choosing a cart shows all that it has to say" {
+  set_time_limit(12m)
+  tab = open_with_five_long_rounds()
+  window = resize(tab, 390, 800)
+  expect_all_in_view(tab, window)
+  expect tab.count(css(".order [aria-label='Lacks a road']")) == 5
+
+  tab.click("Rose cart")
+  expect tab.texts(css(".cart-card > *")) == ["Rose To Applegarth", long_round_text, no_way]
+  expect_readable(tab, ".cart-card", window)
+  expect_all_in_view(tab, window)
+}
+
+test "at 1280 by 720, no sign covers a coin stack" {
+  set_time_limit(12m)
+  tab = open_game(is_paused: true)
+  _ = resize(tab, 1280, 720)
+  top = tab.bounding_box(css("canvas")).y
+  for place in Place.all {
+    // A stack's foot is an oval, and the crowns have the deepest.
+    foot = stalls.stack_at(place, crown) + vec2(0, metals.radius(crown) * 0.6)
+    expect tab.bounding_box(css(".sign", showing: place.title)).y >= top + pixel_of(tab, foot).1
+  }
 }
