@@ -156,3 +156,55 @@ test "at 1280 by 720, no sign covers a coin stack" {
     expect tab.bounding_box(css(".sign", showing: place.title)).y >= top + pixel_of(tab, foot).1
   }
 }
+
+// Every cart is waiting, is cut off, and can't reach the four towns with the longest names.
+fn wordiest() -> Kingdom {
+  var realm = master_of_the_mint()
+  give_every_cart(edit realm, [:eelmarsh])
+  while realm.carts().any(cart => cart.place != :eelmarsh) {
+    _ = realm.step(0.1)
+    if realm.carts().all(cart => cart.place != :hoard) { realm.remove_road(:hoard, :highcrown) }
+  }
+
+  realm.remove_road(:highcrown, :eelmarsh)
+  give_every_cart(edit realm, [:applegarth, :barleywick, :highcrown, :saltmarket])
+  for _ in 0..200 { _ = realm.step(0.1) }
+  realm
+}
+
+// Phones both ways up, tablets and desktops, and each side of where the layout changes.
+const windows: List<(Int, Int)> = [
+  (320, 568), (390, 800), (600, 800), (601, 800), (667, 375), (700, 900), (701, 900), (844, 390),
+  (1099, 700), (1100, 500), (1100, 800), (1280, 720), (1920, 1080),
+]
+
+test "in any window, the most that the dock can say is readable, and leaves the map where it was" {
+  set_time_limit(12m)
+  plain = open_game(is_paused: true)
+  maps = windows.map(((width, height)) => {
+    _ = resize(plain, width, height)
+    plain.bounding_box(css(".map"))
+  })
+
+  plain.close()
+  tab = open_saved(wordiest())
+  all_said: List<Text> = [
+    "Waiting for a road",
+    "No way to Applegarth, Barleywick, Highcrown and Saltmarket",
+    cut_off,
+  ]
+
+  tab.click("Crimson cart")
+  for k, (width, height) in windows {
+    window = resize(tab, width, height)
+    expect_all_in_view(tab, window)
+    expect_readable(tab, ".masthead", window)
+    expect (window, tab.bounding_box(css(".map"))) == (window, maps[k])
+    if width >= 1100 {
+      expect Livery.all.all(livery => status_of(tab, "order.{livery.name}") == all_said)
+    } else {
+      expect status_of(tab, "cart-card") == all_said
+      expect_readable(tab, ".cart-card", tab.bounding_box(css(".map")))
+    }
+  }
+}
