@@ -15,7 +15,7 @@ html, body { height: 100%; overflow: hidden; }
 .map > .alert { position: absolute; top: 40%; left: 50%; translate: -50%; }
 
 .sign {
-  position: absolute; translate: -50% -40%; width: auto; min-height: 0; padding: 1px 9px;
+  position: absolute; translate: -50% -20%; width: auto; min-height: 0; padding: 1px 9px;
   display: flex; align-items: center; gap: 6px; white-space: nowrap; pointer-events: none;
   font: 600 13px/1.4 var(--font-heading); color: #fff3d6; background: #2b1e14dd; border-radius: 10px;
 }
@@ -28,33 +28,72 @@ html, body { height: 100%; overflow: hidden; }
 .rose { --hue: #ff8cc6; }
 .dragon { --hue: #ffcf2e; }
 
-.dock { display: flex; justify-content: safe center; gap: 8px; padding: 8px 12px; overflow-x: auto; }
+/* The dock has room for the most that a cart can say, so the map stays still as that changes. */
+.game { --dock-height: 132px; --advice-height: 38px; }
+.dock { display: flex; justify-content: center; gap: 6px; min-height: var(--dock-height); padding: 6px 8px; }
+.order, .cart-card {
+  display: grid; grid-template-columns: 100%; align-content: start; gap: 2px; padding: 4px 6px;
+  font-size: 13px; line-height: 1.25; text-align: start; white-space: normal;
+  border-left: 5px solid var(--hue); border-radius: 6px;
+}
 .order {
-  flex: 0 1 250px; min-width: 170px; height: 50px; padding: 4px 10px; display: grid; gap: 0;
-  text-align: start; border-left: 5px solid var(--hue); border-radius: 6px;
+  position: relative; flex: 0 1 250px; min-width: 0; height: auto; container-type: inline-size;
   background: color-mix(in srgb, var(--hue) 14%, transparent);
 }
-.order > * { overflow: hidden; white-space: nowrap; text-overflow: ellipsis; font-size: 13px; }
-.order small { margin-left: 8px; }
+.order.dragon { flex-shrink: 1.8; }
+.order > *, .order small { font-size: clamp(12px, 5.8cqw, 14px); line-height: inherit; }
+.cart-card small { font-size: inherit; line-height: inherit; }
+.mark, .cart-card { display: none; }
 .order:hover:enabled, .order[aria-pressed=true] { background: color-mix(in srgb, var(--hue) 32%, transparent); }
 .order[aria-pressed=true] { box-shadow: 0 0 0 2px var(--hue); }
 
-.toasts { --toasts-inset: auto 1rem 8rem auto; }
+.toasts { --toasts-inset: auto 1rem calc(var(--dock-height) + var(--advice-height) + 1rem) auto; }
 
-.masthead { display: flex; flex-wrap: wrap; align-items: center; gap: 4px 22px; padding: 7px 14px; }
+.masthead { display: flex; align-items: center; gap: 4px 22px; padding: 7px 14px; }
+.masthead > :not(.paving) { flex: none; }
 .masthead h1 { margin: 0; font-size: 21px; color: #ffd766; }
 .standing { display: grid; grid-template-columns: auto auto; align-items: baseline; gap: 1px 10px; }
 .standing progress { grid-column: span 2; width: 100%; height: 5px; }
-.paving { display: flex; align-items: center; gap: 6px; }
+.paving { display: flex; align-items: center; gap: 6px; line-height: 1.1; }
 
 .advice {
-  display: flex; justify-content: center; align-items: center; gap: 12px; height: 38px; margin: 0; padding: 0 12px;
+  display: flex; justify-content: center; align-items: center; gap: 12px; height: var(--advice-height); margin: 0; padding: 0 12px;
   font: 15px/1.2 var(--font-heading); color: #33220f; background: #f0dfb4;
 }
 
-@media (max-width: 700px) {
+/* The buttons are brief, and the chosen cart has a card. */
+@media (width < 1100px), (height < 450px) {
+  .game { --dock-height: 66px; }
+  .order, .order.dragon { flex: 0 1 170px; gap: 0; }
+  .order :is(.round, .warning) { display: none; }
+  .order b { display: block; }
+  .order.dragon { min-width: 116px; }
+  .mark { display: flex; position: absolute; top: 4px; right: 5px; color: #ffcf2e; }
+  .cart-card {
+    position: absolute; top: 6px; left: 6px; max-width: calc(100% - 12px); display: grid;
+    background: #231912ee; pointer-events: none;
+  }
+}
+
+@media (orientation: landscape) { .cart-card { max-width: 200px; } }
+
+@media (width < 1000px) {
   .masthead { gap: 4px 10px; }
-  .advice { height: 56px; font-size: 14px; }
+  .masthead h1 { display: none; }
+}
+
+@media (width <= 700px) {
+  .game { --advice-height: 56px; }
+  .advice { font-size: 14px; }
+}
+
+@media (width <= 600px) {
+  .game { --dock-height: 126px; }
+  .dock { flex-wrap: wrap; }
+  .order, .order.dragon { flex: 1 1 26%; min-height: 54px; }
+  .masthead { display: grid; grid-template: auto 32px / 1fr auto auto; column-gap: 4px; }
+  .standing { grid-column: span 3; justify-self: start; }
+  .paving { font-size: 12px; }
 }
 
 .place-card {

@@ -274,15 +274,15 @@ test "a drag on the land pans the map, as far as its edge" {
   tab = open_game(is_paused: true)
   for _ in 0..6 { tab.scroll_by(css("canvas"), 0, -100) }
   (before, zoomed) = (sign_of(tab, :highcrown), span(tab))
-  tab.point_at(css("canvas"), 300, 200)
+  tab.point_at(css("canvas"), 300, 120)
   tab.pointer_down()
-  tab.point_at(css("canvas"), 380, 150)
+  tab.point_at(css("canvas"), 380, 70)
   tab.pointer_up()
   expect (sign_of(tab, :highcrown) - before - vec2(80, -50)).length() < 1
   expect (span(tab) - zoomed).abs() < 1
 
   // With the button up, the map stays where it is.
-  tab.point_at(css("canvas"), 300, 200)
+  tab.point_at(css("canvas"), 300, 120)
   expect (sign_of(tab, :highcrown) - before - vec2(80, -50)).length() < 1
 
   // These drags start between towns. Highcrown is 100 leagues from the western edge, and 40 from

@@ -73,8 +73,9 @@ test "a cart with no way to its only stop waits at the Hoard, until there's a ro
   expect status_of(tab, "azure") == ["Idle"]
   add_stops(tab, "Azure cart", [:silkmere])
   expect watch(tab, "azure", 3) == ["Waiting for a road. No way to Silkmere"]
+  expect tab.count(css(".azure .mark")) == 1
   build_from_the_hoard(tab, :silkmere)
-  expect status_of(tab, "azure") == ["To Silkmere"]
+  expect status_of(tab, "azure") == ["To Silkmere"] and tab.count(css(".mark")) == 0
 }
 
 fn give_every_cart(edit realm: Kingdom, round: [Place]) {
@@ -102,10 +103,7 @@ fn expect_readable(tab: BrowserTab, selector: Str, window: BoundingBox) {
   whole = tab.bounding_box(css(selector))
   expect (selector, is_inside(whole, window)) == (selector, true)
   expect tab.bounding_boxes(css("{selector} *")).all(part => is_inside(part, whole))
-  expect not tab.overflows_horizontally(css(selector))
-  if tab.count(css("{selector} .round")) > 0 {
-    expect not tab.overflows_horizontally(css("{selector} .round"))
-  }
+  expect not tab.overflows_horizontally(css("{selector}, {selector} *"))
 }
 
 fn expect_all_in_view(tab: BrowserTab, window: BoundingBox) {
@@ -137,7 +135,7 @@ test "on a phone, all six buttons are in view, and choosing a cart shows all tha
   tab = open_with_five_long_rounds()
   window = resize(tab, 390, 800)
   expect_all_in_view(tab, window)
-  expect tab.count(css(".order [aria-label='Lacks a road']")) == 5
+  expect tab.bounding_boxes(css(".order [aria-label='Lacks a road']")).size == 5
 
   tab.click("Rose cart")
   expect tab.texts(css(".cart-card > *")) == ["Rose To Applegarth", long_round_text, no_way]
@@ -175,7 +173,7 @@ fn wordiest() -> Kingdom {
 // Phones both ways up, tablets and desktops, and each side of where the layout changes.
 const windows: List<(Int, Int)> = [
   (320, 568), (390, 800), (600, 800), (601, 800), (667, 375), (700, 900), (701, 900), (844, 390),
-  (1099, 700), (1100, 500), (1100, 800), (1280, 720), (1920, 1080),
+  (1000, 700), (1099, 700), (1100, 500), (1100, 800), (1280, 720), (1920, 1080),
 ]
 
 test "in any window, the most that the dock can say is readable, and leaves the map where it was" {

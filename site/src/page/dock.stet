@@ -1,4 +1,5 @@
 // The row of buttons under the map: one for each cart, and one for the dragon.
+import icons { Icon }
 import ../realm/carts { Cart }
 import ../realm/dragon { Dragon }
 import ../realm/roads { Roads }
@@ -34,6 +35,19 @@ fn dragon_status(beast: Dragon) -> Text {
   }
 }
 
+// All that there is to say of a cart. A small window's button shows just the first part.
+view CartReport(cart: Cart) {
+  <span><b>{cart.livery.title}</b>" "<small>{cart_status(cart, game.realm.roads)}</small></span>
+  <span class="round">
+    if cart.round.is_empty() {
+      "Draw its round"
+    } else {
+      {cart.round.map(stop => stop.title).join(" → ")}
+    }
+  </span>
+  for line in road_warnings(cart, game.realm.roads) { <small class="warning">{line}</small> }
+}
+
 view CartButton(cart: Cart) {
   <button
     class="plain order {cart.livery.name}"
@@ -41,16 +55,18 @@ view CartButton(cart: Cart) {
     aria-pressed={hand.tool == :round(cart.livery)}
     on.click={hand.toggle(:round(cart.livery))}
   >
-    <span><b>{cart.livery.title}</b><small>{cart_status(cart, game.realm.roads)}</small></span>
-    <span class="round">
-      if cart.round.is_empty() {
-        "Draw its round"
-      } else {
-        {cart.round.map(stop => stop.title).join(" → ")}
-      }
-    </span>
-    for line in road_warnings(cart, game.realm.roads) { <small class="warning">{line}</small> }
+    <CartReport cart={cart}/>
+    if not road_warnings(cart, game.realm.roads).is_empty() {
+      <span class="mark" role="img" aria-label="Lacks a road" title="Lacks a road">
+        <Icon name={icons.triangle_alert}/>
+      </span>
+    }
   </button>
+}
+
+// In a small window, this shows over the map what the chosen cart's button has no room for.
+pub view CartCard(cart: Cart) {
+  <aside class="cart-card {cart.livery.name}"><CartReport cart={cart}/></aside>
 }
 
 pub view Dock() {

@@ -5,6 +5,7 @@ import graphics
 import extra/gestures
 import ../art/scene { Scene }
 import ./card { PlaceCard }
+import ./dock { CartCard }
 import ./game
 import ./hand
 import ./signs { Signs }
@@ -66,6 +67,7 @@ pub view IslandMap() {
     ></canvas>
     if hand.viewport is some(viewport) { <Signs viewport={viewport}/> }
     if hand.selected is some(place) { <PlaceCard place={place}/> }
+    if hand.tool is :round(livery) { <CartCard cart={game.realm.carts()[Int(livery)]}/> }
     if @has_gpu == false {
       <p class="alert" role="alert">"This page needs a browser with WebGPU."</p>
     }

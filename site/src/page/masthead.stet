@@ -38,7 +38,7 @@ pub view Masthead(children: view()) {
   live rank = game.realm.chronicle.rank()
 
   <header class="masthead">
-    <h1 class="wide-only">"The Dragon’s Small Change"</h1>
+    <h1>"The Dragon’s Small Change"</h1>
     <div class="standing">
       <b>{@rank.title}</b>
       if @rank.next() is some(next) {
