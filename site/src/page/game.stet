@@ -45,7 +45,7 @@ pub fn advance(seconds: F64) -> List<News> {
   }
 
   if @realm.chronicle.rank() != rank { congratulate(rank, @realm.chronicle.rank()) }
-  if seconds > 0 { keeper.keep_if_due(@realm) }
+  if seconds > 0 and keeper.is_due() { keeper.keep(@realm) }
   happened
 }
 

@@ -43,9 +43,7 @@ pub fn keep(realm: Kingdom) {
   }
 }
 
-pub fn keep_if_due(realm: Kingdom) {
-  if Clock.monotonic() - @tried_at >= interval { keep(realm) }
-}
+pub fn is_due() -> Bool { Clock.monotonic() - @tried_at >= interval }
 
 // Saves even a game that this tab has saved before, since another tab may have saved since.
 pub fn replace_with(realm: Kingdom) {
