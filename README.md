@@ -21,6 +21,18 @@ customers who can't get change turn gray and queue.
 Trade between towns earns renown, which brings more paving and more carts. A shopper keeps the price
 that they set out with, even if a fair opens or ends on their way.
 
+## The dock
+
+A cart's button always says what it's doing: "To" the next place where it will stop, "Changing
+coins", "Idle", or "Waiting for a road". "No way to" names each stop that roads don't lead to from
+the cart, and "Cut off from the Hoard" shows when none lead there. A cart that's on a road counts as
+being at the end that it's heading for.
+
+In a window that's under 1100 pixels wide or 450 high, the buttons are brief. A warning sign marks a
+cart that lacks a road, and choosing a cart shows all of its status and round. The dock's height
+doesn't follow its words, and the map has at least half of the window's, down to 320 by 568, or 667
+by 375.
+
 ## Saving
 
 - The game saves itself in the browser after each order, on pausing, and at least every five real
@@ -55,6 +67,16 @@ These are proved, of calls that return:
 - The roads' leagues never add up to more than the rank's paving. A road is refused only if it would
   go over that, leads back to where it began, or joins two places that already have one.
 - Renown is only lost when a customer gives up, and a rank is never lost.
+- The stops that a cart lacks a way to are exactly those that no chain of roads leads to from it, in
+  its round's order, and it's cut off exactly when none leads to the hoard. It's never said to be
+  going somewhere that it can't reach, or to be waiting while it could reach another stop or the
+  hoard. Putting that into words on its button is only tested.
+- A round has up to four towns, and none of them twice.
+
+Every load checks the rules above that describe a moment, such as the number of each coin, whose
+purse is whose, and the paving. It also checks the dragon's wealth, the roads' lengths, the queues,
+prices and receipts, and where the carts and the dragon are. It can't tell a forged save from a true
+one if it keeps them all.
 
 The proofs stop short of these, which are only tested:
 
@@ -65,13 +87,17 @@ The proofs stop short of these, which are only tested:
 - Which swaps a changer makes. It brings a till up to its float, takes the pennies beyond that, and
   makes up its load as it leaves the hoard. It leaves no till under half its float of a coin that it
   could sell there for a handful of others, but it doesn't look for larger swaps than that.
-- The carts' routes, the dragon's flight and the fairs' timing.
+- The carts' routes, the dragon's flight and the fairs' timing, and that a cart does what its button
+  says.
+- That a game comes back just as it was saved, with every coin in the same purse, and plays on the
+  same. That a true save is never refused, and when the page saves.
 - That a road's leagues are the length of its line, which rank some renown earns, and how much
   renown a sale is worth.
 - All that's shown. Page tests read the page's text, add up its receipts, and draw, pan, zoom and
   pinch. They try each tool with each gesture, build roads by keyboard and take the GPU away. They
-  look in the picture for land, roads, each metal's glitter, towns, coin stacks, queues, tossed
-  coins, a cart, the dragon, a maypole, fireworks and the night.
+  measure the dock in fourteen windows, reload, and play in two tabs at once. They look in the
+  picture for land, roads, each metal's glitter, towns, coin stacks, queues, tossed coins, a cart,
+  the dragon, a maypole, fireworks and the night.
 
 Nothing proves that the game never panics, or that its loops end. It checks as it runs that a sale
 names two different purses that exist, and that someone who is queueing is in the queue. A test
@@ -81,6 +107,10 @@ the picture.
 ## The code
 
 In site/src, money/ has the coins and their rules, realm/ the kingdom, art/ the shaders, and page/
-the controls. There are no images. The page uses Stet's look, icons, toasts, menus, gestures and the
-rules of extra/zoomable. It leaves the `Zoomable` view, since a drag here may draw, and
-widgets/shortcuts, since its only shortcut is Escape.
+the controls. There are no images. The page uses Stet's look, icons, toasts, menus, dialog, gestures
+and the rules of extra/zoomable. It leaves the `Zoomable` view, since a drag here may draw,
+widgets/shortcuts, since its only shortcut is Escape, and `storage.slot`, which would follow other
+tabs' saves.
+
+A save is the `Kingdom` as JSON, and saved/ records its types. The `is_sound` methods judge a save
+by today's places, prices and timings, so changing those can get players' saves refused.
