@@ -21,6 +21,29 @@ customers who can't get change turn gray and queue.
 Trade between towns earns renown, which brings more paving and more carts. A shopper keeps the price
 that they set out with, even if a fair opens or ends on their way.
 
+## Royal charters
+
+The Crown judges each fair. Seven charters win the game, and three rebukes lose it.
+
+- **A fairgoer** sets out to buy in the host town while its fair is open. Each trip counts
+  separately, even if the fair closes or the road is taken up on the way. Sellers don't count.
+- **Visitors served** are fairgoers from another town whose sale went through. **Kept waiting** are
+  fairgoers from anywhere who joined a queue, whatever came of it.
+- **The verdict** comes once the fair has closed and its last fairgoer has been served or given up,
+  or 30 seconds after closing if that's sooner. Nothing later counts.
+- **The terms** of the first charter are at least 25 visitors served, and at most 12 kept waiting.
+  Each charter raises the first by 5 and lowers the second by 2. Meeting both gives the host its
+  charter, and a banner. Otherwise you get one rebuke, and the town may host again.
+- **The host** is drawn from the towns that have a road and no charter, or if there are none, from
+  all that have no charter.
+- From announcement to closing, the steward says to build a road if the host has none to another
+  town, or has only one and needs more than 35 visitors.
+- **At the end** the game pauses, and lists its fairs. "New game" starts again. "Play on" carries on
+  with fairs that aren't judged, in any town that has a road, and the result stands.
+
+The charters, the rebukes and the fair that's being judged are always in view. Before any zoom on a
+phone, the signs are inside the window and off the market squares.
+
 ## The dock
 
 A cart's button always says what it's doing: "To" the next place where it will stop, "Changing
@@ -43,6 +66,10 @@ by 375.
   once.
 - A save that can't be read, or that breaks the kingdom's rules, is refused whole. You're told, and
   get a new game, whose first save replaces it.
+- A save keeps the verdicts and the fairgoers so far, and an ending comes back until it's answered.
+  It's refused if its charters or rebukes don't follow from its fairs' counts.
+- A save from before there were charters opens with none, and no rebukes. A fair that's already
+  announced or open in it isn't judged.
 - If the browser won't save, play goes on, and you're told once.
 - **There's one save for all tabs.** Each tab plays its own game, and the last to save wins. A tab
   whose game hasn't changed since it last loaded or saved doesn't save.
