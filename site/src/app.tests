@@ -16,6 +16,7 @@ import ./realm/kingdom { Kingdom }
 import ./realm/market { Stall }
 import ./realm/places { Place }
 import ./realm/roads { Road, Roads }
+import ./realm/verdicts { Verdicts }
 
 with test_tabs
 
@@ -180,7 +181,7 @@ test "a fair has a maypole once it's announced, and fireworks once it's open" {
   // These are the fireworks that there will be, nine seconds from now at three times the speed.
   var fair = Fair(), network = Roads(), rng = random.new(1)
   network.build(Road(:hoard, host), 999)
-  for _ in 0..2 { fair.step(fair.seconds, network, edit rng) }
+  for _ in 0..2 { fair.step(fair.seconds, network, Verdicts(), edit rng) }
   sparks = festivities.fireworks(fair, Sky(Kingdom.opening(1).time + (18 + 9) * 3, 1))
   expect Metal.all.sum(metal => count_shining(tab, sparks, metal)) < 10
   tab.click("Fast")

@@ -1,12 +1,13 @@
 import random as dice
 import ../realm/places { Place }
 import ../realm/roads { Road, Roads }
+import ../realm/verdicts { Verdicts }
 
 // Ewesdale's fair, once this many of its stages are over: quiet, announced and open.
 fn fair_after(stages: Int) -> Fair {
   var network = Roads(), fair = Fair(), rng = dice.new(1)
   network.build(Road(:hoard, :ewesdale), 999) catch _ { panic("there's paving to spare") }
-  for _ in 0..stages { fair.step(fair.seconds, network, edit rng) }
+  for _ in 0..stages { fair.step(fair.seconds, network, Verdicts(), edit rng) }
   fair
 }
 

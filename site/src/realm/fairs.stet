@@ -3,10 +3,14 @@ import json { Json }
 import random { Rng }
 import ./places { Place }
 import ./roads { Roads }
+import ./verdicts { Verdicts }
 
 const quiet_seconds: F32 = 50
 const notice_seconds: F32 = 25
 const open_seconds: F32 = 45
+
+// A verdict waits this long for the last fairgoers, which is well within the quiet that follows.
+const grace_seconds: F32 = 30
 
 const fair_appeal = 30.0
 const fair_prices: [Int; 4] = [9, 27, 29, 96]
@@ -28,20 +32,36 @@ pub fn Fair.is_sound(self) -> Bool {
   }
 }
 
-pub fn Fair.step(edit self, seconds: F32, roads: Roads, edit rng: Rng) {
+pub fn Fair.step(edit self, seconds: F32, roads: Roads, given: Verdicts, edit rng: Rng) {
   @seconds -= seconds
   if @seconds > 0 { return }
   self = match @stage {
-    :quiet => announce(roads, edit rng)
+    :quiet => announce(roads, given, edit rng)
     :announced(town) => Fair { stage: :open(town), seconds: open_seconds }
     :open(_) => Fair()
   }
 }
 
-fn announce(roads: Roads, edit rng: Rng) -> Fair {
-  host =
-    rng.choice(places.towns.filter(town => not roads.neighbors(town).is_empty())) else return Fair()
+fn announce(roads: Roads, given: Verdicts, edit rng: Rng) -> Fair {
+  host = rng.choice(possible_hosts(roads, given)) else return Fair()
   Fair { stage: :announced(host), seconds: notice_seconds }
+}
+
+// Until the game is decided, a host has no charter, and taking up roads never puts off a fair.
+fn possible_hosts(roads: Roads, given: Verdicts) -> List<Place> {
+  with_roads = places.towns.filter(town => not roads.neighbors(town).is_empty())
+  if given.ending() is not none { return with_roads }
+  preferred = with_roads.filter(town => not given.has_charter(town))
+  if preferred.is_empty() {
+    places.towns.filter(town => not given.has_charter(town))
+  } else {
+    preferred
+  }
+}
+
+// Whether the last fair's verdict can't wait until these seconds have passed.
+pub fn Fair.is_past_judging_in(self, seconds: F32) -> Bool {
+  @stage == :quiet and not (@seconds - seconds >= quiet_seconds - grace_seconds)
 }
 
 pub fn Fair.appeal_of(self, town: Place) -> F64 {
@@ -68,10 +88,10 @@ pub spec fn Fair.is_asking(self, town: Place, price: Int) -> Bool {
 test "a fair is announced for a town that has a road, draws crowds there, and ends" {
   var network = Roads(), fair = Fair(), rng = random.new(1)
   network.build(roads.Road(:hoard, :ewesdale), 999)
-  fair.step(50, network, edit rng)
+  fair.step(50, network, Verdicts(), edit rng)
   expect fair.stage == :announced(:ewesdale) and fair.appeal_of(:ewesdale) == 3
-  fair.step(25, network, edit rng)
+  fair.step(25, network, Verdicts(), edit rng)
   expect fair.appeal_of(:ewesdale) == 30 and fair.appeal_of(:eelmarsh) == 3
-  fair.step(45, network, edit rng)
+  fair.step(45, network, Verdicts(), edit rng)
   expect fair.stage == :quiet
 }

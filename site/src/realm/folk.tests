@@ -3,6 +3,7 @@ import ../money/payment { Payment }
 import ./fairs { Fair }
 import ./market { News, Stall }
 import ./roads { Road }
+import ./verdicts { Verdicts }
 
 // One customer with a groat, who is on the way to buy something for 7 at Highcrown's only stall.
 data Scene { market: Market, roads: Roads, person: Person }
@@ -157,11 +158,11 @@ test "every town sells something to the poorest shopper" {
 test "a fair's customers pay its prices, once it's open, and only in its town" {
   var fair = Fair(), network = Roads(), rng = random.new(1)
   network.build(Road(:hoard, :highcrown), 999)
-  fair.step(50, network, edit rng)
+  fair.step(50, network, Verdicts(), edit rng)
   expect fair.stage == :announced(:highcrown)
   expect prices_at(:highcrown, choices([0, 0, 0, 0, 1], fair: fair)) == [19, 28, 29, 98]
 
-  fair.step(25, network, edit rng)
+  fair.step(25, network, Verdicts(), edit rng)
   errands = choices([0, 0, 0, 0, 1], fair: fair)
   expect prices_at(:highcrown, errands) == [9, 27, 29, 96]
   expect prices_at(:eelmarsh, errands) == [1, 2, 5, 12]

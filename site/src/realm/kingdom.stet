@@ -6,6 +6,7 @@ import ../money/ledger { Ledger }
 import ../money/payment { pence }
 import ./carts { Cart, Livery }
 import ./chronicle { Chronicle }
+import ./court { Court }
 import ./dragon { Dragon }
 import ./drift { Drift }
 import ./fairs { Fair }
@@ -20,6 +21,7 @@ pub type Kingdom {
   pub readonly folk: List<Person>,
   pub readonly dragon: Dragon,
   pub readonly chronicle: Chronicle = Chronicle(),
+  pub readonly court: Court = Court(),
   pub readonly drift: Drift = Drift(),
   pub readonly time: F64 = 0,
   fleet: List<Cart>,
@@ -77,7 +79,7 @@ pub fn Kingdom.opening(seed: Int) -> Kingdom {
   }
 
   for _ in 0..700 { _ = kingdom.step(0.1) }
-  (kingdom.chronicle, kingdom.market.fair) = (Chronicle(), Fair())
+  (kingdom.chronicle, kingdom.court, kingdom.market.fair) = (Chronicle(), Court(), Fair())
   _ = kingdom.toggle_stop(:crimson, :highcrown)
   kingdom
 }
@@ -135,7 +137,7 @@ pub fn Kingdom.step(edit self, seconds: F32) -> List<News> {
   claim @chronicle.renown >= old @chronicle.renown or result.any(news => news is :gave_up(_))
 
   @time += seconds
-  @market.fair.step(seconds, @roads, edit @rng)
+  @court.step(seconds, edit @market.fair, @roads, edit @rng)
   for edit person in @folk {
     invariant is_accounted_for(old @market.ledger, @market.ledger, @market.news)
     invariant spares_the_dragon(
@@ -144,8 +146,12 @@ pub fn Kingdom.step(edit self, seconds: F32) -> List<News> {
       @market.stalls.size + @folk.size,
     )
 
+    was = person.doing
     person.step(seconds, edit @market, @roads, edit @rng)
+    @court.watch(was, person.doing, @market)
   }
+
+  @court.conclude(@market.fair)
 
   spec traded = @market
   for edit cart in @fleet {

@@ -183,7 +183,7 @@ test "whatever is left in their purses, a cart and the dragon leave a full hoard
 fn Kingdom.is_same_as(self, other: Kingdom) -> Bool {
   (@market, @roads, @folk, @fleet) == (other.market, other.roads, other.folk, other.fleet)
     and (@dragon, @chronicle, @drift) == (other.dragon, other.chronicle, other.drift)
-    and (@time, @rng.stand_in()) == (other.time, other.rng.stand_in())
+    and (@court, @time, @rng.stand_in()) == (other.court, other.time, other.rng.stand_in())
 }
 
 test "whatever the player has done, a saved game comes back the same, and plays on the same" (

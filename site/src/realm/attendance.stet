@@ -1,0 +1,58 @@
+// The fairgoers of one fair: those who set out to buy in the host town while it was open.
+import json { Json }
+import ./folk { Doing }
+import ./market { Errand, Market }
+import ./places { Place }
+import ./verdicts { Counts }
+
+pub type Outcome = pending | served | unserved
+
+pub data Trip {
+  customer: Size,
+  is_visitor: Bool,
+  has_queued: Bool = false,
+  outcome: Outcome = :pending,
+}
+
+pub type Attendance { pub readonly host: Place, pub readonly trips: List<Trip> = [] }
+
+pub Attendance is Json
+
+pub fn Attendance.new(host: Place) -> Attendance { Attendance { host } }
+
+// These count trips, so no trip can add more than one to either.
+pub fn Attendance.counts(self) -> Counts {
+  Counts {
+    served: @trips.count(trip => trip.is_visitor and trip.outcome == :served),
+    kept_waiting: @trips.count(trip => trip.has_queued),
+  }
+}
+
+pub fn Attendance.has_pending_trips(self) -> Bool { @trips.any(trip => trip.outcome == :pending) }
+
+// Follows one person's step, given what they were doing before it and the market after it.
+pub fn Attendance.watch(edit self, was: Doing, now: Doing, market: Market) {
+  match (was, now) {
+    (:resting, :going(errand)) => if market.fair.stage == :open(@host) and @is_for(errand, market) {
+      @trips.push(Trip { customer: errand.customer, is_visitor: errand.home != @host })
+    }
+    (:going(errand), :queueing(_)) => if @pending_trip_of(errand.customer) is some(number) {
+      @trips[number].has_queued = true
+    }
+    (:going(errand) | :queueing(errand), :lingering) => {
+      number = @pending_trip_of(errand.customer) else return
+      is_sold = market.news.any(news => news is :sold(sale, _) and sale.errand == errand)
+      @trips[number].outcome = if is_sold { :served } else { :unserved }
+    }
+    else => {}
+  }
+}
+
+// Whether the errand is to buy in the host town.
+fn Attendance.is_for(self, errand: Errand, market: Market) -> Bool {
+  not errand.is_selling and market.stalls[errand.stall].town == @host
+}
+
+fn Attendance.pending_trip_of(self, customer: Size) -> Size? {
+  @trips.find_where(trip => trip.customer == customer and trip.outcome == :pending)
+}
