@@ -1,6 +1,6 @@
 // The fairgoers of one fair: those who set out to buy in the host town while it was open.
 import json { Json }
-import ./folk { Doing }
+import ./folk { Doing, Person }
 import ./market { Errand, Market }
 import ./places { Place }
 import ./verdicts { Counts }
@@ -19,6 +19,20 @@ pub type Attendance { pub readonly host: Place, pub readonly trips: List<Trip> =
 pub Attendance is Json
 
 pub fn Attendance.new(host: Place) -> Attendance { Attendance { host } }
+
+// Each trip is someone's, and one that's pending is the errand that they're on.
+pub fn Attendance.is_sound(self, people: [Person], market: Market) -> Bool {
+  for number, trip in @trips {
+    goer = people.first_where(person => person.purse == trip.customer) else return false
+    if trip.is_visitor != (goer.home != @host) { return false }
+    if trip.outcome != :pending { continue }
+    :going(errand) | :queueing(errand) = goer.doing else return false
+    if not @is_for(errand, market) or @pending_trip_of(trip.customer) != number { return false }
+    if trip.has_queued != (goer.doing is :queueing(_)) { return false }
+  }
+
+  true
+}
 
 // These count trips, so no trip can add more than one to either.
 pub fn Attendance.counts(self) -> Counts {

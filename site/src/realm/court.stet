@@ -4,21 +4,41 @@ import json { Json }
 import random { Rng }
 import ./attendance { Attendance }
 import ./fairs { Fair }
-import ./folk { Doing }
+import ./folk { Doing, Person }
 import ./market { Market }
 import ./roads { Roads }
-import ./verdicts { Verdicts }
+import ./verdicts { Ending, Verdicts }
 
 // `hearing` is the fair that's being judged, if any.
 pub type Court {
   pub readonly verdicts: Verdicts = Verdicts(),
   pub readonly hearing: Attendance? = none,
+  is_playing_on: Bool = false,
 }
+  claim if @is_playing_on { @verdicts.ending() is not none }
   claim if @hearing is some(heard) { @verdicts.may_judge(heard.host) }
 
 pub Court is Json
 
 pub fn Court.new() -> Court { Court {} }
+
+// The fair that's being judged is the market's own, and its verdict isn't overdue.
+pub fn Court.is_sound(self, people: [Person], market: Market) -> Bool {
+  heard = @hearing else return true
+  is_current = match market.fair.stage {
+    :announced(town) => town == heard.host and heard.trips.is_empty()
+    :open(town) => town == heard.host
+    :quiet => heard.has_pending_trips() and not market.fair.is_past_judging_in(0)
+  }
+
+  is_current and heard.is_sound(people, market)
+}
+
+pub fn Court.unanswered_ending(self) -> Ending? {
+  if @is_playing_on { none } else { @verdicts.ending() }
+}
+
+pub fn Court.play_on(edit self) { @is_playing_on = @verdicts.ending() is not none }
 
 // Moves the fair on. A verdict that's overdue comes first, so that nothing later counts.
 pub fn Court.step(edit self, seconds: F32, edit fair: Fair, roads: Roads, edit rng: Rng) {

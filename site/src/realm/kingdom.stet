@@ -95,6 +95,7 @@ pub fn Kingdom.is_sound(self) -> Bool {
     and @fleet.all(cart => cart.is_sound())
     and @dragon.is_sound()
     and @market.fair.is_sound()
+    and @court.is_sound(@folk, @market)
     and 0 <= @time < @time + 0.1                            // The clock can still tick.
     and @chronicle.is_sound(F64(@folk.size) * (@time + 1))  // An errand takes over a second.
     and @fleet[@carts().size..] == founding.fleet[@carts().size..]
@@ -226,3 +227,5 @@ pub fn Kingdom.toggle_stop(edit self, livery: Livery, town: Place) -> Bool {
 }
 
 pub fn Kingdom.send_dragon(edit self, town: Place) -> Bool { @dragon.send(town) }
+
+pub fn Kingdom.play_on(edit self) { @court.play_on() }

@@ -1,6 +1,8 @@
 import json { Tree }
+import ./court { Court }
 import ./places { Place }
 import ./roads { Road }
+import ./verdicts { Counts, Terms, Verdicts }
 
 // A save with queues, receipts and a fair in it, and with a cart and the dragon on their way.
 fn busy() -> Text {
@@ -136,11 +138,149 @@ test "whichever part of a save is damaged, it's refused, or else it plays on wit
   set_time_limit(3m)
   damage = each("0", "-1", "72057594037927935", "9223372036854775807", "[]", `"hoard"`)
   save = parsed(busy())
-  for path in paths_in(save, "") {
+  expect_damage_to_be_harmless(save, paths_in(save, ""), damage)
+}
+
+fn expect_damage_to_be_harmless(save: Tree, paths: [Text], damage: Str) {
+  for path in paths {
     var damaged = copy save
     put(edit damaged, path, damage)
     var realm = read(damaged.json()) else continue
     for _ in 0..100 { _ = realm.step(0.1) }
     expect (path, realm.is_sound()) == (path, true)
   }
+}
+
+// Applegarth has a charter, and the second fair has fairgoers on the road and in a queue.
+fn mid_fair() -> Kingdom {
+  var realm = Kingdom.opening(1)
+  loop {
+    _ = realm.step(0.1)
+    trips = realm.court.hearing?.trips else continue
+    pending = trips.filter(trip => trip.outcome == :pending)
+    is_busy = pending.any(trip => trip.has_queued) and pending.any(trip => not trip.has_queued)
+    if is_busy and realm.court.verdicts.has_charter(:applegarth) { return realm }
+  }
+}
+
+test "a game that's loaded in mid-fair has the same counts, and comes to the same verdict" {
+  var realm = mid_fair(), loaded = read(write(realm)) else panic("it was refused")
+  expect loaded.court == realm.court
+  while realm.court.hearing is not none {
+    expect loaded.step(0.1) == realm.step(0.1)
+    expect loaded.court == realm.court
+  }
+
+  expect loaded.court.verdicts.all.size == 2
+}
+
+// Each is a town, its two counts and its ruling, as in "silkmere 25 12 charter".
+fn is_accepted(verdicts: [Str]) -> Bool {
+  listed = verdicts.map(verdict => {
+    [town, served, waiting, ruling] = verdict.words().list() else panic("a verdict has four parts")
+    json.fill(
+      `{"town":?,"counts":{"served":?,"kept_waiting":?},"ruling":?}`,
+      town,
+      served.to_int(),
+      waiting.to_int(),
+      ruling,
+    )
+  })
+
+  var save = parsed(write(Kingdom.opening(1)))
+  put(edit save, "court.verdicts.all", "[{listed.join(",")}]")
+  read(save.json()) is not none
+}
+
+test "a save is refused unless its charters and rebukes follow from its counts" {
+  (charter, rebuke) = ("silkmere 25 12 charter", "eelmarsh 24 0 rebuke")
+  expect is_accepted([charter, rebuke, "eelmarsh 30 10 charter"])
+  expect not is_accepted(["silkmere 24 12 charter"])
+  expect not is_accepted(["silkmere 25 13 charter"])
+  expect not is_accepted(["silkmere 25 12 rebuke"])
+  expect not is_accepted(["silkmere 25 -1 charter"])
+  expect not is_accepted(["hoard 25 12 charter"])
+  expect not is_accepted([charter, "eelmarsh 25 12 charter"])
+  expect not is_accepted([charter, "silkmere 30 10 charter"])
+  expect is_accepted([rebuke, rebuke, rebuke])
+  expect not is_accepted([rebuke, rebuke, rebuke, each(rebuke, charter)])
+}
+
+test "a save is refused unless the fair that it's judging is its own" {
+  realm = mid_fair()
+  trips = realm.court.hearing?.trips else panic("no fair is being judged")
+  number = trips.find_where(trip => trip.outcome == :pending) else panic("nobody is on the way")
+  (trip, pending) = (trips[number], "court.hearing.trips.{number}")
+  stay_at_home =
+    realm.folk.first_where(person => person.doing == :resting) else panic("all are out")
+  save = parsed(write(realm))
+  written = save.at("court").at("hearing").at("trips").item(number).json()
+  forgeries: List<(Text, Text)> = [
+    ("court.is_playing_on", "true"),
+    ("court.hearing.host", `"applegarth"`),
+    ("court.hearing.host", `"ewesdale"`),
+    ("market.fair", `{"stage":"quiet","seconds":19}`),
+    ("market.fair.stage", `{"open":"ewesdale"}`),
+    ("{pending}.customer", "1"),
+    ("{pending}.customer", "{stay_at_home.purse}"),
+    ("{pending}.is_visitor", "{not trip.is_visitor}"),
+    ("{pending}.has_queued", "{not trip.has_queued}"),
+    ("court.hearing.trips", "[{written},{written}]"),
+  ]
+
+  for (path, value) in forgeries {
+    var forged = copy save
+    put(edit forged, path, value)
+    expect (path, value, read(forged.json()) is none) == (path, value, true)
+  }
+}
+
+test "damage to the court's part of a save in mid-fair is refused too, or else is harmless" {
+  set_time_limit(3m)
+  save = parsed(write(mid_fair()))
+  paths = paths_in(save, "").filter(path => path.starts_with("court"))
+  expect_damage_to_be_harmless(save, paths, each("0", "72057594037927935", "[]", "true", `"hoard"`))
+}
+
+// As the game wrote it before there were charters, at Master of the Mint with a fair open. A game
+// that's already lost has the fairs that it had then.
+fn from_before_charters() -> Text {
+  var save = parsed(write(Kingdom.opening(1))), lost = Verdicts()
+  for _ in 0..3 { lost.judge(:ewesdale, Counts { served: 0, kept_waiting: 0 }) }
+  put(edit save, "court.verdicts", json.encode(lost))
+  var realm = read(save.json()) else panic("it was refused")
+  expect realm.toggle_stop(:azure, :eelmarsh)
+  while realm.chronicle.rank() != :master or realm.market.fair.stage is not :open(_) {
+    _ = realm.step(0.1)
+  }
+
+  write(realm).replace(`"court":` + json.encode(realm.court) + ",", "")
+}
+
+test "a save from before charters loses nothing, and its own fair isn't judged" {
+  text = from_before_charters()
+
+  // These answers were recorded from the game as it was then.
+  var fingerprint = 0
+  for byte in text.bytes { fingerprint = (fingerprint * 31 + byte) % 1_000_000_007 }
+  expect (text.size, fingerprint) == (126365, 407726722)
+
+  var realm = read(text) else panic("it was refused")
+  expect write(realm).replace(`"court":` + json.encode(Court()) + ",", "") == text
+  while realm.market.fair.stage is not :announced(_) {
+    expect realm.court == Court()
+    _ = realm.step(0.1)
+  }
+
+  expect realm.court.hearing is not none and realm.court.verdicts.all.is_empty()
+  expect realm.court.verdicts.next_terms() == Terms { least_served: 25, most_waiting: 12 }
+}
+
+test "nor is a fair that was only announced in such a save" {
+  var save = parsed(busy())
+  expect save.remove("court") is not none
+  var realm = read(save.json()) else panic("it was refused")
+  expect realm.market.fair.stage is :announced(_)
+  for _ in 0..110 * 10 { _ = realm.step(0.1) }
+  expect realm.court == Court()
 }
