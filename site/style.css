@@ -29,7 +29,7 @@ html, body { height: 100%; overflow: hidden; }
 .dragon { --hue: #ffcf2e; }
 
 /* The dock has room for the most that a cart can say, so the map stays still as that changes. */
-.game { --dock-height: 132px; --advice-height: 38px; }
+.game { --dock-height: 132px; --advice-height: 38px; --bulletin-height: 0px; }
 .dock { display: flex; justify-content: center; gap: 6px; min-height: var(--dock-height); padding: 6px 8px; }
 .order, .cart-card {
   display: grid; grid-template-columns: 100%; align-content: start; gap: 2px; padding: 4px 6px;
@@ -47,7 +47,7 @@ html, body { height: 100%; overflow: hidden; }
 .order:hover:enabled, .order[aria-pressed=true] { background: color-mix(in srgb, var(--hue) 32%, transparent); }
 .order[aria-pressed=true] { box-shadow: 0 0 0 2px var(--hue); }
 
-.toasts { --toasts-inset: auto 1rem calc(var(--dock-height) + var(--advice-height) + 1rem) auto; }
+.toasts { --toasts-inset: auto 1rem calc(var(--dock-height) + var(--advice-height) + var(--bulletin-height) + 1rem) auto; }
 
 .masthead { display: flex; align-items: center; gap: 4px 22px; padding: 7px 14px; }
 .masthead > :not(.paving) { flex: none; }
@@ -59,6 +59,28 @@ html, body { height: 100%; overflow: hidden; }
 .advice {
   display: flex; justify-content: center; align-items: center; gap: 12px; height: var(--advice-height); margin: 0; padding: 0 12px;
   font: 15px/1.2 var(--font-heading); color: #33220f; background: #f0dfb4;
+}
+
+/* The bulletin takes its room from the advice, and only has a row of its own in a narrow window. */
+.counsel { display: grid; grid-template-columns: 560px 1fr; background: #f0dfb4; }
+.bulletin {
+  display: grid; grid-template-columns: auto 1fr; align-items: center; gap: 18px; padding: 0 14px;
+  font-size: 14px; line-height: 1.2; background: #3b2160;
+}
+.score, .tidings { display: grid; }
+.score span { display: flex; justify-content: space-between; gap: 4px; }
+.score b, .tidings b { color: #ffd766; }
+.tidings { grid-template-columns: 140px 1fr; column-gap: 12px; }
+.tidings b { grid-row: span 2; }
+.tidings p { grid-column: 1 / -1; margin: 0; }
+.tidings .met { color: #a9ec9a; }
+.tidings .missed { color: #ffab9e; }
+
+@media (width < 1100px) {
+  .game { --advice-height: 56px; }
+  .counsel { grid-template-columns: 330px 1fr; }
+  .bulletin { gap: 10px; padding: 0 6px; font-size: 12px; }
+  .tidings { grid-template-columns: 1fr; }
 }
 
 /* The buttons are brief, and the chosen cart has a card. */
@@ -82,9 +104,12 @@ html, body { height: 100%; overflow: hidden; }
   .masthead h1 { display: none; }
 }
 
-@media (width <= 700px) {
-  .game { --advice-height: 56px; }
-  .advice { font-size: 14px; }
+@media (width <= 700px) { .advice { font-size: 14px; } }
+
+@media (width < 667px) {
+  .game { --bulletin-height: 52px; }
+  .counsel { grid-template-columns: 1fr; }
+  .bulletin { min-height: var(--bulletin-height); padding-inline: max(6px, 50% - 165px); }
 }
 
 @media (width <= 600px) {
@@ -94,6 +119,13 @@ html, body { height: 100%; overflow: hidden; }
   .masthead { display: grid; grid-template: auto 32px / 1fr auto auto; column-gap: 4px; }
   .standing { grid-column: span 3; justify-self: start; }
   .paving { font-size: 12px; }
+}
+
+/* On the smallest phones, this is what leaves the map half of the height. */
+@media (width <= 600px) and (height < 640px) {
+  .game { --dock-height: 120px; --advice-height: 52px; --bulletin-height: 45px; }
+  .masthead { row-gap: 2px; padding-block: 2px; }
+  .dock { gap: 4px; padding-block: 4px; }
 }
 
 .place-card {

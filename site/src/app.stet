@@ -1,6 +1,7 @@
 // The Dragon's Small Change. README.md says how the folders fit together.
 import widgets/dialog
 import widgets/toasts
+import ./page/bulletin { Bulletin }
 import ./page/dock { Dock }
 import ./page/hand
 import ./page/map { IslandMap }
@@ -10,7 +11,7 @@ view Page() {
   <main class="game dark" on.keydown.escape={hand.put_down()}>
     <Masthead></Masthead>
     <IslandMap/>
-    <Advice/>
+    <div class="counsel"><Bulletin/><Advice/></div>
     <Dock/>
     <toasts.ToastList/>
     <dialog.ConfirmDialog/>

@@ -4,7 +4,8 @@ import ./art/metals
 import ./art/stalls
 import ./money/coins { crown }
 import ./playing {
-  drag, master_of_the_mint, open_game, open_saved, pixel_of, take_up_the_hoards_road, tap,
+  drag, expect_readable, master_of_the_mint, open_game, open_saved, pixel_of, resize,
+  take_up_the_hoards_road, tap, windows,
 }
 import ./realm/carts { Livery }
 import ./realm/kingdom { Kingdom }
@@ -84,28 +85,6 @@ fn give_every_cart(edit realm: Kingdom, round: [Place]) {
   }
 }
 
-fn resize(tab: BrowserTab, width: Int, height: Int) -> BoundingBox {
-  tab.resize(width, height)
-  wait(250ms)
-  BoundingBox { x: 0, y: 0, width: F64(width), height: F64(height) }
-}
-
-// Layout rounds to fractions of a pixel.
-fn is_inside(inner: BoundingBox, outer: BoundingBox) -> Bool {
-  inner.x > outer.x - 0.5
-    and inner.y > outer.y - 0.5
-    and inner.x + inner.width < outer.x + outer.width + 0.5
-    and inner.y + inner.height < outer.y + outer.height + 0.5
-}
-
-// The target is in the window, and so is everything in it, with no line cut short.
-fn expect_readable(tab: BrowserTab, selector: Str, window: BoundingBox) {
-  whole = tab.bounding_box(css(selector))
-  expect (selector, is_inside(whole, window)) == (selector, true)
-  expect tab.bounding_boxes(css("{selector} *")).all(part => is_inside(part, whole))
-  expect not tab.overflows_horizontally(css("{selector}, {selector} *"))
-}
-
 fn expect_all_in_view(tab: BrowserTab, window: BoundingBox) {
   for livery in Livery.all { expect_readable(tab, ".order.{livery.name}", window) }
   expect_readable(tab, ".order.dragon", window)
@@ -170,12 +149,6 @@ fn wordiest() -> Kingdom {
   realm
 }
 
-// Phones both ways up, tablets and desktops, and each side of where the layout changes.
-const windows: List<(Int, Int)> = [
-  (320, 568), (390, 800), (600, 800), (601, 800), (667, 375), (700, 900), (701, 900), (844, 390),
-  (1000, 700), (1099, 700), (1100, 500), (1100, 800), (1280, 720), (1920, 1080),
-]
-
 test "in any window, the most that the dock can say is readable, and leaves the map where it was" {
   set_time_limit(12m)
   plain = open_game(is_paused: true)
@@ -198,7 +171,7 @@ test "in any window, the most that the dock can say is readable, and leaves the 
     expect_all_in_view(tab, window)
     expect_readable(tab, ".masthead", window)
     expect (window, tab.bounding_box(css(".map"))) == (window, maps[k])
-    if width >= 1100 {
+    if width >= 1100 and height >= 450 {
       expect Livery.all.all(livery => status_of(tab, "order.{livery.name}") == all_said)
     } else {
       expect status_of(tab, "cart-card") == all_said

@@ -1,11 +1,14 @@
 // What the page's tests share.
+import json
 import shading { Vec2 }
-import test_tabs { BrowserTab, css, open_blank_tab, wait }
+import test_tabs { BoundingBox, BrowserTab, css, open_blank_tab, wait }
 import ./page/keeper
 import ./page/lens { Lens }
+import ./realm/fairs { Fair }
 import ./realm/kingdom { Kingdom }
 import ./realm/places { Place }
 import ./realm/save
+import ./realm/verdicts { Counts, Verdicts }
 
 // The GPU is drawn in software, which is slow, so drawing starts off.
 pub fn open_game(is_paused: Bool = false) -> BrowserTab {
@@ -23,18 +26,42 @@ pub fn open_game(is_paused: Bool = false) -> BrowserTab {
 // Opens a game that has been played outside the page, which is much quicker. It's paused.
 pub fn open_saved(realm: Kingdom) -> BrowserTab {
   tab = open_game(is_paused: true)
+  load(tab, realm)
+  tab
+}
+
+pub fn load(tab: BrowserTab, realm: Kingdom) {
   tab.store(:local, keeper.key, save.write(realm))
   tab.reload()
   tab.set_gpu_drawing(false)
   wait(500ms)
-  tab
 }
 
-// A game that has earned all five carts, on the roads that it began with.
-pub fn master_of_the_mint() -> Kingdom {
-  var realm = Kingdom.opening(1)
-  while realm.chronicle.rank() != :master { _ = realm.step(0.1) }
+// Barleywick has had these rebukes, and then these towns have won their charters.
+pub fn verdicts_of(chartered: [Place], rebukes: Int = 0) -> Verdicts {
+  var given = Verdicts()
+  for _ in 0..rebukes { given.judge(:barleywick, Counts { served: 24, kept_waiting: 188 }) }
+  for town in chartered { given.judge(town, Counts { served: 188, kept_waiting: 0 }) }
+  given
+}
+
+// The same game, as if its last fair had just closed, and these were its verdicts.
+pub fn with_verdicts(realm: Kingdom, given: Verdicts) -> Kingdom {
+  text = save.write(realm)
+    .replace(json.encode(realm.court), `{"verdicts":` + json.encode(given) + "}")
+    .replace(json.encode(realm.market.fair), json.encode(Fair()))
+  save.read(text) else panic("it was refused")
+}
+
+pub fn played_until(take realm: Kingdom, is_done: fn(Kingdom) -> Bool) -> Kingdom {
+  while not is_done(realm) { _ = realm.step(0.1) }
   realm
+}
+
+// A game that has earned all five carts, on the roads that it began with, and has no verdicts.
+pub fn master_of_the_mint() -> Kingdom {
+  realm = played_until(Kingdom.opening(1), now => now.chronicle.rank() == :master)
+  with_verdicts(realm, Verdicts())
 }
 
 pub fn pixel_of(tab: BrowserTab, at: Vec2) -> (F64, F64) {
@@ -61,3 +88,32 @@ pub fn take_up_the_hoards_road(tab: BrowserTab) {
   tab.click("Take up the road to Highcrown")
   tab.click("Close")
 }
+
+pub fn resize(tab: BrowserTab, width: Int, height: Int) -> BoundingBox {
+  tab.resize(width, height)
+  wait(250ms)
+  BoundingBox { x: 0, y: 0, width: F64(width), height: F64(height) }
+}
+
+// Layout rounds to fractions of a pixel.
+pub fn is_inside(inner: BoundingBox, outer: BoundingBox) -> Bool {
+  inner.x > outer.x - 0.5
+    and inner.y > outer.y - 0.5
+    and inner.x + inner.width < outer.x + outer.width + 0.5
+    and inner.y + inner.height < outer.y + outer.height + 0.5
+}
+
+// The target is in the window, and so is everything in it, with no line cut short.
+pub fn expect_readable(tab: BrowserTab, selector: Str, window: BoundingBox) {
+  whole = tab.bounding_box(css(selector))
+  expect (selector, is_inside(whole, window)) == (selector, true)
+  expect tab.bounding_boxes(css("{selector} *")).all(part => is_inside(part, whole))
+  expect not tab.overflows_horizontally(css("{selector}, {selector} *"))
+}
+
+// Phones both ways up, tablets and desktops, and each side of where the layout changes.
+pub const windows: List<(Int, Int)> = [
+  (320, 568), (390, 800), (600, 800), (601, 800), (667, 375), (700, 900), (701, 900), (844, 390),
+  (1000, 700), (1099, 700), (1100, 500), (1100, 800), (1280, 720), (1920, 1080),
+  (320, 639), (320, 640), (601, 568), (666, 568), (1100, 375), (1100, 450),
+]

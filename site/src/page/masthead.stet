@@ -69,7 +69,7 @@ pub view Advice() {
   <p class="advice" role="status">
     match hand.tool {
       :round(livery) => {
-        "Tap towns to add or drop the {livery.title} cart’s stops, or drag through them in order."
+        <span>"Tap towns to add or drop the {livery.title} cart’s stops, or drag through them in order."</span>
         <button class="primary small" on.click={hand.put_down()}>"Done"</button>
       }
       :dragon => "Tap the town that the dragon should fly to."
@@ -77,7 +77,7 @@ pub view Advice() {
         if hand.leagues_drawn
           > 0 => "This road takes {hand.leagues_drawn} leagues. Let go over a town to build it."
       :road if game.is_brought_back => "Your saved game was brought back, and is paused."
-      :road => "{advice.of(game.realm)}"
+      :road => <span>"{advice.of(game.realm)}"</span>
     }
   </p>
 }

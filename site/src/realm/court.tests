@@ -1,5 +1,4 @@
 import ./kingdom { Kingdom }
-import ./market { News }
 import ./places { Place }
 import ./roads { Road }
 import ./verdicts { Counts }
