@@ -1,4 +1,4 @@
-import test_tabs { BrowserTab, css, wait }
+import test_tabs { BoundingBox, BrowserTab, css, wait }
 import ./playing {
   expect_readable, load, master_of_the_mint, open_game, open_saved, played_until, resize,
   verdicts_of, windows, with_verdicts,
@@ -111,11 +111,21 @@ test "in any window, all that the bulletin and the steward say fits, and the map
   ] {
     load(tab, realm)
     tab.click("Crimson cart")
-    for k, (width, height) in windows {
-      window = resize(tab, width, height)
-      for part in [".bulletin", ".advice"] { expect_readable(tab, part, window) }
-      expect (window, tab.bounding_box(css(".map"))) == (window, maps[k])
-      expect maps[k].height * 2 >= window.height
-    }
+    expect_all_to_fit(tab, maps)
+  }
+
+  // The steward only speaks once the game has been played.
+  load(tab, in_fair)
+  for speed in ["Play", "Pause"] { tab.click(speed) }
+  expect tab.has_text(css(".advice"), "Build Barleywick another road")
+  expect_all_to_fit(tab, maps)
+}
+
+fn expect_all_to_fit(tab: BrowserTab, maps: [BoundingBox]) {
+  for k, (width, height) in windows {
+    window = resize(tab, width, height)
+    for part in [".bulletin", ".advice"] { expect_readable(tab, part, window) }
+    expect (window, tab.bounding_box(css(".map"))) == (window, maps[k])
+    expect maps[k].height * 2 >= window.height
   }
 }

@@ -7,8 +7,12 @@ import ../realm/roads { Road }
 // No road between neighbors needs more leagues than this.
 const usual_road = 65
 
+// One neighbor sends a fair about 40 visitors, so this is the most that it can be counted on for.
+const one_neighbors_visitors = 35
+
 pub fn of(kingdom: Kingdom) -> Text {
-  about_fair(kingdom)
+  about_hosts_roads(kingdom)
+    else about_fair(kingdom)
     else about_neglect(kingdom)
     else about_glut(kingdom)
     else about_paving(kingdom)
@@ -18,6 +22,18 @@ pub fn of(kingdom: Kingdom) -> Text {
 fn has_cart(kingdom: Kingdom, town: Place) -> Bool {
   kingdom.carts().any(cart => cart.round.has(town) and not cart.is_cut_off(kingdom.roads))
     and kingdom.roads.connects(:hoard, town)
+}
+
+fn about_hosts_roads(kingdom: Kingdom) -> Text? {
+  host = (try kingdom.court.hearing).host
+  if kingdom.market.fair.stage == :quiet { return none }
+  needed = kingdom.court.verdicts.next_terms().least_served
+  match kingdom.roads.neighbors(host).count(place => place != :hoard) {
+    0 => "Build {host.title} a road to another town, or its fair will have no visitors."
+    1 if needed > one_neighbors_visitors =>
+      "Build {host.title} another road to a town. One neighbor sends only about 40 visitors."
+    else => none
+  }
 }
 
 fn about_fair(kingdom: Kingdom) -> Text? {
