@@ -9,7 +9,7 @@ import ./art/sky { Sky }
 import ./art/stalls
 import ./art/wilds
 import ./page/keeper
-import ./playing { drag, open_game, pixel_of, tap }
+import ./playing { drag, open_game, open_saved, pixel_of, tap, verdicts_of, with_verdicts }
 import ./realm/carts { Livery }
 import ./realm/fairs { Fair }
 import ./realm/kingdom { Kingdom }
@@ -189,6 +189,28 @@ test "a fair has a maypole once it's announced, and fireworks once it's open" {
   tab.click("Pause")
   look(tab)
   expect Metal.all.sum(metal => count_shining(tab, sparks, metal)) > 40
+}
+
+fn is_royal(color: TestColor) -> Bool { color.b > color.r + 50 and color.r > color.g + 30 }
+
+// The towns that are drawn with a banner.
+fn bannered(tab: BrowserTab) -> List<Place> {
+  look(tab)
+  places.towns.filter(town => {
+    hoist = festivities.banner(town).at - vec2(0, 10.5)
+    colors_along(tab, hoist, hoist + vec2(6, 0)).count(is_royal) >= 4
+  })
+}
+
+test "a chartered town flies a banner and its card says so, unlike one that was rebuked" {
+  set_time_limit(12m)
+  chartered: List<Place> = [:highcrown, :saltmarket, :eelmarsh]
+  tab = open_saved(with_verdicts(Kingdom.opening(1), verdicts_of(chartered, rebukes: 1)))
+  expect bannered(tab) == chartered
+  for place in Place.all {
+    tab.press_in(place.title, "enter")
+    expect tab.is_visible("Holds a royal charter") == chartered.has(place)
+  }
 }
 
 test "the dragon's coins are seen in the air, until they land" {

@@ -1,10 +1,11 @@
-// A fair's maypole, which goes up when it's announced, and its fireworks.
+// A fair's maypole, which goes up when it's announced, its fireworks, and the banner that it wins.
 import math { tau }
 import shading {
   Rgb, Vec2, abs, cos, direction, floor, fract, random, rgb, saturate, sin, srgb, vec2,
 }
 import ../money/coins { size_count }
 import ../realm/fairs { Fair }
+import ../realm/places { Place }
 import ./figure { Figure }
 import ./glitter { Spark }
 import ./ink { Ink }
@@ -38,6 +39,26 @@ pub fn paint_maypole(edit ink: Ink, sky: Sky) {
     rgb(0.8, 0.05, 0.05).mix(shading.white, shading.step(0.5, fract(y * 9 + x * 9))),
   )
   ink.paint(ink.disc(vec2(0, 0.84), 0.04), srgb(0xffcf2e))
+}
+
+// A chartered town flies this at the eastern edge of its square.
+pub fn banner(town: Place) -> Figure {
+  Figure { kind: :banner, at: town.at() + vec2(12, 6.5), size: 8.5, quirk: random(Int(town)) }
+}
+
+// It's royal purple, with a swallow's tail and a golden crown.
+pub fn paint_banner(edit ink: Ink, flag: Figure, sky: Sky) {
+  gold = srgb(0xffcf2e)
+  wave = sin(ink.at.x * 8 - sky.time * 4 + flag.quirk * 6)
+  ink.shadow(0.16)
+  ink.paint(min(ink.box(vec2(0, 0.78), 0.022, 0.78), ink.disc(vec2(0, 1.6), 0.055)), gold)
+
+  ink.at.y += wave * ink.at.x * 0.05
+  cloth = max(ink.box(vec2(0.49, 1.24), 0.45, 0.27), ink.at.x - 0.74 - abs(ink.at.y - 1.24) * 0.75)
+  ink.paint(cloth, gold)
+  ink.wash(cloth + 0.035, srgb(0x6a24c8) * (1 + wave * 0.18))
+  points = ink.at.y - 1.38 + abs(fract((ink.at.x - 0.36) * 7 + 0.5) - 0.5) * 0.26
+  ink.wash(max(ink.box(vec2(0.36, 1.25), 0.16, 0.13), points), gold)
 }
 
 fn rainbow(hue: F32) -> Rgb {

@@ -31,6 +31,7 @@ pub type Kind =
   | dragon
   | shadow
   | maypole
+  | banner
 
 // `at` is where its feet are. In its own units, a figure reaches from -1.0 to 1.0 across and from
 // -0.3 to 1.7 up, and `size` is one of those units in leagues. `facing` is -1.0 to mirror it.
@@ -82,6 +83,7 @@ fn Figure.color_at(self, at: Vec2, sky: Sky) -> Rgba {
     :dragon => lair.paint_dragon(edit ink, self, sky)
     :shadow => ink.shadow(0.85)
     :maypole => festivities.paint_maypole(edit ink, sky)
+    :banner => festivities.paint_banner(edit ink, self, sky)
   }
 
   ink.color

@@ -40,6 +40,7 @@ fn Scene.figures(edit self, kingdom: Kingdom, sky: Sky) -> List<Figure> {
   var figures = @scenery + wilds.boats(sky) + stalls.figures(kingdom.market)
   for town in places.towns {
     figures += buildings.of_town(town, kingdom.chronicle.tally(town).sold, kingdom.roads)
+    if kingdom.court.verdicts.has_charter(town) { figures.push(festivities.banner(town)) }
   }
 
   if festivities.maypole(kingdom.market.fair) is some(maypole) { figures.push(maypole) }
