@@ -143,3 +143,11 @@ html, body { height: 100%; overflow: hidden; }
 .cobalt { --hue: #6288ff; }
 .silver { --hue: #e8edf5; }
 .gold { --hue: #ffcf2e; }
+
+.ending { width: min(600px, 100vw - 16px); max-width: none; max-height: calc(100dvh - 12px); padding: 12px; }
+.ending[open] { display: flex; flex-direction: column; gap: 8px; }
+.ending :is(h2, footer) { margin: 0; }
+.ending h2 { color: #ffd766; outline: none; }
+.ending :is(th, td) { min-width: 0; height: auto; padding: 3px min(6px, 1vw); font-size: 13px; line-height: 1.25; }
+.ending th, .ending th * { white-space: normal; }
+.ending footer { display: flex; justify-content: end; gap: 8px; }

@@ -3,6 +3,8 @@ import widgets/dialog
 import widgets/toasts
 import ./page/bulletin { Bulletin }
 import ./page/dock { Dock }
+import ./page/ending { EndingDialog }
+import ./page/game
 import ./page/hand
 import ./page/map { IslandMap }
 import ./page/masthead { Advice, Masthead }
@@ -13,6 +15,7 @@ view Page() {
     <IslandMap/>
     <div class="counsel"><Bulletin/><Advice/></div>
     <Dock/>
+    if game.realm.court.unanswered_ending() is some(result) { <EndingDialog ending={result}/> }
     <toasts.ToastList/>
     <dialog.ConfirmDialog/>
   </main>

@@ -45,6 +45,8 @@ pub view Bulletin() {
       if game.realm.court.hearing is some(heard) {
         <b>{countdown(heard.host, game.realm.market.fair)}</b>
         <CountsAndTerms counts={heard.counts()} terms={@given.next_terms()} is_final={false}/>
+      } else if game.realm.court.is_playing_on and @given.ending() is some(ending) {
+        <p>"You have {ending.name} the game, and fairs are no longer judged."</p>
       } else if @given.all.last() is some(verdict) {
         <b>
           match verdict.ruling {

@@ -29,7 +29,9 @@ pub view PlaceCard(place: Place) {
 
   <aside class="place-card" class.west={place.x > 120}>
     <h2>{place.title}<small>"{coins.value(@held).with_commas()} pence"</small></h2>
-    if game.realm.court.verdicts.has_charter(place) { <p class="charter">"Holds a royal charter"</p> }
+    if game.realm.court.verdicts.has_charter(place) {
+      <p class="charter">"Holds a royal charter"</p>
+    }
     for coin, count in @held key coin {
       metal = metals.of(coin)
       <div class="holding {metal.name}">

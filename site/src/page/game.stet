@@ -36,16 +36,26 @@ pub fn start_over() {
   keeper.replace_with(@realm)
 }
 
+pub fn play_on() {
+  @realm.play_on()
+  set_speed(:normal)
+  keeper.keep(@realm)
+}
+
 pub fn advance(seconds: F64) -> List<News> {
-  rank = @realm.chronicle.rank()
+  (rank, judged) = (@realm.chronicle.rank(), @realm.court.verdicts.all.size)
   var happened = List<News>(), left = seconds
-  while left > 0 {
+  while left > 0 and @realm.court.unanswered_ending() is none {
     happened += @realm.step(F32(min(left, longest_step)))
     left -= longest_step
   }
 
   if @realm.chronicle.rank() != rank { congratulate(rank, @realm.chronicle.rank()) }
-  if seconds > 0 and keeper.is_due() { keeper.keep(@realm) }
+
+  // A verdict is saved at once, so that a reload can't take it back.
+  has_verdict = @realm.court.verdicts.all.size > judged
+  if has_verdict and @realm.court.unanswered_ending() is not none { @speed = :paused }
+  if has_verdict or (seconds > 0 and keeper.is_due()) { keeper.keep(@realm) }
   happened
 }
 

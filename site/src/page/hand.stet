@@ -31,6 +31,11 @@ pub fn toggle(wanted: Tool) {
 
 pub fn put_down() { (@tool, @selected, @drawing) = (:road, none, none) }
 
+pub fn start_over() {
+  put_down()  // It may hold a cart that the new game hasn't earned.
+  game.start_over()
+}
+
 pub fn choose(place: Place) {
   match @tool {
     :road => @selected = place

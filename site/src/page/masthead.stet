@@ -27,10 +27,7 @@ action offer_new_game() {
     is_destructive: true,
   )
 
-  if is_agreed {
-    hand.put_down()  // It may hold a cart that the new game hasn't earned.
-    game.start_over()
-  }
+  if is_agreed { hand.start_over() }
 }
 
 pub view Masthead(children: view()) {
@@ -69,7 +66,9 @@ pub view Advice() {
   <p class="advice" role="status">
     match hand.tool {
       :round(livery) => {
-        <span>"Tap towns to add or drop the {livery.title} cart’s stops, or drag through them in order."</span>
+        <span>
+          "Tap towns to add or drop the {livery.title} cart’s stops, or drag through them in order."
+        </span>
         <button class="primary small" on.click={hand.put_down()}>"Done"</button>
       }
       :dragon => "Tap the town that the dragon should fly to."

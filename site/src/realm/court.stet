@@ -13,7 +13,7 @@ import ./verdicts { Ending, Verdicts }
 pub type Court {
   pub readonly verdicts: Verdicts = Verdicts(),
   pub readonly hearing: Attendance? = none,
-  is_playing_on: Bool = false,
+  pub readonly is_playing_on: Bool = false,
 }
   claim if @is_playing_on { @verdicts.ending() is not none }
   claim if @hearing is some(heard) { @verdicts.may_judge(heard.host) }

@@ -1,0 +1,171 @@
+import test_tabs { BrowserTab, becomes_true, css, wait }
+import ./page/advice
+import ./page/keeper
+import ./playing {
+  expect_readable, is_inside, load, master_of_the_mint, open_game, open_saved, pixel_of,
+  played_until, resize, verdicts_of, windows, with_verdicts,
+}
+import ./realm/kingdom { Kingdom }
+import ./realm/places { Place }
+import ./realm/roads { Road }
+import ./realm/save
+import ./realm/verdicts { Counts }
+
+with test_tabs
+
+const won = "Seven charters: you have won!"
+const lost = "Three rebukes: you have lost"
+
+fn saved_game(tab: BrowserTab) -> Kingdom {
+  save.read(tab.stored(:local, keeper.key) else "") else panic("there's no save to read")
+}
+
+fn rows(tab: BrowserTab) -> List<Text> {
+  tab.texts(css(".ending td")).chunks(4).map(cells => cells.join(" | "))
+}
+
+fn reload(tab: BrowserTab) {
+  tab.reload()
+  tab.set_gpu_drawing(false)
+  wait(500ms)
+}
+
+// A new game in which every road was taken up at once, two seconds before its third fair closes.
+// It comes with that game's three hosts.
+fn without_roads() -> (Kingdom, List<Place>) {
+  var realm = Kingdom.opening(1), hosts = List<Place>()
+  start = realm.time
+  for road in copy realm.roads.all { realm.remove_road(road.from, road.to) }
+  for due in [50, 170, 290] {
+    realm = played_until(realm, now => now.market.fair.stage == :quiet)
+    realm = played_until(realm, now => now.market.fair.stage != :quiet)
+    :announced(host) = realm.market.fair.stage else panic("it wasn't announced")
+    expect (realm.time - start - F64(due)).abs() < 1
+    expect advice.of(realm).starts_with("Build {host.title} a road")
+    hosts.push(host)
+  }
+
+  (played_until(realm, now => now.time - start >= 358), hosts)
+}
+
+fn play_to_the_end(tab: BrowserTab) {
+  expect becomes_true(34s, () => tab.count(css(".ending")) == 1)
+}
+
+test "a game with no roads is lost at its third fair, and says so until it's answered" {
+  set_time_limit(12m)
+  (realm, hosts) = without_roads()
+  tab = open_saved(realm)
+  tab.click("Fast")
+  play_to_the_end(tab)
+  ended = saved_game(tab)
+  expect 360 <= ended.time - Kingdom.opening(1).time <= 392
+  listed = List.filled_by(3, k => {
+    waiting = ended.court.verdicts.all[k].counts.kept_waiting
+    "{hosts[k].title} | 0 | {waiting} | Rebuke: too few visitors{if waiting > 12 { " and too many waiting" } else { "" }}"
+  })
+
+  for _ in 0..2 {
+    for key in ["enter", "escape", "escape", "escape"] { tab.press(key) }
+    wait(5s)
+    expect tab.is_visible(lost) and rows(tab) == listed
+    expect tab.attribute("Pause", "aria-pressed") == "true" and saved_game(tab).time == ended.time
+    reload(tab)
+  }
+
+  tab.click("Play on")
+  expect tab.attribute("Play", "aria-pressed") == "true" and not tab.is_visible(lost)
+  reload(tab)
+  expect tab.count(css(".ending")) == 0
+}
+
+test "after Play on, fairs need a road and aren't judged, and the result stands" {
+  set_time_limit(12m)
+  var realm = played_until(without_roads().0, now => now.court.verdicts.ending() is not none)
+  realm.play_on()
+  ended = copy realm.court
+  for _ in 0..200 * 10 {
+    _ = realm.step(0.1)
+    expect realm.market.fair.stage == :quiet
+  }
+
+  realm.build_road(Road(:hoard, :silkmere))
+  realm = played_until(realm, now => now.market.fair.stage != :quiet)
+  expect advice.of(realm).starts_with("Silkmere is getting ready for a fair")
+  realm = played_until(realm, now => now.market.fair.stage == :open(:silkmere))
+  tab = open_saved(realm)
+  expect tab.count(css(".ending")) == 0
+  expect tab.texts(css(".score > *, .tidings > *"))
+    == ["Charters 0/7", "Rebukes 3/3", "You have lost the game, and fairs are no longer judged."]
+  for _ in 0..200 * 10 {
+    _ = realm.step(0.1)
+    expect realm.court == ended
+  }
+}
+
+test "a won game says so, and New game starts again, without the cart that was in hand" {
+  set_time_limit(12m)
+  tab = open_saved(with_verdicts(master_of_the_mint(), verdicts_of(places.towns, rebukes: 1)))
+  expect tab.is_visible(won) and not tab.is_visible(lost)
+  expect rows(tab)
+    == ["Barleywick | 24 | 188 | Rebuke: too few visitors and too many waiting"]
+      + places.towns.map(town => "{town.title} | 188 | 0 | Charter")
+
+  nearly_lost = with_verdicts(
+    master_of_the_mint(),
+    verdicts_of([:highcrown, :silkmere, :applegarth, :eelmarsh], rebukes: 2),
+  )
+  load(
+    tab,
+    played_until(
+      nearly_lost,
+      now => now.market.fair.stage is :open(_) and now.market.fair.seconds < 1,
+    ),
+  )
+  tab.click("Rose cart")
+  tab.click("Fast")
+  play_to_the_end(tab)
+  tab.click(css(".ending button", text: "New game"))
+  expect tab.stored(:local, keeper.key) == save.write(Kingdom.opening(1))
+  wait(1s)
+  expect tab.count(css(".ending")) == 0 and not tab.is_visible("Done")
+  expect tab.attribute("Play", "aria-pressed") == "true"
+  expect tab.texts(css(".score > *")) == ["Charters 0/7", "Rebukes 0/3"]
+}
+
+test "an ending that interrupts a drag leaves the map fit to draw on" {
+  set_time_limit(12m)
+  tab = open_saved(without_roads().0)
+  tab.click("Fast")
+  (x, y) = pixel_of(tab, Place.hoard.at())
+  (west, south) = pixel_of(tab, Place.silkmere.at())
+  tab.finger_down(css("canvas"), x, y)
+  tab.finger_move(css("canvas"), x - 100, y + 100)
+  play_to_the_end(tab)
+  tab.finger_up()
+  tab.click("Play on")
+  expect not tab.has_text(css(".advice"), "This road takes")
+
+  tab.finger_down(css("canvas"), x, y, finger: 2)
+  tab.finger_move(css("canvas"), west, south, finger: 2)
+  tab.finger_up(finger: 2)
+  expect saved_game(tab).roads.neighbors(:hoard) == [Place.silkmere]
+}
+
+test "in any window, the longest ending can be read" {
+  set_time_limit(12m)
+  var given = verdicts_of(places.towns[..6], rebukes: 2)
+  given.judge(:ewesdale, Counts { served: 54, kept_waiting: 1 })
+  tab = open_saved(with_verdicts(Kingdom.opening(1), given))
+  expect rows(tab).size == 9
+    and rows(tab)[8] == "Ewesdale | 54 | 1 | Rebuke: too few visitors and too many waiting"
+  for (width, height) in windows {
+    window = resize(tab, width, height)
+    whole = tab.bounding_box(css(".ending"))
+    expect is_inside(whole, window)
+    expect is_inside(tab.bounding_box(css(".ending h2")), whole)
+    for part in ["table", "footer"] { expect_readable(tab, ".ending {part}", whole) }
+    expect tab.bounding_boxes(css(".ending td"))
+      .all(cell => cell.y + cell.height <= tab.bounding_box("Play on").y)
+  }
+}
