@@ -119,6 +119,10 @@ html, body { height: 100%; overflow: hidden; }
   .masthead { display: grid; grid-template: auto 32px / 1fr auto auto; column-gap: 4px; }
   .standing { grid-column: span 3; justify-self: start; }
   .paving { font-size: 12px; }
+
+  /* A queue goes under its town's name, where it can't reach the next square or the window's edge. */
+  .sign { translate: -50% -2px; flex-direction: column; gap: 0; padding: 0 4px; font-size: 11px; line-height: 14px; border-radius: 6px; }
+  .sign small { margin: 0 -3px 1px; padding: 0 3px; font-size: 10px; line-height: 11px; }
 }
 
 /* On the smallest phones, this is what leaves the map half of the height. */

@@ -11,10 +11,10 @@ import ./realm/save
 import ./realm/verdicts { Counts, Verdicts }
 
 // The GPU is drawn in software, which is slow, so drawing starts off.
-pub fn open_game(is_paused: Bool = false) -> BrowserTab {
+pub fn open_game(is_paused: Bool = false, window: (Int, Int) = (1100, 800)) -> BrowserTab {
   tab = open_blank_tab()
   tab.add_gpu()
-  tab.resize(1100, 800)
+  tab.resize(window.0, window.1)
   tab.set_frame_rate(4)
   tab.visit("/")
   tab.set_gpu_drawing(false)
@@ -40,7 +40,10 @@ pub fn load(tab: BrowserTab, realm: Kingdom) {
 // Barleywick has had these rebukes, and then these towns have won their charters.
 pub fn verdicts_of(chartered: [Place], rebukes: Int = 0) -> Verdicts {
   var given = Verdicts()
-  for _ in 0..rebukes { given.judge(:barleywick, Counts { served: 24, kept_waiting: 188 }) }
+  for _ in 0..rebukes {
+    given.judge(:barleywick, Counts { served: 24, kept_waiting: 188 })
+  }
+
   for town in chartered { given.judge(town, Counts { served: 188, kept_waiting: 0 }) }
   given
 }

@@ -8,14 +8,9 @@ const most_zoom = 6.0
 
 pub type Lens { width: F64, height: F64, zoom: Zoom }
 
-// A tall window starts closer in, since the whole island would be too small to touch.
+// It starts with the whole island, so that every town's sign is in the window.
 pub fn Lens.new(width: F64, height: F64) -> Lens {
-  var lens = Lens {
-    width: 1,
-    height: 1,
-    zoom: Zoom.new(if height > width { 2.2 } else { 1 }, x: 0.42),
-  }
-
+  var lens = Lens { width: 1, height: 1, zoom: Zoom.new() }
   lens.resize(width, height)
   lens
 }
