@@ -36,6 +36,8 @@ pub fn Attendance.is_sound(self, people: [Person], market: Market) -> Bool {
 
 // These count trips, so no trip can add more than one to either.
 pub fn Attendance.counts(self) -> Counts {
+  claim max(result.served, result.kept_waiting) <= @trips.size
+
   Counts {
     served: @trips.count(trip => trip.is_visitor and trip.outcome == :served),
     kept_waiting: @trips.count(trip => trip.has_queued),
@@ -46,6 +48,29 @@ pub fn Attendance.has_pending_trips(self) -> Bool { @trips.any(trip => trip.outc
 
 // Follows one person's step, given what they were doing before it and the market after it.
 pub fn Attendance.watch(edit self, was: Doing, now: Doing, market: Market) {
+  claim @host == old @host
+
+  // A trip is added exactly when someone sets out to buy in the host town while its fair is open.
+  claim if was is :resting and now is :going(errand) and is_to_the_fair(errand, @host, market) {
+    @trips == old @trips + [Trip { customer: errand.customer, is_visitor: errand.home != @host }]
+  } else {
+    @trips.size == old @trips.size
+  }
+
+  // The trip that this person is on keeps up with them, and no other changes.
+  claim every number, trip in old @trips {
+    @trips[number]
+      == if was is :going(errand) | :queueing(errand) and is_current(old @trips, number, errand) {
+        Trip {
+          ..trip,
+          has_queued: trip.has_queued or (was is :going(_) and now is :queueing(_)),
+          outcome: if now is :lingering { outcome_of(errand, market) } else { :pending },
+        }
+      } else {
+        trip
+      }
+  }
+
   match (was, now) {
     (:resting, :going(errand)) => if market.fair.stage == :open(@host) and @is_for(errand, market) {
       @trips.push(Trip { customer: errand.customer, is_visitor: errand.home != @host })
@@ -60,6 +85,24 @@ pub fn Attendance.watch(edit self, was: Doing, now: Doing, market: Market) {
     }
     else => {}
   }
+}
+
+spec fn is_to_the_fair(errand: Errand, host: Place, market: Market) -> Bool {
+  market.fair.stage == :open(host)
+    and market.stalls.get(errand.stall)?.town == host
+    and not errand.is_selling
+}
+
+// It's the first of the customer's trips that's still pending. In play there's only ever one.
+spec fn is_current(trips: [Trip], number: Int, errand: Errand) -> Bool {
+  0 <= number < trips.size and every k in 0..=number {
+    (trips[k].customer == errand.customer and trips[k].outcome == :pending) == (k == number)
+  }
+}
+
+spec fn outcome_of(errand: Errand, market: Market) -> Outcome {
+  is_sold = any news in market.news { news is :sold(sale, _) and sale.errand == errand }
+  if is_sold { :served } else { :unserved }
 }
 
 // Whether the errand is to buy in the host town.

@@ -42,6 +42,20 @@ pub fn Court.play_on(edit self) { @is_playing_on = @verdicts.ending() is not non
 
 // Moves the fair on. A verdict that's overdue comes first, so that nothing later counts.
 pub fn Court.step(edit self, seconds: F32, edit fair: Fair, roads: Roads, edit rng: Rng) {
+  spec was_between_fairs = old fair.stage == :quiet
+  spec is_overdue = (old fair).is_past_judging_in(seconds)
+
+  claim if is_overdue { @has_ruled_on(old self) } else { @verdicts == old @verdicts }
+
+  // Each fair that's announced before the game is decided gets a hearing, which starts with no
+  // trips. It never takes the place of one that has had no verdict.
+  claim if was_between_fairs and fair.stage != :quiet { is_overdue }
+  claim if was_between_fairs and fair.stage is :announced(host) and @verdicts.ending() is none {
+    @hearing is some(heard) and heard.host == host and heard.trips.is_empty()
+  } else {
+    @hearing == if is_overdue { none } else { old @hearing }
+  }
+
   was_quiet = fair.stage == :quiet
   if fair.is_past_judging_in(seconds) { @give_verdict() }
   fair.step(seconds, roads, @verdicts, edit rng)
@@ -51,14 +65,28 @@ pub fn Court.step(edit self, seconds: F32, edit fair: Fair, roads: Roads, edit r
 }
 
 pub fn Court.watch(edit self, was: Doing, now: Doing, market: Market) {
+  claim @verdicts == old @verdicts and @hearing?.host == (old @hearing)?.host
+
   if edit @hearing is some(heard) { heard.watch(was, now, market) }
 }
 
 // Gives the verdict if the fair has closed, and its last fairgoer has been served or given up.
 pub fn Court.conclude(edit self, fair: Fair) {
+  spec is_over = fair.stage == :quiet
+    and old @hearing is some(heard)
+    and every trip in heard.trips { trip.outcome != :pending }
+  claim if is_over { @has_ruled_on(old self) and @hearing is none } else { self == old self }
+
   if fair.stage == :quiet and @hearing?.has_pending_trips() == false { @give_verdict() }
 }
 
 fn Court.give_verdict(edit self) {
   if @hearing.take() is some(heard) { @verdicts.judge(heard.host, heard.counts()) }
+}
+
+// The fair that was being judged has had exactly one verdict, on its own counts. If there was no
+// such fair, there's no new verdict.
+spec fn Court.has_ruled_on(self, before: Court) -> Bool {
+  heard = before.hearing else return @verdicts == before.verdicts
+  @verdicts.has_just_judged(before.verdicts, heard.host, heard.counts())
 }

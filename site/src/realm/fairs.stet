@@ -33,6 +33,15 @@ pub fn Fair.is_sound(self) -> Bool {
 }
 
 pub fn Fair.step(edit self, seconds: F32, roads: Roads, given: Verdicts, edit rng: Rng) {
+  // Until the game is decided, a fair that's due is never put off, and its host has no charter.
+  claim if old @stage == :quiet and old @seconds - seconds <= 0 and given.ending() is none {
+    @stage is :announced(_)
+  }
+
+  claim if old @stage == :quiet and @stage is :announced(host) and given.ending() is none {
+    given.may_judge(host)
+  }
+
   @seconds -= seconds
   if @seconds > 0 { return }
   self = match @stage {
@@ -49,8 +58,13 @@ fn announce(roads: Roads, given: Verdicts, edit rng: Rng) -> Fair {
 
 // Until the game is decided, a host has no charter, and taking up roads never puts off a fair.
 fn possible_hosts(roads: Roads, given: Verdicts) -> List<Place> {
+  claim if given.ending() is none {
+    not result.is_empty() and every town in result { given.may_judge(town) }
+  }
+
   with_roads = places.towns.filter(town => not roads.neighbors(town).is_empty())
   if given.ending() is not none { return with_roads }
+  proof given.some_town_lacks_a_charter()
   preferred = with_roads.filter(town => not given.has_charter(town))
   if preferred.is_empty() {
     places.towns.filter(town => not given.has_charter(town))

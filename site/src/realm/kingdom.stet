@@ -43,6 +43,11 @@ pub type Kingdom {
   claim every method except [step] { identical(@market.ledger, old @market.ledger) }
   claim every method except [step] { @chronicle.renown == old @chronicle.renown }
   claim every method { Int(@chronicle.rank()) >= Int((old @chronicle).rank()) }
+  // Nor does an order give a verdict or change a count, and no verdict is ever taken back.
+  claim every method except [step] {
+    @court.verdicts == old @court.verdicts and @court.hearing == old @court.hearing
+  }
+  claim every method { @court.verdicts.keeps((old @court).verdicts) }
 
 pub Kingdom is Json { is_saved = true }
 
@@ -137,9 +142,22 @@ pub fn Kingdom.step(edit self, seconds: F32) -> List<News> {
   // Renown is only lost when a customer gives up.
   claim @chronicle.renown >= old @chronicle.renown or result.any(news => news is :gave_up(_))
 
+  // A fair goes on being judged until it has its one verdict, which is never before it closes.
+  claim if @court.verdicts == old @court.verdicts {
+    old @court.hearing is none or @court.hearing?.host == (old @court.hearing)?.host
+  } else {
+    @court.verdicts.all.size == old @court.verdicts.all.size + 1
+      and @court.verdicts.all.last()?.town == (old @court.hearing)?.host
+      and (@court.hearing is none
+        or (old @market.fair.stage == :quiet and @market.fair.stage is :announced(_)))
+      and (old @market.fair.stage == :quiet or @market.fair.stage == :quiet)
+  }
+
   @time += seconds
   @court.step(seconds, edit @market.fair, @roads, edit @rng)
+  spec opened = @court
   for edit person in @folk {
+    invariant @court.verdicts == opened.verdicts and @court.hearing?.host == opened.hearing?.host
     invariant is_accounted_for(old @market.ledger, @market.ledger, @market.news)
     invariant spares_the_dragon(
       old @market.ledger,

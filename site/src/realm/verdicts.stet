@@ -33,13 +33,18 @@ pub type Verdicts { pub readonly all: List<Verdict> = [] }
   // allow(slow-guard): the first claim is tested first, and keeps the list short.
   claim every k, verdict in @all { follows_from(verdict, @all[..k]) }
   // No verdict is ever changed or taken back.
-  claim every method {
-    @all.size >= old @all.size and @all[..old @all.size] == old @all
-  }
+  claim every method { @keeps(old self) }
 
 pub Verdicts is Json
 
-pub spec fn number_of(given: [Verdict], ruling: Ruling) -> Int {
+// It has all the verdicts that it had, and if those decided the game, it has no others.
+pub spec fn Verdicts.keeps(self, before: Verdicts) -> Bool {
+  @all.size >= before.all.size
+    and @all[..before.all.size] == before.all
+    and if before.ending() is not none { @all == before.all }
+}
+
+spec fn number_of(given: [Verdict], ruling: Ruling) -> Int {
   given.count(verdict => verdict.ruling == ruling)
 }
 
@@ -96,4 +101,24 @@ pub fn Verdicts.judge(edit self, town: Place, counts: Counts) {
 // There's exactly one more verdict, which is on this town and these counts.
 pub spec fn Verdicts.has_just_judged(self, before: Verdicts, town: Place, counts: Counts) -> Bool {
   any ruling: Ruling { @all == before.all + [Verdict { town, counts, ruling }] }
+}
+
+// There are as many towns as charters to win.
+pub proof fn Verdicts.some_town_lacks_a_charter(self) {
+  require @ending() is none
+  claim any town in places.towns { not @has_charter(town) }
+
+  each_charter_is_one_towns(@all)
+  prove every town: Place { @has_charter(town) == (charters_of(town, @all) > 0) }
+  prove any town in places.towns { charters_of(town, @all) == 0 }
+}
+
+spec fn charters_of(town: Place, given: [Verdict]) -> Int {
+  given.count(verdict => verdict.town == town and verdict.ruling == :charter)
+}
+
+proof fn each_charter_is_one_towns(given: [Verdict]) {
+  claim places.towns.sum(town => charters_of(town, given)) <= number_of(given, :charter)
+
+  if given.size > 0 { each_charter_is_one_towns(given[..given.size - 1]) }
 }
