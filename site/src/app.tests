@@ -15,6 +15,7 @@ import ./realm/fairs { Fair }
 import ./realm/kingdom { Kingdom }
 import ./realm/market { Stall }
 import ./realm/places { Place }
+import ./realm/players
 import ./realm/roads { Road, Roads }
 import ./realm/verdicts { Verdicts }
 
@@ -211,6 +212,16 @@ test "a chartered town flies a banner and its card says so, unlike one that was 
     tab.press_in(place.title, "enter")
     expect tab.is_visible("Holds a royal charter") == chartered.has(place)
   }
+}
+
+test "a game that has been won shows seven banners" {
+  set_time_limit(12m)
+
+  // It's put in the opening's daylight, since the night would dim them.
+  tab = open_saved(with_verdicts(Kingdom.opening(1), players.played_out(1, true).court.verdicts))
+  expect 7 * 4 <= tab.count(css(".ending td")) <= 9 * 4
+  tab.click("Play on")
+  expect bannered(tab) == places.towns and tab.has_text(css(".tidings"), "You have won")
 }
 
 test "the dragon's coins are seen in the air, until they land" {

@@ -1,8 +1,10 @@
 import json
 import shading { vec2 }
-import test_tabs { BrowserTab, css, open_tab, wait }
+import test_tabs { BrowserTab, becomes_true, css, open_tab, wait }
 import ./page/keeper
-import ./playing { drag, master_of_the_mint, open_game, open_saved, take_up_the_hoards_road, tap }
+import ./playing {
+  drag, master_of_the_mint, open_game, open_saved, played_until, take_up_the_hoards_road, tap,
+}
 import ./realm/kingdom { Kingdom }
 import ./realm/places { Place }
 import ./realm/roads { Road }
@@ -230,4 +232,34 @@ test "a new game puts down a cart that it hasn't earned" {
   wait(5s)
   expect tab.is_visible("Pennycounter") and not tab.is_visible("0 of 200 renown")
   expect tab.count(css(".order")) == 3 and not tab.is_visible("Done")
+}
+
+// Plays until Applegarth's verdict, and returns the save, which is made at once.
+fn play_to_the_verdict(tab: BrowserTab) -> Text {
+  tab.click("Fast")
+  expect becomes_true(20s, () => tab.is_visible("A charter for Applegarth!"))
+  expect saved_game(tab).court.verdicts.has_charter(:applegarth)
+  save_in(tab)
+}
+
+test "a reload in mid-fair keeps the counts, and a charter that's forged from them is refused" {
+  set_time_limit(12m)
+  realm = played_until(Kingdom.opening(1), now => (now.court.hearing?.counts().served else 0) >= 20)
+  tab = open_saved(realm)
+  tab.click("Fast")
+  wait(2s)
+  tab.click("Pause")
+  shown = tab.texts(css(".bulletin"))
+  expect shown[0].contains("Applegarth’s fair closes") and not shown[0].contains("served: 20 ")
+  tab.reload()
+  tab.set_gpu_drawing(false)
+  expect tab.texts(css(".bulletin")) == shown
+
+  whole = play_to_the_verdict(tab)
+  served = saved_game(tab).court.verdicts.all[0].counts.served
+  tab.click("Pause")
+  tab.store(:local, keeper.key, whole.replace(`"served":` + "{served},", `"served":24,`))
+  tab.reload()
+  expect tab.has_text(css(".toast"), "couldn’t be used")
+  expect tab.texts(css(".score b")) == ["0/7", "0/3"]
 }

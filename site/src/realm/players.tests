@@ -16,7 +16,7 @@ table usual_round(livery: Livery) -> List<Place> {
   :rose    => [:ewesdale]
 }
 
-pub fn set_round(edit realm: Kingdom, livery: Livery, round: [Place]) {
+fn set_round(edit realm: Kingdom, livery: Livery, round: [Place]) {
   before = copy realm.carts()[Int(livery)].round
   if before == round { return }
   for town in before + round { expect realm.toggle_stop(livery, town) }
