@@ -37,6 +37,9 @@ pub fn Attendance.is_sound(self, people: [Person], market: Market) -> Bool {
 // These count trips, so no trip can add more than one to either.
 pub fn Attendance.counts(self) -> Counts {
   claim max(result.served, result.kept_waiting) <= @trips.size
+  claim result.served
+    == @trips.filter(trip => trip.is_visitor).count(trip => trip.outcome == :served)
+  claim result.kept_waiting == @trips.filter(trip => trip.has_queued).size
 
   Counts {
     served: @trips.count(trip => trip.is_visitor and trip.outcome == :served),
