@@ -41,8 +41,13 @@ The Crown judges each fair. Seven charters win the game, and three rebukes lose 
 - **At the end** the game pauses, and lists its fairs. "New game" starts again. "Play on" carries on
   with fairs that aren't judged, in any town that has a road, and the result stands.
 
-The charters, the rebukes and the fair that's being judged are always in view. Before any zoom on a
-phone, the signs are inside the window and off the market squares.
+The purple bulletin under the map always has the charters and the rebukes. It gives the goal, and
+then follows each fair from its announcement to its verdict, which stays until the next is
+announced. It fits in the same windows as the dock, and never moves the map. The steward's line
+gives way to a chosen tool's hint, but the bulletin doesn't.
+
+The ending's "New game" doesn't ask again, and Escape doesn't answer it. Every window opens on the
+whole island. At 390 by 800, before any zoom, the signs are inside the window and off the squares.
 
 ## The dock
 
@@ -58,8 +63,8 @@ by 375.
 
 ## Saving
 
-- The game saves itself in the browser after each order, on pausing, and at least every five real
-  seconds of play.
+- The game saves itself in the browser after each order and each verdict, on pausing, and at least
+  every five real seconds of play.
 - Opening the page brings back the latest save, paused, with a line that says so. No time has
   passed, and it plays on just as it would have. The zoom and the chosen tool aren't kept.
 - **New game** asks first, and then replaces the game and its save with the opening, which plays at
@@ -99,11 +104,24 @@ These are proved, of calls that return:
   going somewhere that it can't reach, or to be waiting while it could reach another stop or the
   hoard. Putting that into words on its button is only tested.
 - A round has up to four towns, and none of them twice.
+- **A judged fair gets exactly one verdict,** before another is announced, and never before it
+  closes. **It's a charter exactly when its counts meet both terms.** Until the game is decided,
+  each fair that's announced is judged, starting from no trips.
+- A trip is recorded exactly when the court is shown someone setting out to buy at the open fair. It
+  changes only with that person's errand, and **adds at most one to each count.** That the court is
+  shown every step of every person is only tested, against a plain model of whole games.
+- **A charter is never lost. A game is decided within nine judged fairs,** as won or lost and never
+  both, and there's no verdict after that. The player's orders change no count and no verdict.
+- Until then, a fair that's due is never put off, and its host has no charter.
+
+Judging can't move a coin or change a sale or renown, since the court can only read the purses and
+the people, and isn't given the renown. A test also plays the same fair judged and unjudged.
 
 Every load checks the rules above that describe a moment, such as the number of each coin, whose
 purse is whose, and the paving. It also checks the dragon's wealth, the roads' lengths, the queues,
-prices and receipts, and where the carts and the dragon are. It can't tell a forged save from a true
-one if it keeps them all.
+prices and receipts, where the carts and the dragon are, that each verdict follows from its counts,
+and that each fairgoer is on their way. It can't tell a forged save from a true one if it keeps them
+all.
 
 The proofs stop short of these, which are only tested:
 
@@ -116,15 +134,18 @@ The proofs stop short of these, which are only tested:
   could sell there for a handful of others, but it doesn't look for larger swaps than that.
 - The carts' routes, the dragon's flight and the fairs' timing, and that a cart does what its button
   says.
+- That a verdict waits 30 seconds at most, that a host with a road comes first, and that fairs after
+  the end are as they used to be. That an idle player loses, and one who prepares wins.
 - That a game comes back just as it was saved, with every coin in the same purse, and plays on the
-  same. That a true save is never refused, and when the page saves.
+  same. That a true save is never refused, even one from before charters, and when the page saves.
 - That a road's leagues are the length of its line, which rank some renown earns, and how much
   renown a sale is worth.
 - All that's shown. Page tests read the page's text, add up its receipts, and draw, pan, zoom and
   pinch. They try each tool with each gesture, build roads by keyboard and take the GPU away. They
-  measure the dock in fourteen windows, reload, and play in two tabs at once. They look in the
-  picture for land, roads, each metal's glitter, towns, coin stacks, queues, tossed coins, a cart,
-  the dragon, a maypole, fireworks and the night.
+  measure the dock, the bulletin and the ending in twenty windows, and the signs on a phone. They
+  reload, answer the ending, and play in two tabs at once. They look in the picture for land, roads,
+  each metal's glitter, towns, coin stacks, queues, tossed coins, a cart, the dragon, a maypole,
+  fireworks, banners and the night.
 
 Nothing proves that the game never panics, or that its loops end. It checks as it runs that a sale
 names two different purses that exist, and that someone who is queueing is in the queue. A test
@@ -134,10 +155,10 @@ the picture.
 ## The code
 
 In site/src, money/ has the coins and their rules, realm/ the kingdom, art/ the shaders, and page/
-the controls. There are no images. The page uses Stet's look, icons, toasts, menus, dialog, gestures
-and the rules of extra/zoomable. It leaves the `Zoomable` view, since a drag here may draw,
-widgets/shortcuts, since its only shortcut is Escape, and `storage.slot`, which would follow other
-tabs' saves.
+the controls. There are no images. The page uses Stet's look, icons, toasts, menus, dialog,
+data_table, gestures and the rules of extra/zoomable. It leaves the `Zoomable` view, since a drag
+here may draw, widgets/shortcuts, since its only shortcut is Escape, and `storage.slot`, which would
+follow other tabs' saves.
 
 A save is the `Kingdom` as JSON, and saved/ records its types. The `is_sound` methods judge a save
-by today's places, prices and timings, so changing those can get players' saves refused.
+by today's places, prices, timings and terms, so changing those can get players' saves refused.
