@@ -49,6 +49,24 @@ gives way to a chosen tool's hint, but the bulletin doesn't.
 The ending's "New game" doesn't ask again, and Escape doesn't answer it. Every window opens on the
 whole island. At 390 by 800, before any zoom, the signs are inside the window and off the squares.
 
+## Sending every cart to the fair
+
+From a fair's announcement until it closes, its host's card has a button, **Send every cart to the
+fair**, which stays in view however the card is scrolled. It works once for each fair, judged or
+not, paused or not, and then reads "Carts sent". Until then the steward points to it while the fair
+is announced, unless there's a road to ask for.
+
+- It puts the host at the front of the round of each cart that's been earned by then, and builds no
+  road and wakes no dragon. A host that's on a round already moves to the front.
+- **A round still has up to four towns.** A full one that lacks the host does without its last town.
+- The host is the next town where each cart changes coins, if roads lead there, even if it has just
+  done so. It then calls at the stops that it hasn't yet made on this lap. As ever, it makes up its
+  load if it passes through the hoard.
+- **When the fair closes, each round goes back** to what it was, with any town that it did without,
+  and its cart carries on from where it is.
+- A round that the player has changed since the press stays as they left it, even if they changed it
+  back. A tap that's refused is no change, and nor is a drag that draws the same round.
+
 ## The dock
 
 A cart's button always says what it's doing: "To" the next place where it will stop, "Changing
@@ -75,6 +93,8 @@ by 375.
   It's refused if its charters or rebukes don't follow from its fairs' counts.
 - A save from before there were charters opens with none, and no rebukes. A fair that's already
   announced or open in it isn't judged.
+- A save keeps whether the carts were sent, and the rounds that they go back to. In one from before
+  there was a button, they haven't been sent.
 - If the browser won't save, play goes on, and you're told once.
 - **There's one save for all tabs.** Each tab plays its own game, and the last to save wins. A tab
   whose game hasn't changed since it last loaded or saved doesn't save.
