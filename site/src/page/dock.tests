@@ -64,7 +64,7 @@ fn doings_that_fit(cart: Cart, network: Roads) -> List<Text> {
   if missing_roads(cart, network).is_empty() { ["Idle"] } else { ["Waiting for a road"] }
 }
 
-type Order = build(Place, Place) | take_up(u8) | stop(Place) | wait(Ticks)
+type Order = build(Place, Place) | take_up(u8) | stop(Place) | send(Place) | resume | wait(Ticks)
 type Ticks = Int where 1 <= it <= 40
 type Orders = List<Order> where it.size <= 20
 
@@ -86,6 +86,8 @@ test "whatever the roads and the round, a cart's button tells the truth at every
         network.remove(road.from, road.to)
       }
       :stop(town) => _ = cart.toggle_stop(town)
+      :send(host) => if host != :hoard { cart.send_to_fair(host) }
+      :resume => cart.resume_usual_round()
       :wait(ticks) => for _ in 0..ticks {
         expect_the_truth(cart, network)
         cart.step(0.5, edit towns, network)

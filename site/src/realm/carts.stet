@@ -29,12 +29,14 @@ pub table Livery | title: Str | color: u32 {
 }
 
 // `place` is where the cart is, or the end of the road that it's on. `called_at` has the stops that
-// it has made since it was last at the hoard.
+// it has made since it was last at the hoard. `usual_round` is the round that it goes back to after
+// a fair, if it has been sent to one and the player hasn't changed its round since.
 pub type Cart {
   pub readonly livery: Livery,
   pub readonly purse: Size,
   pub readonly walker: Walker,
   pub readonly round: List<Place> = [],
+  pub readonly usual_round: List<Place>? = none,
   pub readonly place: Place = :hoard,
   called_at: List<Place> = [],
   pause: F32 = 0,
@@ -45,8 +47,16 @@ pub type Cart {
   claim every later in 0..@round.size {
     every earlier in 0..later { @round[earlier] != @round[later] }
   }
+  claim if @usual_round is some(usual) { is_round(usual) }
 
 pub Cart is Json
+
+// The round that a cart goes back to has to keep the same rules.
+spec fn is_round(stops: [Place]) -> Bool {
+  stops.size <= most_stops and not stops.has(:hoard) and every later in 0..stops.size {
+    every earlier in 0..later { stops[earlier] != stops[later] }
+  }
+}
 
 pub fn Cart.new(livery: Livery, purse: Size) -> Cart {
   Cart { livery, purse, walker: Walker(livery.parking_spot(:hoard)) }
@@ -69,12 +79,34 @@ pub fn Livery.parking_spot(self, place: Place) -> shading.Vec2 {
 pub fn Cart.toggle_stop(edit self, town: Place) -> Bool {
   if @round.has(town) {
     @round.retain(stop => stop != town)
-    return true
+  } else {
+    if town == :hoard or @round.size == most_stops { return false }
+    @round.push(town)
   }
 
-  if town == :hoard or @round.size == most_stops { return false }
-  @round.push(town)
+  @usual_round = none
   true
+}
+
+// The host comes first, and a full round does without its last town to make room.
+fn round_for_fair(host: Place, usual: [Place]) -> List<Place> {
+  var stops = [host] + usual.filter(stop => stop != host)
+  stops.truncate(most_stops)
+  stops
+}
+
+pub fn Cart.send_to_fair(edit self, host: Place) {
+  require host != :hoard
+
+  @usual_round = @round
+  @round = round_for_fair(host, @round)
+
+  // The host is next, even if the cart has called there on this lap.
+  @called_at.retain(stop => stop != host)
+}
+
+pub fn Cart.resume_usual_round(edit self) {
+  if @usual_round.take() is some(usual) { @round = usual }
 }
 
 // The next stop that roads lead to, or the hoard once there are none left.

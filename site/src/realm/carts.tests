@@ -125,3 +125,69 @@ test "whenever a road is taken up, a cart goes on calling at the stops that it c
 
   expect cart.round.all(stop => visited.has(stop) or not network.connects(cart.place, stop))
 }
+
+fn cart_with(round: [Place]) -> Cart {
+  var cart = Cart(:crimson, 1)
+  for town in round { expect cart.toggle_stop(town) }
+  cart
+}
+
+test "a fair's host leads a round, which still has up to four towns, and which comes back whole" {
+  full: List<Place> = [:highcrown, :eelmarsh, :silkmere, :ewesdale]
+  cases: List<(List<Place>, Place, List<Place>)> = [
+    ([], :applegarth, [:applegarth]),
+    ([:applegarth], :applegarth, [:applegarth]),
+    (full[..3].list(), :applegarth, [:applegarth, :highcrown, :eelmarsh, :silkmere]),
+    (full, :applegarth, [:applegarth, :highcrown, :eelmarsh, :silkmere]),
+    (full, :highcrown, full),
+    (full, :silkmere, [:silkmere, :highcrown, :eelmarsh, :ewesdale]),
+    (full, :ewesdale, [:ewesdale, :highcrown, :eelmarsh, :silkmere]),
+  ]
+
+  for (usual, host, sent) in cases {
+    var cart = cart_with(usual)
+    cart.send_to_fair(host)
+    expect cart.round == sent
+    cart.resume_usual_round()
+    expect cart == cart_with(usual)
+  }
+}
+
+test "a tap that's refused doesn't change a sent round, but a tap and its undoing do" {
+  usual: List<Place> = [:highcrown, :eelmarsh, :silkmere, :ewesdale]
+  var refused = cart_with(usual)
+  refused.send_to_fair(:applegarth)
+  var undone = copy refused
+  expect not refused.toggle_stop(:hoard) and not refused.toggle_stop(:ewesdale)
+  expect undone.toggle_stop(:silkmere) and undone.toggle_stop(:silkmere)
+  refused.resume_usual_round()
+  undone.resume_usual_round()
+  expect refused.round == usual
+  expect undone.round == [Place.applegarth, :highcrown, :eelmarsh, :silkmere]
+}
+
+test "wherever a cart is on its lap, the next town where it changes coins is the fair's host" (
+  tapped: List<Place>,
+  seconds: u8,
+) {
+  var shares: List<Purse> = [load]
+  stalls = market.open_stalls(edit shares)
+  var towns = Market { ledger: Ledger(shares), stalls }, network = Roads(), cart = Cart(:crimson, 1)
+  for town in places.towns {
+    if town != :highcrown { network.build(Road(town, :highcrown), 999) }
+  }
+
+  network.build(Road(:hoard, :highcrown), 999)
+  for town in tapped { _ = cart.toggle_stop(town) }
+  for _ in 0..seconds { cart.step(1, edit towns, network) }
+  if each(false, true) and cart.place != :hoard { network.remove(:hoard, :highcrown) }
+
+  host = each(places.towns)
+  cart.send_to_fair(host)
+  for _ in 0..60 {
+    cart.step(1, edit towns, network)
+    if cart.pause == trading_seconds { break }
+  }
+
+  expect cart.pause == trading_seconds and places.place_at(cart.walker.at) == host
+}
