@@ -4,7 +4,7 @@ import shading { Vec2 }
 import test_tabs { BoundingBox, BrowserTab, css, open_blank_tab, wait }
 import ./page/keeper
 import ./page/lens { Lens }
-import ./realm/fairs { Fair }
+import ./realm/fairs { Fair, Stage }
 import ./realm/kingdom { Kingdom }
 import ./realm/places { Place }
 import ./realm/save
@@ -58,6 +58,27 @@ pub fn with_verdicts(realm: Kingdom, given: Verdicts) -> Kingdom {
 
 pub fn played_until(take realm: Kingdom, is_done: fn(Kingdom) -> Bool) -> Kingdom {
   while not is_done(realm) { _ = realm.step(0.1) }
+  realm
+}
+
+// The same game, with this stage of a fair that isn't judged.
+pub fn with_fair(realm: Kingdom, stage: Stage, seconds: Int) -> Kingdom {
+  fair = match stage {
+    :quiet => json.fill(`{"stage":"quiet","seconds":?}`, seconds)
+    :announced(host) => json.fill(`{"stage":{"announced":?},"seconds":?}`, host.name, seconds)
+    :open(host) => json.fill(`{"stage":{"open":?},"seconds":?}`, host.name, seconds)
+  }
+
+  save.read(save.write(realm).replace(json.encode(realm.market.fair), fair))
+    else panic("it was refused")
+}
+
+// Applegarth's fair has just been announced. Crimson's round is Highcrown → Eelmarsh, and Azure is
+// idle.
+pub fn before_applegarths_fair() -> Kingdom {
+  var realm = played_until(Kingdom.opening(1), now => now.market.fair.stage != :quiet)
+  expect realm.market.fair.stage == :announced(:applegarth)
+  expect realm.toggle_stop(:crimson, :eelmarsh)
   realm
 }
 

@@ -32,6 +32,14 @@ pub fn Fair.is_sound(self) -> Bool {
   }
 }
 
+// The town whose fair has been announced, until it closes.
+pub fn Fair.host(self) -> Place? {
+  match @stage {
+    :quiet => none
+    :announced(town) | :open(town) => town
+  }
+}
+
 pub fn Fair.step(edit self, seconds: F32, roads: Roads, given: Verdicts, edit rng: Rng) {
   // Until the game is decided, a fair that's due is never put off, and its host has no charter.
   claim if old @stage == :quiet and old @seconds - seconds <= 0 and given.ending() is none {

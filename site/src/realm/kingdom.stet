@@ -15,6 +15,7 @@ import ./market { Market, News, trade_in }
 import ./places { Place }
 import ./roads { Road, Roads }
 
+// `carts_sent_to` is the host of the present fair, once the player has sent every cart there.
 pub type Kingdom {
   pub readonly market: Market,
   pub readonly roads: Roads,
@@ -24,6 +25,7 @@ pub type Kingdom {
   pub readonly court: Court = Court(),
   pub readonly drift: Drift = Drift(),
   pub readonly time: F64 = 0,
+  pub readonly carts_sent_to: Place? = none,
   fleet: List<Cart>,
   rng: Rng,
 }
@@ -172,10 +174,12 @@ pub fn Kingdom.step(edit self, seconds: F32) -> List<News> {
 
   @court.conclude(@market.fair)
 
+  if @market.fair.stage == :quiet { @carts_sent_to = none }
   spec traded = @market
   for edit cart in @fleet {
     invariant @market.has_not_traded(traded)
 
+    if @carts_sent_to is none { cart.resume_usual_round() }
     cart.step(seconds, edit @market, @roads)
   }
 
@@ -242,6 +246,15 @@ pub fn Kingdom.remove_road(edit self, a: Place, b: Place) { @roads.remove(a, b) 
 
 pub fn Kingdom.toggle_stop(edit self, livery: Livery, town: Place) -> Bool {
   Int(livery) < @carts().size and @fleet[Int(livery)].toggle_stop(town)
+}
+
+// It works once for each fair, from its announcement until it closes.
+pub fn Kingdom.send_carts_to_fair(edit self) -> Bool {
+  host = @market.fair.host() else return false
+  if @carts_sent_to is not none { return false }
+  for k in 0..@carts().size { @fleet[k].send_to_fair(host) }
+  @carts_sent_to = host
+  true
 }
 
 pub fn Kingdom.send_dragon(edit self, town: Place) -> Bool { @dragon.send(town) }

@@ -129,7 +129,14 @@ test "each piece of news is counted once, in the chronicle and in the drift" {
   expect kingdom.chronicle == chronicle and kingdom.drift == drift
 }
 
-type Order = build(Place, Place) | take_up(u8) | stop(Livery, Place) | wake(Place) | wait(u8)
+type Order =
+  | build(Place, Place)
+  | take_up(u8)
+  | stop(Livery, Place)
+  | wake(Place)
+  | send_carts
+  | wait(u8)
+
 type Orders = List<Order> where it.size <= 30
 
 fn Kingdom.obey(edit self, order: Order) {
@@ -141,6 +148,7 @@ fn Kingdom.obey(edit self, order: Order) {
     }
     :stop(livery, town) => _ = @toggle_stop(livery, town)
     :wake(town) => _ = @send_dragon(town)
+    :send_carts => _ = @send_carts_to_fair()
     :wait(tenths) => for _ in 0..tenths { _ = @step(0.1) }
   }
 }
@@ -185,6 +193,7 @@ test "whatever is left in their purses, a cart and the dragon leave a full hoard
 fn Kingdom.is_same_as(self, other: Kingdom) -> Bool {
   (@market, @roads, @folk, @fleet) == (other.market, other.roads, other.folk, other.fleet)
     and (@dragon, @chronicle, @drift) == (other.dragon, other.chronicle, other.drift)
+    and @carts_sent_to == other.carts_sent_to
     and (@court, @time, @rng.stand_in()) == (other.court, other.time, other.rng.stand_in())
 }
 
@@ -214,6 +223,7 @@ test "at no moment of a long game would its save be refused" {
     (from, to) = (Place.all[rng.below(8)], Place.all[rng.below(8)])
     match tick % 100 {
       0 => kingdom.obey(:stop(Livery.all[rng.below(5)], to))
+      10 => if from == to { kingdom.obey(:send_carts) }
       25 => kingdom.obey(:wake(to))
       50 => kingdom.remove_road(from, to)
       75 => {
@@ -229,6 +239,67 @@ test "at no moment of a long game would its save be refused" {
   }
 
   expect kingdom.carts().size >= 4  // It has been through most of the ranks.
+}
+
+// The rounds, by the ticket's words. `before` has those that will go back when the fair closes.
+type PlainRounds {
+  rounds: List<List<Place>> = [[:highcrown], [], [], [], []],
+  before: Map<Int, List<Place>> = Map(),
+  is_pressed: Bool = false,
+}
+
+fn PlainRounds.tap(edit self, cart: Int, town: Place) {
+  was = copy @rounds[cart]
+  if was.has(town) {
+    @rounds[cart] = was.filter(stop => stop != town)
+  } else if town != :hoard and was.size < 4 {
+    @rounds[cart].push(town)
+  }
+
+  if @rounds[cart] != was { _ = @before.swap_remove(cart) }
+}
+
+fn PlainRounds.press(edit self, host: Place, earned: Int) {
+  if replace(edit @is_pressed, true) { return }
+  for cart in 0..earned {
+    @before[cart] = @rounds[cart]
+    @rounds[cart] = [host]
+    for town in @before.get(cart) else [] {
+      if town != host and @rounds[cart].size < 4 { @rounds[cart].push(town) }
+    }
+  }
+}
+
+fn PlainRounds.close(edit self) {
+  for cart, round in replace(edit @before, Map()) { @rounds[cart] = round }
+  @is_pressed = false
+}
+
+test "through ten fairs of taps and presses, the rounds are those of a plain model" {
+  set_time_limit(3m)
+  seed = each(1..=3)
+  var kingdom = Kingdom.opening(seed), rng = random.new(seed), plain = PlainRounds {}, presses = 0
+  for _ in 0..20 * 60 * 10 {
+    (cart, town) = (rng.below(kingdom.carts().size), Place.all[rng.below(8)])
+    if rng.below(100) == 0 {
+      kingdom.obey(:stop(Livery.all[cart], town))
+      plain.tap(cart, town)
+    }
+
+    if rng.below(250) == 0 {
+      if kingdom.send_carts_to_fair() { presses += 1 }
+      if kingdom.market.fair.stage is :announced(host) | :open(host) {
+        plain.press(host, kingdom.carts().size)
+      }
+    }
+
+    was_open = kingdom.market.fair.stage is :open(_)
+    _ = kingdom.step(0.1)
+    if was_open and kingdom.market.fair.stage is not :open(_) { plain.close() }
+    expect kingdom.fleet.map(driven => driven.round) == plain.rounds
+  }
+
+  expect presses >= 7
 }
 
 // The answers were recorded from the game as it was before it had saves.
