@@ -62,11 +62,14 @@ pub fn Cart.new(livery: Livery, purse: Size) -> Cart {
   Cart { livery, purse, walker: Walker(livery.parking_spot(:hoard)) }
 }
 
-pub fn Cart.is_sound(self) -> Bool {
+// `sent_to` is the host of the fair that the carts have been sent to, if any.
+pub fn Cart.is_sound(self, sent_to: Place?) -> Bool {
   @walker.is_sound()
     and places.place_at(@walker.destination()) == @place
     and 0 <= @pause <= trading_seconds
     and (@pause == 0 or @walker.has_arrived())
+    and (@usual_round is not some(usual)
+      or (sent_to is some(host) and @round == round_for_fair(host, usual)))
 }
 
 pub fn Livery.parking_spot(self, place: Place) -> shading.Vec2 {

@@ -99,9 +99,10 @@ pub fn Kingdom.is_sound(self) -> Bool {
     and @roads.all.all(road => road.is_sound())
     and @folk.all(person => person.is_sound(@market))
     and @has_true_queues()
-    and @fleet.all(cart => cart.is_sound())
+    and @fleet.all(cart => cart.is_sound(@carts_sent_to))
     and @dragon.is_sound()
     and @market.fair.is_sound()
+    and (@carts_sent_to is none or @carts_sent_to == @market.fair.host())
     and @court.is_sound(@folk, @market)
     and 0 <= @time < @time + 0.1                            // The clock can still tick.
     and @chronicle.is_sound(F64(@folk.size) * (@time + 1))  // An errand takes over a second.

@@ -257,13 +257,17 @@ fn from_before_charters() -> Text {
   write(realm).replace(`"court":` + json.encode(realm.court) + ",", "")
 }
 
+fn size_and_fingerprint(text: Str) -> (Int, Int) {
+  var fingerprint = 0
+  for byte in text.bytes { fingerprint = (fingerprint * 31 + byte) % 1_000_000_007 }
+  (text.size, fingerprint)
+}
+
 test "a save from before charters loses nothing, and its own fair isn't judged" {
   text = from_before_charters()
 
   // These answers were recorded from the game as it was then.
-  var fingerprint = 0
-  for byte in text.bytes { fingerprint = (fingerprint * 31 + byte) % 1_000_000_007 }
-  expect (text.size, fingerprint) == (126365, 407726722)
+  expect size_and_fingerprint(text) == (126365, 407726722)
 
   var realm = read(text) else panic("it was refused")
   expect write(realm).replace(`"court":` + json.encode(Court()) + ",", "") == text
@@ -283,4 +287,61 @@ test "nor is a fair that was only announced in such a save" {
   expect realm.market.fair.stage is :announced(_)
   for _ in 0..110 * 10 { _ = realm.step(0.1) }
   expect realm.court == Court()
+}
+
+// The second fair is open at Eelmarsh, and Crimson's round is Highcrown → Eelmarsh.
+fn in_eelmarshs_fair() -> Kingdom {
+  var realm = Kingdom.opening(1)
+  expect realm.toggle_stop(:crimson, :eelmarsh)
+  for _ in 0..2100 { _ = realm.step(0.1) }
+  expect realm.market.fair.stage == :open(:eelmarsh)
+  realm
+}
+
+test "a save from before carts could be sent keeps its rounds, and they can be sent to its fair" {
+  text = write(in_eelmarshs_fair())
+
+  // These answers were recorded from the game as it was then.
+  expect size_and_fingerprint(text) == (113796, 904371875)
+
+  var realm = read(text) else panic("it was refused")
+  expect write(realm) == text and realm.carts()[0].round == [Place.highcrown, :eelmarsh]
+  expect realm.send_carts_to_fair() and realm.carts()[0].round == [Place.eelmarsh, :highcrown]
+}
+
+test "a save keeps which rounds go back after the fair, and that the carts have been sent" {
+  var realm = in_eelmarshs_fair()
+  expect realm.send_carts_to_fair() and realm.toggle_stop(:azure, :applegarth)
+  var loaded = read(write(realm)) else panic("it was refused")
+  expect loaded.carts() == realm.carts() and not loaded.send_carts_to_fair()
+  while loaded.market.fair.stage != :quiet { _ = loaded.step(0.1) }
+  expect loaded.carts()[0].round == [Place.highcrown, :eelmarsh]
+  expect loaded.carts()[1].round == [Place.eelmarsh, :applegarth]
+  expect loaded.carts()[2].round.is_empty()
+}
+
+test "a save is refused unless its carts were sent to its own fair, from rounds that are true" {
+  var realm = in_eelmarshs_fair()
+  expect realm.toggle_stop(:crimson, :silkmere) and realm.toggle_stop(:crimson, :ewesdale)
+  expect realm.send_carts_to_fair()
+  var save = parsed(write(realm))
+  expect save.remove("court") is not none and read(save.json()) is not none
+
+  forgeries: List<(Text, Text)> = [
+    ("carts_sent_to", "null"),
+    ("carts_sent_to", `"highcrown"`),
+    ("market.fair.stage", `"quiet"`),
+    ("market.fair.stage", `{"open":"highcrown"}`),
+    ("fleet.1.usual_round", `["highcrown"]`),
+    ("fleet.0.usual_round", `["highcrown","silkmere","ewesdale","hoard"]`),
+    ("fleet.0.usual_round", `["highcrown","silkmere","ewesdale","highcrown"]`),
+    ("fleet.0.usual_round", `["highcrown","silkmere","ewesdale","eelmarsh","saltmarket"]`),
+    ("fleet.4.usual_round", "[]"),
+  ]
+
+  for (path, value) in forgeries {
+    var forged = copy save
+    put(edit forged, path, value)
+    expect (path, value, read(forged.json()) is none) == (path, value, true)
+  }
 }
