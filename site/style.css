@@ -138,6 +138,9 @@ html, body { height: 100%; overflow: hidden; }
 }
 .place-card.west { left: 10px; }
 .place-card h2 { display: flex; justify-content: space-between; align-items: baseline; margin: 0; }
+/* It stays in view however the card is scrolled, and the focus isn't scrolled under it. */
+.send-carts { position: sticky; top: -12px; z-index: 1; display: grid; padding-block: 4px; background: #231912; }
+.place-card:has(.send-carts) { scroll-padding-top: 52px; }
 .charter { margin: 0; padding: 2px 8px; color: #ffd766; background: #3b2160; border-radius: 6px; }
 .holding { display: flex; align-items: center; gap: 8px; }
 .holding b { width: 26px; font-size: 11px; line-height: 26px; text-align: center; color: #1a1208; background: var(--hue); border-radius: 50%; }

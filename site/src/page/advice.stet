@@ -38,7 +38,11 @@ fn about_hosts_roads(kingdom: Kingdom) -> Text? {
 
 fn about_fair(kingdom: Kingdom) -> Text? {
   :announced(town) = kingdom.market.fair.stage else return none
-  "{town.title} is getting ready for a fair, and will need plenty of small change."
+  if kingdom.carts_sent_to is none {
+    "{town.title} is getting ready for a fair. Tap it, and send every cart there."
+  } else {
+    "{town.title} is getting ready for a fair, and will need plenty of small change."
+  }
 }
 
 fn about_neglect(kingdom: Kingdom) -> Text? {

@@ -48,3 +48,14 @@ test "the steward asks for a second road to Saltmarket, until it has one" {
   realm.build_road(Road(:ewesdale, :saltmarket))
   expect of(realm).starts_with("Saltmarket is getting ready")
 }
+
+test "the steward asks for a road before the carts, and for those only until the fair opens" {
+  var realm = playing.before_applegarths_fair()
+  opened = played_until(realm, now => now.market.fair.stage is :open(_))
+  expect of(realm) == "Applegarth is getting ready for a fair. Tap it, and send every cart there."
+  expect not of(opened).contains("fair")
+
+  realm.remove_road(:highcrown, :applegarth)
+  expect of(realm).starts_with("Build Applegarth a road")
+  expect realm.send_carts_to_fair() and of(realm).starts_with("Build Applegarth a road")
+}

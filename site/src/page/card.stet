@@ -29,6 +29,7 @@ pub view PlaceCard(place: Place) {
 
   <aside class="place-card" class.west={place.x > 120}>
     <h2>{place.title}<small>"{coins.value(@held).with_commas()} pence"</small></h2>
+    if game.realm.market.fair.host() == place { <SendCartsButton/> }
     if game.realm.court.verdicts.has_charter(place) {
       <p class="charter">"Holds a royal charter"</p>
     }
@@ -51,6 +52,16 @@ pub view PlaceCard(place: Place) {
     <RoadMenu place={place}/>
     <button class="ghost small" on.click={hand.put_down()}>"Close"</button>
   </aside>
+}
+
+view SendCartsButton() {
+  live is_sent = game.realm.carts_sent_to is not none
+
+  <div class="send-carts">
+    <button class.primary={not @is_sent} disabled={@is_sent} on.click={game.send_carts_to_fair()}>
+      if @is_sent { "Carts sent" } else { "Send every cart to the fair" }
+    </button>
+  </div>
 }
 
 // This is how a road is built without a pointer.

@@ -84,8 +84,11 @@ fn explain(refusal: Refusal) -> Text {
 
 pub fn toggle_stop(livery: Livery, town: Place) { toggle_stops(livery, [town]) }
 
+// Drawing the round that a cart already has doesn't change it, so it still goes back after a fair.
 pub fn set_round(livery: Livery, towns: [Place]) {
-  toggle_stops(livery, @realm.carts()[Int(livery)].round + towns)
+  round = @realm.carts()[Int(livery)].round
+  is_kept = towns.size >= round.size and towns[..round.size] == round
+  toggle_stops(livery, if is_kept { towns[round.size..].list() } else { round + towns })
 }
 
 fn toggle_stops(livery: Livery, towns: [Place]) {
@@ -95,6 +98,11 @@ fn toggle_stops(livery: Livery, towns: [Place]) {
     }
   }
 
+  keeper.keep(@realm)
+}
+
+pub fn send_carts_to_fair() {
+  _ = @realm.send_carts_to_fair()
   keeper.keep(@realm)
 }
 
