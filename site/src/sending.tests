@@ -1,5 +1,6 @@
 // The button that sends every cart to the fair.
-import test_tabs { BrowserTab, becomes_true, css, wait }
+import shading
+import test_tabs { BoundingBox, BrowserTab, becomes_true, css, wait }
 import ./page/keeper
 import ./playing {
   before_applegarths_fair, drag, is_inside, load, master_of_the_mint, open_game, open_saved,
@@ -166,4 +167,20 @@ test "in any window, the button is in view, even on a card that was scrolled for
     tab.press_in("Highcrown", "enter")
     expect_the_button_in_view(tab)
   }
+}
+
+test "the tap that opens the host's card doesn't press the button that appears under the finger" {
+  set_time_limit(12m)
+  tab = open_game(is_paused: true, window: (320, 568), has_touch_screen: true)
+  load(tab, with_fair(Kingdom.opening(1), :announced(:silkmere), 25))
+  (x, y) = playing.pixel_of(tab, Place.silkmere.at() - shading.vec2(0, 8))
+  tab.finger_down(css("canvas"), x, y)
+  tab.finger_up()
+  wait(500ms)
+
+  finger = BoundingBox { x, y: tab.bounding_box(css("canvas")).y + y, width: 0, height: 0 }
+  expect is_inside(finger, tab.bounding_box(css(".send-carts button")))
+  expect tab.is_visible(send) and saved_game(tab).carts_sent_to is none
+  tab.tap(send)
+  expect tab.is_disabled("Carts sent") and saved_game(tab).carts_sent_to == :silkmere
 }

@@ -60,6 +60,8 @@ pub view IslandMap() {
       on.pointerdown={hand.press(event)}
       on.pointermove={hand.move(event)}
       on.pointerup={hand.lift(event)}
+      // Otherwise a finger's tap would go on to click whatever it has just opened on a card.
+      on.touchend.prevent={}
       on.pointercancel={hand.cancel(event)}
       on.pointerleave={hand.leave()}
       on.wheel.prevent={hand.pan(gestures.wheel(event, always_zooms: true))}
