@@ -11,7 +11,11 @@ import ./realm/save
 import ./realm/verdicts { Counts, Verdicts }
 
 // The GPU is drawn in software, which is slow, so drawing starts off.
-pub fn open_game(is_paused: Bool = false, window: (Int, Int) = (1100, 800), has_touch_screen: Bool = false) -> BrowserTab {
+pub fn open_game(
+  is_paused: Bool = false,
+  window: (Int, Int) = (1100, 800),
+  has_touch_screen: Bool = false,
+) -> BrowserTab {
   tab = open_blank_tab()
   tab.add_gpu()
   if has_touch_screen { tab.add_touch_screen() }

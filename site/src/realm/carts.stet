@@ -80,6 +80,13 @@ pub fn Livery.parking_spot(self, place: Place) -> shading.Vec2 {
 
 // Adds a town to the end of the round, or takes it off. Returns false if it can't be added.
 pub fn Cart.toggle_stop(edit self, town: Place) -> Bool {
+  // A round that the player changes is theirs to keep, and a tap that's refused is no change.
+  claim if result {
+    @round != old @round and @usual_round is none
+  } else {
+    identical(self, old self)
+  }
+
   if @round.has(town) {
     @round.retain(stop => stop != town)
   } else {
@@ -100,6 +107,7 @@ fn round_for_fair(host: Place, usual: [Place]) -> List<Place> {
 
 pub fn Cart.send_to_fair(edit self, host: Place) {
   require host != :hoard
+  claim @was_sent_to(host, old self)
 
   @usual_round = @round
   @round = round_for_fair(host, @round)
@@ -107,6 +115,20 @@ pub fn Cart.send_to_fair(edit self, host: Place) {
   // The host is next, even if the cart has called there on this lap.
   @called_at.retain(stop => stop != host)
 }
+
+// The host leads the round, and hasn't been called at. The round's own towns follow in their order,
+// as many as there's room for, and all of them are remembered. The cart itself hasn't moved.
+pub spec fn Cart.was_sent_to(self, host: Place, before: Cart) -> Bool {
+  others = before.round.filter(stop => stop != host)
+  @round == [host] + others[..min(others.size, 3)]
+    and not @called_at.has(host)
+    and @usual_round == before.round
+    and identical(@walker, before.walker)
+    and @place == before.place
+}
+
+// The round that it will have once the fair has closed, unless the player changes it.
+pub spec fn Cart.lasting_round(self) -> [Place] { @usual_round else @round }
 
 pub fn Cart.resume_usual_round(edit self) {
   if @usual_round.take() is some(usual) { @round = usual }
@@ -161,6 +183,7 @@ fn Cart.has_trade_here(self) -> Bool { @place != :hoard or not @called_at.is_emp
 pub fn Cart.step(edit self, seconds: F32, edit market: Market, roads: Roads) {
   claim market.has_not_traded(old market)
   claim market.spares_all_but(old market, @purse)
+  claim @round == old @round and @usual_round == old @usual_round
 
   @walker.advance(seconds * pace)
   @pause = max(@pause - seconds, 0)

@@ -50,6 +50,14 @@ pub type Kingdom {
     @court.verdicts == old @court.verdicts and @court.hearing == old @court.hearing
   }
   claim every method { @court.verdicts.keeps((old @court).verdicts) }
+  // Carts are only sent to the present fair, so none is left on a fair's round once it has closed.
+  claim @carts_sent_to is none or @carts_sent_to == @market.fair.host()
+  claim @carts_sent_to is not none or every cart in @fleet { cart.usual_round is none }
+  // Only the player's own change to a round outlasts a fair.
+  claim every method except [toggle_stop] {
+    @fleet.size == (old @fleet).size
+      and every k, cart in @fleet { cart.lasting_round() == (old @fleet)[k].lasting_round() }
+  }
 
 pub Kingdom is Json { is_saved = true }
 
@@ -102,7 +110,6 @@ pub fn Kingdom.is_sound(self) -> Bool {
     and @fleet.all(cart => cart.is_sound(@carts_sent_to))
     and @dragon.is_sound()
     and @market.fair.is_sound()
-    and (@carts_sent_to is none or @carts_sent_to == @market.fair.host())
     and @court.is_sound(@folk, @market)
     and 0 <= @time < @time + 0.1                            // The clock can still tick.
     and @chronicle.is_sound(F64(@folk.size) * (@time + 1))  // An errand takes over a second.
@@ -155,6 +162,11 @@ pub fn Kingdom.step(edit self, seconds: F32) -> List<News> {
         or (old @market.fair.stage == :quiet and @market.fair.stage is :announced(_)))
       and (old @market.fair.stage == :quiet or @market.fair.stage == :quiet)
   }
+
+  // Carts that were sent stay sent, with the same rounds, until the fair closes.
+  claim @carts_sent_to == if @market.fair.stage == :quiet { none } else { old @carts_sent_to }
+  claim @market.fair.stage == :quiet
+    or every k, cart in @fleet { cart.round == (old @fleet)[k].round }
 
   @time += seconds
   @court.step(seconds, edit @market.fair, @roads, edit @rng)
@@ -246,11 +258,32 @@ pub fn Kingdom.build_road(edit self, road: Road) {
 pub fn Kingdom.remove_road(edit self, a: Place, b: Place) { @roads.remove(a, b) }
 
 pub fn Kingdom.toggle_stop(edit self, livery: Livery, town: Place) -> Bool {
+  claim every k, cart in @fleet {
+    if result and k == Int(livery) {
+      cart.usual_round is none
+    } else {
+      identical(cart, (old @fleet)[k])
+    }
+  }
+
   Int(livery) < @carts().size and @fleet[Int(livery)].toggle_stop(town)
 }
 
 // It works once for each fair, from its announcement until it closes.
 pub fn Kingdom.send_carts_to_fair(edit self) -> Bool {
+  claim result == (@market.fair.stage != :quiet and old @carts_sent_to is none)
+  claim if result { @carts_sent_to is not none } else { identical(self, old self) }
+  claim identical(@roads, old @roads) and identical(@dragon, old @dragon)
+  claim if result and @market.fair.stage is :announced(town) | :open(town) {
+    every k, cart in @fleet {
+      if k < @chronicle.rank().carts {
+        cart.was_sent_to(town, (old @fleet)[k])
+      } else {
+        identical(cart, (old @fleet)[k])
+      }
+    }
+  }
+
   host = @market.fair.host() else return false
   if @carts_sent_to is not none { return false }
   for k in 0..@carts().size { @fleet[k].send_to_fair(host) }
