@@ -124,6 +124,13 @@ These are proved, of calls that return:
   going somewhere that it can't reach, or to be waiting while it could reach another stop or the
   hoard. Putting that into words on its button is only tested.
 - A round has up to four towns, and none of them twice.
+- Sending every cart works exactly when a fair is announced or open and they haven't been sent to it.
+  It puts the host at the front of each earned cart's round, as a stop that's still to be made, and
+  the first three of the round's other towns follow in order. It changes no road, no other cart and
+  not the dragon.
+- **Once the fair has closed, a round that the player hasn't changed is exactly as it was before the
+  press,** and one that they have changed is as they left it. Time changes a round in no other way.
+  Which taps and drags count as a change is only tested.
 - **A judged fair gets exactly one verdict,** before another is announced, and never before it
   closes. **It's a charter exactly when its counts meet both terms.** Until the game is decided,
   each fair that's announced is judged, starting from no trips.
@@ -139,9 +146,9 @@ the people, and isn't given the renown. A test also plays the same fair judged a
 
 Every load checks the rules above that describe a moment, such as the number of each coin, whose
 purse is whose, and the paving. It also checks the dragon's wealth, the roads' lengths, the queues,
-prices and receipts, where the carts and the dragon are, that each verdict follows from its counts,
-and that each fairgoer is on their way. It can't tell a forged save from a true one if it keeps them
-all.
+prices and receipts, where the carts and the dragon are, that a sent cart's round follows from the
+one that it goes back to, that each verdict follows from its counts, and that each fairgoer is on
+their way. It can't tell a forged save from a true one if it keeps them all.
 
 The proofs stop short of these, which are only tested:
 
@@ -153,7 +160,9 @@ The proofs stop short of these, which are only tested:
   makes up its load as it leaves the hoard. It leaves no till under half its float of a coin that it
   could sell there for a handful of others, but it doesn't look for larger swaps than that.
 - The carts' routes, the dragon's flight and the fairs' timing, and that a cart does what its button
-  says.
+  says. That a sent cart next changes coins at the host.
+- That a game whose carts are never sent plays as it did before there was a button. Tests compare
+  its trade and its save with those that the game gave then.
 - That a verdict waits 30 seconds at most, that a host with a road comes first, and that fairs after
   the end are as they used to be. That an idle player loses, and one who prepares wins.
 - That a game comes back just as it was saved, with every coin in the same purse, and plays on the
@@ -162,10 +171,10 @@ The proofs stop short of these, which are only tested:
   renown a sale is worth.
 - All that's shown. Page tests read the page's text, add up its receipts, and draw, pan, zoom and
   pinch. They try each tool with each gesture, build roads by keyboard and take the GPU away. They
-  measure the dock, the bulletin and the ending in twenty windows, and the signs on a phone. They
-  reload, answer the ending, and play in two tabs at once. They look in the picture for land, roads,
-  each metal's glitter, towns, coin stacks, queues, tossed coins, a cart, the dragon, a maypole,
-  fireworks, banners and the night.
+  measure the dock, the bulletin, the host's button and the ending in twenty windows, and the signs
+  on a phone. They send the carts by mouse, finger and keyboard, reload, answer the ending, and play
+  in two tabs at once. They look in the picture for land, roads, each metal's glitter, towns, coin
+  stacks, queues, tossed coins, a cart, the dragon, a maypole, fireworks, banners and the night.
 
 Nothing proves that the game never panics, or that its loops end. It checks as it runs that a sale
 names two different purses that exist, and that someone who is queueing is in the queue. A test
