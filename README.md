@@ -101,14 +101,14 @@ by 375.
 
 ## Its rules
 
-These are proved, of calls that return:
+These are proved, so long as the game doesn't panic or hang:
 
 - **Every payment minus its change equals the price exactly,** whether a customer buys or a stall
   buys produce. Just those coins cross the counter, between that customer's purse and that stall's
   till. A purse's worth changes only by the prices of the sales that are reported.
-- **A sale fails for lack of change only when no combination of the two purses works.** No coin
-  moves. That holds as a customer joins a queue, and again as they give up, since they ask once more
-  first. If the buyer simply hasn't enough, the customer leaves, and that isn't giving up.
+- **A sale fails for lack of change only when no combination of the two purses works,** and then no
+  coin moves. That holds as a customer joins a queue, and again as they give up. A sale that the
+  buyer can't afford starts no queue, and doesn't count as giving up.
 - **The number of coins of each size never changes.**
 - Each purse belongs to just one stall, person, cart or dragon, or is the hoard's. Each person, cart
   and dragon moves coins only in its own purse, the tills and the hoard. The player's orders move
@@ -119,36 +119,35 @@ These are proved, of calls that return:
 - The roads' leagues never add up to more than the rank's paving. A road is refused only if it would
   go over that, leads back to where it began, or joins two places that already have one.
 - Renown is only lost when a customer gives up, and a rank is never lost.
-- The stops that a cart lacks a way to are exactly those that no chain of roads leads to from it, in
-  its round's order, and it's cut off exactly when none leads to the hoard. It's never said to be
-  going somewhere that it can't reach, or to be waiting while it could reach another stop or the
-  hoard. Putting that into words on its button is only tested.
+- A cart has "no way to" exactly the stops that roads don't lead to from it, in its round's order.
+  It's "cut off" exactly when none lead to the hoard. It's never said to be going somewhere that it
+  can't reach, or to be waiting while it could reach another stop or the hoard.
 - A round has up to four towns, and none of them twice.
-- Sending every cart works exactly when a fair is announced or open and they haven't been sent to it.
-  It puts the host at the front of each earned cart's round, as a stop that's still to be made, and
-  the first three of the round's other towns follow in order. It changes no road, no other cart and
-  not the dragon.
+- Sending every cart works once for each fair, from its announcement until it closes. Each earned
+  cart's round becomes the host, and then the first three of its other towns, in order. The roads,
+  the dragon and the carts that aren't yet earned don't change.
 - **Once the fair has closed, a round that the player hasn't changed is exactly as it was before the
   press,** and one that they have changed is as they left it. Time changes a round in no other way.
   Which taps and drags count as a change is only tested.
-- **A judged fair gets exactly one verdict,** before another is announced, and never before it
-  closes. **It's a charter exactly when its counts meet both terms.** Until the game is decided,
-  each fair that's announced is judged, starting from no trips.
-- A trip is recorded exactly when the court is shown someone setting out to buy at the open fair. It
-  changes only with that person's errand, and **adds at most one to each count.** That the court is
-  shown every step of every person is only tested, against a plain model of whole games.
-- **A charter is never lost. A game is decided within nine judged fairs,** as won or lost and never
+- No fair gets a verdict before it closes. **It's a charter exactly when its counts meet both
+  terms.** Judging moves no coin.
+- **A charter is never lost. A game is decided within nine verdicts,** as won or lost and never
   both, and there's no verdict after that. The player's orders change no count and no verdict.
-- Until then, a fair that's due is never put off, and its host has no charter.
 
-Judging can't move a coin or change a sale or renown, since the court can only read the purses and
-the people, and isn't given the renown. A test also plays the same fair judged and unjudged.
+The next three are proved of the code that schedules, counts and judges fairs. That the game runs
+that code at every step, and for every person, is only tested, against a plain model of whole games.
 
-Every load checks the rules above that describe a moment, such as the number of each coin, whose
-purse is whose, and the paving. It also checks the dragon's wealth, the roads' lengths, the queues,
-prices and receipts, where the carts and the dragon are, that a sent cart's round follows from the
-one that it goes back to, that each verdict follows from its counts, and that each fairgoer is on
-their way. It can't tell a forged save from a true one if it keeps them all.
+- Until the game is decided, a fair that's due is never put off, its host has no charter, and it's
+  judged, with both counts starting at zero.
+- **A judged fair gets exactly one verdict,** on its own counts, before another is announced.
+- A trip is recorded exactly when someone sets out to buy at the open fair. Only what happens to
+  them on that trip changes it, and it **adds at most one to each count.**
+
+A save is checked each time it's loaded, for such rules as the number of each coin, whose purse is
+whose, and the paving. That also checks the dragon's wealth, the roads' lengths, the queues, prices
+and receipts, where the carts and the dragon are, that a sent cart's round follows from the one that
+it goes back to, that each verdict follows from its counts, and that each fairgoer is on their way.
+A forged save that passes all of these is accepted.
 
 The proofs stop short of these, which are only tested:
 
@@ -163,18 +162,21 @@ The proofs stop short of these, which are only tested:
   says. That a sent cart next changes coins at the host.
 - That a game whose carts are never sent plays as it did before there was a button. Tests compare
   its trade and its save with those that the game gave then.
+- That judging changes no sale and no renown. A test plays the same fair judged and unjudged.
 - That a verdict waits 30 seconds at most, that a host with a road comes first, and that fairs after
   the end are as they used to be. That an idle player loses, and one who prepares wins.
 - That a game comes back just as it was saved, with every coin in the same purse, and plays on the
   same. That a true save is never refused, even one from before charters, and when the page saves.
 - That a road's leagues are the length of its line, which rank some renown earns, and how much
   renown a sale is worth.
-- All that's shown. Page tests read the page's text, add up its receipts, and draw, pan, zoom and
-  pinch. They try each tool with each gesture, build roads by keyboard and take the GPU away. They
-  measure the dock, the bulletin, the host's button and the ending in twenty windows, and the signs
-  on a phone. They send the carts by mouse, finger and keyboard, reload, answer the ending, and play
-  in two tabs at once. They look in the picture for land, roads, each metal's glitter, towns, coin
-  stacks, queues, tossed coins, a cart, the dragon, a maypole, fireworks, banners and the night.
+- All that's shown, such as the words on a cart's button. Page tests read the page's text, add up
+  its receipts, and draw, pan, zoom and pinch. They try each tool with each gesture, build roads by
+  keyboard and take the GPU away. They measure the dock, the bulletin, the host's button and the
+  ending in twenty windows, and the signs at a phone's size, but not on a touch screen, where the
+  controls are larger. They send the carts by mouse, finger and keyboard, reload, answer the ending,
+  and play in two tabs at once. They look in the picture for land, roads, each metal's glitter,
+  towns, coin stacks, queues, tossed coins, a cart, the dragon, a maypole, fireworks, banners and
+  the night.
 
 Nothing proves that the game never panics, or that its loops end. It checks as it runs that a sale
 names two different purses that exist, and that someone who is queueing is in the queue. A test
