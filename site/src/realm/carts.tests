@@ -1,6 +1,8 @@
 import ../money/ledger { Ledger }
+import ./kingdom { Kingdom }
 import ./market { News, Stall }
 import ./roads { Road }
+import ./save
 
 // The places where a cart with this round trades, in its first two minutes.
 fn calls(round: [Place]) -> List<Place> {
@@ -190,4 +192,55 @@ test "wherever a cart is on its lap, the next town where it changes coins is the
   }
 
   expect cart.pause == trading_seconds and places.place_at(cart.walker.at) == host
+}
+
+// A new game in which Crimson has set out, been given this round, and lost the Hoard's road.
+fn cut_off_with(round: [Place]) -> Kingdom {
+  var realm = Kingdom.opening(1)
+  _ = realm.step(0.1)
+  for town in [Place.highcrown] + round { expect realm.toggle_stop(:crimson, town) }
+  realm.remove_road(:hoard, :highcrown)
+  realm
+}
+
+// Plays until Crimson next starts to change coins, and says where that is.
+fn next_call(edit realm: Kingdom) -> Place {
+  for _ in 0..600 {
+    _ = realm.step(0.1)
+    if realm.carts()[0].pause == trading_seconds { return realm.carts()[0].place }
+  }
+
+  panic("it has stopped calling")
+}
+
+test "a cut-off cart calls at three stops in order, lap after lap, and then finishes one for home" {
+  lap: List<Place> = [:highcrown, :applegarth, :eelmarsh]
+  round = if each(false, true) { lap } else { [Place.highcrown, :silkmere] + lap[1..] }
+  var realm = cut_off_with(round)
+  expect realm.carts()[0].stops_out_of_reach(realm.roads) == round.filter(stop => stop == :silkmere)
+  for stop in lap + [Place.highcrown] { expect next_call(edit realm) == stop }
+
+  var rejoined = copy realm
+  for k in 1..12 { expect next_call(edit realm) == lap[k % 3] }
+
+  rejoined.build_road(Road(:hoard, :highcrown))
+  for stop in [Place.applegarth, :eelmarsh, :hoard, :highcrown] {
+    expect next_call(edit rejoined) == stop
+  }
+}
+
+test "on a ring of four, a cut-off cart is at each town every 33 seconds, even across a reload" {
+  ring: List<Place> = [:highcrown, :silkmere, :barleywick, :applegarth]
+  var realm = cut_off_with(ring), times = List<F64>()
+  realm.build_road(Road(:highcrown, :silkmere))
+  realm.build_road(Road(:barleywick, :applegarth))
+  for k in 0..5 * 4 {
+    if k == 10 {
+      realm = save.read(save.write(realm)) else panic("it was refused")
+    }
+
+    expect next_call(edit realm) == ring[k % 4]
+    times.push(realm.time)
+    if k >= 4 { expect 32 < times[k] - times[k - 4] < 34 }
+  }
 }
