@@ -184,6 +184,7 @@ pub fn Cart.step(edit self, seconds: F32, edit market: Market, roads: Roads) {
   claim market.has_not_traded(old market)
   claim market.spares_all_but(old market, @purse)
   claim @round == old @round and @usual_round == old @usual_round
+  claim @called_at == old @called_at or (old self).may_go_on_to(@called_at, roads)
 
   @walker.advance(seconds * pace)
   @pause = max(@pause - seconds, 0)
@@ -197,6 +198,17 @@ pub fn Cart.step(edit self, seconds: F32, edit market: Market, roads: Roads) {
     if goal == :hoard { @called_at.clear() } else { @called_at.push(goal) }
     @pause = trading_seconds
   }
+}
+
+// A lap's next call is at the first stop in reach that it hasn't made, and it only ends when none
+// is left. The next lap then owes a call to every stop, unless the cart has just made the first.
+spec fn Cart.may_go_on_to(self, calls: [Place], roads: Roads) -> Bool {
+  owed = @round.first_where(stop => not @called_at.has(stop) and roads.has_way(@place, stop))
+  if owed is some(stop) { return stop == @place and calls == @called_at + [stop] }
+  calls.is_empty()
+    or (calls == [@place]
+      and @called_at.last() == @place
+      and @round.first_where(stop => roads.has_way(@place, stop)) == @place)
 }
 
 fn Cart.trade(self, edit market: Market) {

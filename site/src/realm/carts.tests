@@ -244,3 +244,47 @@ test "on a ring of four, a cut-off cart is at each town every 33 seconds, even a
     if k >= 4 { expect 32 < times[k] - times[k - 4] < 34 }
   }
 }
+
+type Upset = build(Place, Place) | take_up(Place) | stop(Place) | send(Place) | resume | wait(u8)
+type Upsets = List<Upset> where it.size <= 12
+
+// The calls are what's left of one lap, in its order, and then nothing but whole laps.
+fn are_laps(made: [Place], lap: [Place]) -> Bool {
+  made.size >= 3 * lap.size and List.filled_by(lap.size + 1, k => k).any(left => {
+    made[..left] == lap.filter(stop => made[..left].has(stop))
+      and made[left..] == List.filled_by(made.size - left, k => lap[k % lap.size])
+  })
+}
+
+test "once its roads and round are left alone, each lap has every stop in reach, once, in order" (
+  tapped: [Place; 4],
+  upsets: Upsets,
+) {
+  var towns = Market { ledger: Ledger([load]), stalls: [] }
+  var network = Roads(), cart = Cart(:crimson, 1)
+  for place in Place.all {
+    if place != :highcrown { network.build(Road(place, :highcrown), 9999) }
+  }
+
+  for town in tapped { _ = cart.toggle_stop(town) }
+  for upset in upsets + [Upset.wait(1), Upset.take_up(each(Place.hoard, Place.eelmarsh))] {
+    match upset {
+      :build(from, to) => network.build(Road(from, to), 9999) catch _ {}
+      :take_up(place) => network.remove(place, :highcrown)
+      :stop(town) => _ = cart.toggle_stop(town)
+      :send(host) => if host != :hoard { cart.send_to_fair(host) }
+      :resume => cart.resume_usual_round()
+      :wait(seconds) => for _ in 0..seconds { cart.step(1, edit towns, network) }
+    }
+  }
+
+  lap = (cart.round + [Place.hoard]).filter(stop => network.connects(cart.place, stop))
+  var made = List<Place>()
+  for _ in 0..600 {
+    cart.step(1, edit towns, network)
+    if cart.pause == trading_seconds { made.push(cart.place) }
+  }
+
+  // With nowhere else to go, it changes coins once at most, and waits.
+  expect if lap.size > 1 { are_laps(made, lap) } else { made.is_empty() or made == lap }
+}
