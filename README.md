@@ -10,8 +10,10 @@ customers who can't get change turn gray and queue.
 - **Drag from one place to another** to draw a road.
 - **Choose a cart, and drag through towns or tap them** to set its round. It swaps small coins for
   large ones of equal value. The hoard's pennies run out, so put a village on a round, and the cart
-  brings its spare pennies and bits home. A cart that's cut off from the hoard goes round the stops
-  that it can reach. At its only one, it changes coins once, and waits.
+  brings its spare pennies and bits home. A cart that's cut off from the hoard calls once a lap at
+  each stop that it can reach, in order, and then starts again from the first. At its only one, it
+  changes coins once, and waits. If roads lead to the hoard again, it finishes its lap and goes
+  home.
 - **Wake the dragon, and tap a town or drag to it,** to fly change there, as when a fair is coming.
 - **Tap a place** to see its coins and latest sales, or to build or take up a road. Drag the land to
   pan, and use the wheel or a pinch to zoom.
@@ -123,6 +125,10 @@ These are proved, so long as the game doesn't panic or hang:
   It's "cut off" exactly when none lead to the hoard. It's never said to be going somewhere that it
   can't reach, or to be waiting while it could reach another stop or the hoard.
 - A round has up to four towns, and none of them twice.
+- **A cart's lap leaves out no stop that it can reach.** Each call that it counts is at the first
+  such stop that's still owed one, and the lap only ends when none is left. The next lap owes a call
+  to every stop, unless the cart's last call was at the first. That it keeps moving, and changes
+  coins at each call, is only tested.
 - Sending every cart works once for each fair, from its announcement until it closes. Each earned
   cart's round becomes the host, and then the first three of its other towns, in order. The roads,
   the dragon and the carts that aren't yet earned don't change.

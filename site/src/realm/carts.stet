@@ -29,8 +29,8 @@ pub table Livery | title: Str | color: u32 {
 }
 
 // `place` is where the cart is, or the end of the road that it's on. `called_at` has the stops that
-// it has made since it was last at the hoard. `usual_round` is the round that it goes back to after
-// a fair, if it has been sent to one and the player hasn't changed its round since.
+// it has made on this lap. `usual_round` is the round that it goes back to after a fair, if it has
+// been sent to one and the player hasn't changed its round since.
 pub type Cart {
   pub readonly livery: Livery,
   pub readonly purse: Size,
@@ -135,8 +135,16 @@ pub fn Cart.resume_usual_round(edit self) {
 }
 
 // The next stop that roads lead to, or the hoard once there are none left.
-pub fn Cart.goal(self, roads: Roads) -> Place {
-  @round.first_where(stop => not @called_at.has(stop) and roads.connects(@place, stop)) else :hoard
+pub fn Cart.goal(self, roads: Roads) -> Place { @stop_after(@called_at, roads) else :hoard }
+
+fn Cart.stop_after(self, calls: [Place], roads: Roads) -> Place? {
+  @round.first_where(stop => not calls.has(stop) and roads.connects(@place, stop))
+}
+
+// The calls that a cut-off cart's next lap starts with. There are none, unless it has just called
+// at its first stop, as it has if that's its only one.
+fn Cart.head_start(self, roads: Roads) -> List<Place> {
+  if @called_at.last() == @place and @stop_after([], roads) == @place { [@place] } else { [] }
 }
 
 // The stops that roads don't lead to from the cart, in the round's order.
@@ -167,13 +175,14 @@ pub fn Cart.status(self, roads: Roads) -> Status {
 
   // With no road to the hoard, it will start its round again, or else stay where it is.
   next = if roads.connects(@place, goal) {
-    goal
+    some(goal)
   } else {
-    @round.first_where(stop => stop != @place and roads.connects(@place, stop)) else @place
+    @stop_after(@head_start(roads), roads)
   }
 
-  if next != @place or not @walker.has_arrived() { return :bound_for(next) }
-  if goal == @place and @has_trade_here() { return :trading(@place) }
+  if next is some(place) and place != @place { return :bound_for(place) }
+  if not @walker.has_arrived() { return :bound_for(@place) }
+  if next == @place and @has_trade_here() { return :trading(@place) }
   if @round.is_empty() and @place == :hoard { :idle } else { :waiting }
 }
 
@@ -218,8 +227,8 @@ fn Cart.trade(self, edit market: Market) {
 
 fn Cart.drive_toward(edit self, goal: Place, edit market: Market, roads: Roads) {
   next = roads.next_toward(@place, goal) else {
-    // With no road to the hoard, it starts its round again from where it is.
-    @called_at.retain(stop => stop == @place)
+    // With no road to the hoard, it starts its round again.
+    @called_at = @head_start(roads)
     return
   }
 

@@ -245,6 +245,15 @@ test "on a ring of four, a cut-off cart is at each town every 33 seconds, even a
   }
 }
 
+test "a cart that's cut off as it passes its first stop on the way home starts its next lap there" {
+  var realm = cut_off_with([:highcrown, :applegarth, :eelmarsh])
+  realm.build_road(Road(:hoard, :highcrown))
+  while next_call(edit realm) != :eelmarsh {}
+  while realm.carts()[0].place != :highcrown { _ = realm.step(0.1) }
+  realm.remove_road(:hoard, :highcrown)
+  for stop in realm.carts()[0].round.list() { expect next_call(edit realm) == stop }
+}
+
 type Upset = build(Place, Place) | take_up(Place) | stop(Place) | send(Place) | resume | wait(u8)
 type Upsets = List<Upset> where it.size <= 12
 
