@@ -1,0 +1,116 @@
+// Which place a tap or a drag means. A point here is in pixels from the map's top left corner.
+import shading { Vec2, vec2 }
+import test_tabs { BrowserTab, css, wait }
+import ./playing { load, open_game, pixel_of, played_until }
+import ./realm/kingdom { Kingdom }
+import ./realm/places { Place }
+
+with test_tabs
+
+table Device  | window: (Int, Int) | is_touched: Bool {
+  desktop     | (1280, 720)        | false
+  phone       | (390, 800)         | true
+  small_phone | (320, 568)         | true
+  sideways    | (667, 375)         | true
+}
+
+fn Device.open(self) -> BrowserTab {
+  open_game(is_paused: true, window: @window, has_touch_screen: @is_touched)
+}
+
+// Presses at the first point, and lets go at the last.
+fn Device.stroke(self, tab: BrowserTab, through: [Vec2]) {
+  for k, point in through {
+    (x, y) = (F64(point.x), F64(point.y))
+    if not @is_touched {
+      tab.point_at(css("canvas"), x, y)
+      if k == 0 { tab.pointer_down() }
+    } else if k == 0 {
+      tab.finger_down(css("canvas"), x, y)
+    } else {
+      tab.finger_move(css("canvas"), x, y)
+    }
+  }
+
+  if @is_touched { tab.finger_up() } else { tab.pointer_up() }
+}
+
+// The place whose card a tap there opens. The card is closed again.
+fn Device.card_at(self, tab: BrowserTab, point: Vec2) -> Place? {
+  @stroke(tab, [point])
+  heading = try tab.texts(css(".place-card h2")).first()
+  tab.press("escape")
+  Place.all.first_where(place => heading.starts_with(place.title))
+}
+
+data Patch { middle: Vec2, half: Vec2 }
+
+fn Patch.has(self, point: Vec2, margin: F32 = 0) -> Bool {
+  beyond = (point - @middle).abs() - @half
+  max(beyond.x, beyond.y) < margin
+}
+
+// The point that's this far inside its left end, or inside its right end.
+fn Patch.left(self, inset: F32) -> Vec2 { @middle - vec2(@half.x - inset, 0) }
+
+fn Patch.right(self, inset: F32) -> Vec2 { @middle + vec2(@half.x - inset, 0) }
+
+fn patches(tab: BrowserTab, target: Str) -> List<Patch> {
+  map = tab.bounding_box(css("canvas"))
+  tab.bounding_boxes(target).map(box => {
+    half = vec2(F32(box.width), F32(box.height)) / 2
+    Patch { middle: vec2(F32(box.x - map.x), F32(box.y - map.y)) + half, half }
+  })
+}
+
+fn sign_of(tab: BrowserTab, place: Place) -> Patch { patches(tab, css(".sign"))[Int(place)] }
+
+fn square_of(tab: BrowserTab, place: Place) -> Vec2 {
+  (x, y) = pixel_of(tab, place.at())
+  vec2(F32(x), F32(y))
+}
+
+fn zoom_in(tab: BrowserTab, presses: Int) {
+  tab.focus(css("canvas"))
+  for _ in 0..presses { tab.press("+") }
+  wait(250ms)
+}
+
+test "a tap on either end of a sign, its middle or its count opens that place's card" {
+  set_time_limit(12m)
+  device = each(Device.all)
+  tab = device.open()
+  count = patches(tab, css(".sign[aria-label=Silkmere] small"))[0]
+  expect device.card_at(tab, count.middle) == :silkmere
+
+  for fewest in [20, 3] {
+    (map, signs) = (patches(tab, css("canvas"))[0], patches(tab, css(".sign")))
+    var taps = 0
+    for k, sign in signs {
+      for point in [sign.left(3), sign.middle, sign.right(3)] {
+        if not map.has(point, -1) or signs[k + 1..].any(above => above.has(point, 1)) { continue }
+        expect device.card_at(tab, point) == Place.all[k]
+        taps += 1
+      }
+    }
+
+    expect taps >= fewest
+    zoom_in(tab, 2)
+  }
+}
+
+test "a road that's let go on the start of a town's name is built" {
+  set_time_limit(12m)
+  tab = Device.desktop.open()
+  Device.desktop.stroke(tab, [square_of(tab, :hoard), sign_of(tab, :silkmere).left(16)])
+  expect tab.is_visible("22 leagues of paving")
+}
+
+test "the dragon flies to the town whose name is tapped, and not to the square behind it" {
+  set_time_limit(12m)
+  tab = Device.sideways.open()
+  load(tab, played_until(Kingdom.opening(1), now => now.market.queueing_in(:saltmarket) > 0))
+  tab.tap("Wake the dragon")
+  Device.sideways.stroke(tab, [sign_of(tab, :saltmarket).left(14) + vec2(0, 6)])
+  expect tab.texts(css(".dragon span")) == ["Flying to Saltmarket"]
+}
