@@ -1,17 +1,23 @@
 // Which place a tap or a drag means. A point here is in pixels from the map's top left corner.
+import random { Rng }
 import shading { Vec2, vec2 }
 import test_tabs { BrowserTab, css, wait }
+import extra/gestures
+import ./page/keeper
+import ./page/lens { Lens }
 import ./playing { load, open_game, pixel_of, played_until }
 import ./realm/kingdom { Kingdom }
-import ./realm/places { Place }
+import ./realm/places { Place, square_radii }
+import ./realm/save
 
 with test_tabs
 
-table Device  | window: (Int, Int) | is_touched: Bool {
-  desktop     | (1280, 720)        | false
-  phone       | (390, 800)         | true
-  small_phone | (320, 568)         | true
-  sideways    | (667, 375)         | true
+// `rounding` is the radius of a sign's corners.
+table Device  | window: (Int, Int) | is_touched: Bool | rounding: F32 {
+  desktop     | (1280, 720)        | false            | 10
+  phone       | (390, 800)         | true             | 6
+  small_phone | (320, 568)         | true             | 6
+  sideways    | (667, 375)         | true             | 10
 }
 
 fn Device.open(self) -> BrowserTab {
@@ -113,4 +119,76 @@ test "the dragon flies to the town whose name is tapped, and not to the square b
   tab.tap("Wake the dragon")
   Device.sideways.stroke(tab, [sign_of(tab, :saltmarket).left(14) + vec2(0, 6)])
   expect tab.texts(css(".dragon span")) == ["Flying to Saltmarket"]
+}
+
+// What the player sees. Signs are drawn over squares, and later signs over earlier ones.
+data Picture { map: Patch, signs: List<Patch>, rounding: F32, lens: Lens }
+
+// The map has been zoomed in by this many presses of the plus key.
+fn Device.picture(self, tab: BrowserTab, presses: Int) -> Picture {
+  map = patches(tab, css("canvas"))[0]
+  size = (map.half * 2).to_f64()
+  var lens = Lens(size.x, size.y)
+  for _ in 0..presses {
+    lens.follow(gestures.key(KeyEvent { key: "+" }, size.x, size.y) else panic("it zooms"))
+  }
+
+  Picture { map, signs: patches(tab, css(".sign")), rounding: @rounding, lens }
+}
+
+fn Picture.place_at(self, point: Vec2) -> Place? {
+  for k, sign in reverse @signs {
+    radius = min(@rounding, sign.half.y)
+    beyond = ((point - sign.middle).abs() - sign.half + radius).max(vec2(0, 0))
+    if beyond.length() < radius { return Place.all[k] }
+  }
+
+  Place.all.first_where(place => place.reach(@lens.to_map(F64(point.x), F64(point.y))) < 1)
+}
+
+// Any point of a sign or a square that's in view, unless it's within a pixel of an edge.
+fn Picture.draw_point(self, edit rng: Rng) -> (Vec2, Place) {
+  loop {
+    near = Place.all[rng.below(8)]
+    spread = vec2(F32(rng.float()), F32(rng.float())) * 2 - 1
+    point = if rng.below(3) == 0 {
+      @lens.to_pixels(near.at() + spread * square_radii)
+    } else {
+      @signs[Int(near)].middle + spread * @signs[Int(near)].half
+    }
+
+    place = @place_at(point) else continue
+    around = [vec2(-1, -1), vec2(-1, 1), vec2(1, -1), vec2(1, 1)].map(step => point + step)
+    if around.all(other => @map.has(other) and @place_at(other) == place) { return (point, place) }
+  }
+}
+
+fn crimsons_round(tab: BrowserTab) -> List<Place> {
+  save.read(tab.stored(:local, keeper.key) else "")?.carts()[0].round else panic("there's no save")
+}
+
+test "at any size and zoom, taps and drags on signs and squares mean the places that are seen" {
+  set_time_limit(12m)
+  device = each(Device.all)
+  tab = device.open()
+  var rng = random.new(1)
+  for presses in [0, 1, 2] {
+    picture = device.picture(tab, presses)
+    for _ in 0..30 {
+      (point, place) = picture.draw_point(edit rng)
+      expect device.card_at(tab, point) == place
+    }
+
+    // A finger would slide over other places on its way, so these drags are by mouse.
+    for _ in 0..8 {
+      (start, from) = picture.draw_point(edit rng)
+      (end, to) = picture.draw_point(edit rng)
+      if from == to or (end - start).length() < 13 { continue }
+      tab.click("Crimson cart")
+      Device.desktop.stroke(tab, [start, end])
+      expect crimsons_round(tab) == [from, to].filter(place => place != :hoard)
+    }
+
+    zoom_in(tab, 1)
+  }
 }
