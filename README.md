@@ -20,6 +20,10 @@ customers who can't get change turn gray and queue.
 - **With a keyboard,** Enter on a place's name taps it. On the map, the arrows pan, and +, - and 0
   zoom.
 
+Any point of a sign, its count included, means that sign's place, for taps and drags, at every size
+and zoom. Where a sign overlaps a square or another sign, the one on top counts. A square takes in a
+narrow margin, and the coins that are stacked below it.
+
 Trade between towns earns renown, which brings more paving and more carts. A shopper keeps the price
 that they set out with, even if a fair opens or ends on their way.
 

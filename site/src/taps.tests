@@ -76,9 +76,16 @@ fn square_of(tab: BrowserTab, place: Place) -> Vec2 {
   vec2(F32(x), F32(y))
 }
 
-fn zoom_in(tab: BrowserTab, presses: Int) {
+// Keys that show the whole island, then half of it, and then just Highcrown.
+const views: List<List<Text>> = [
+  ["0"],
+  ["0", "+"],
+  ["0", "+", "+", "ArrowDown", "ArrowDown", "ArrowDown"],
+]
+
+fn show(tab: BrowserTab, keys: [Text]) {
   tab.focus(css("canvas"))
-  for _ in 0..presses { tab.press("+") }
+  for key in keys { tab.press(key) }
   wait(250ms)
 }
 
@@ -89,7 +96,8 @@ test "a tap on either end of a sign, its middle or its count opens that place's 
   count = patches(tab, css(".sign[aria-label=Silkmere] small"))[0]
   expect device.card_at(tab, count.middle) == :silkmere
 
-  for fewest in [20, 3] {
+  for number, fewest in [20, 3, 3] {
+    show(tab, views[number])
     (map, signs) = (patches(tab, css("canvas"))[0], patches(tab, css(".sign")))
     var taps = 0
     for k, sign in signs {
@@ -101,7 +109,6 @@ test "a tap on either end of a sign, its middle or its count opens that place's 
     }
 
     expect taps >= fewest
-    zoom_in(tab, 2)
   }
 }
 
@@ -124,13 +131,14 @@ test "the dragon flies to the town whose name is tapped, and not to the square b
 // What the player sees. Signs are drawn over squares, and later signs over earlier ones.
 data Picture { map: Patch, signs: List<Patch>, rounding: F32, lens: Lens }
 
-// The map has been zoomed in by this many presses of the plus key.
-fn Device.picture(self, tab: BrowserTab, presses: Int) -> Picture {
+fn Device.picture(self, tab: BrowserTab, keys: [Text]) -> Picture {
+  show(tab, keys)
   map = patches(tab, css("canvas"))[0]
   size = (map.half * 2).to_f64()
   var lens = Lens(size.x, size.y)
-  for _ in 0..presses {
-    lens.follow(gestures.key(KeyEvent { key: "+" }, size.x, size.y) else panic("it zooms"))
+  for key in keys {
+    event = KeyEvent { key, target_is_self: true }
+    lens.follow(gestures.key(event, size.x, size.y) else panic("that key does nothing"))
   }
 
   Picture { map, signs: patches(tab, css(".sign")), rounding: @rounding, lens }
@@ -172,8 +180,8 @@ test "at any size and zoom, taps and drags on signs and squares mean the places 
   device = each(Device.all)
   tab = device.open()
   var rng = random.new(1)
-  for presses in [0, 1, 2] {
-    picture = device.picture(tab, presses)
+  for keys in views {
+    picture = device.picture(tab, keys)
     for _ in 0..30 {
       (point, place) = picture.draw_point(edit rng)
       expect device.card_at(tab, point) == place
@@ -188,7 +196,5 @@ test "at any size and zoom, taps and drags on signs and squares mean the places 
       Device.desktop.stroke(tab, [start, end])
       expect crimsons_round(tab) == [from, to].filter(place => place != :hoard)
     }
-
-    zoom_in(tab, 1)
   }
 }

@@ -4,11 +4,12 @@ import extra/gestures { Motion, Pointers }
 import ../art/marks { Dot }
 import ../realm/carts { Cart, Livery }
 import ../realm/path
-import ../realm/places { Place, place_at }
+import ../realm/places { Place }
 import ../realm/roads { Roads }
+import ./aim
 import ./game
 import ./lens { Lens }
-import ./sketch { Sketch }
+import ./sketch { Sketch, Spot }
 
 const main_button = 0
 
@@ -54,21 +55,26 @@ pub fn pan(motion: Motion) {
   if edit @viewport is some(shown) { shown.follow(motion) }
 }
 
+fn spot_of(event: PointerEvent) -> Spot? {
+  at = try @viewport?.to_map(event.x, event.y)
+  Spot { at, place: aim.place_under(event, at) }
+}
+
 pub fn press(event: PointerEvent) {
   if event.button != main_button { return }
-  at = @viewport?.to_map(event.x, event.y) else return
+  spot = spot_of(event) else return
   @pointers.press(event)
 
   // A second finger turns a drawing into a pinch.
-  start = if @pointers.count() == 1 { place_at(at) } else { none }
+  start = if @pointers.count() == 1 { spot.place } else { none }
   @drawing = start.map(from => Sketch { from })
 }
 
 pub fn move(event: PointerEvent) {
-  at = @viewport?.to_map(event.x, event.y) else return
-  @hovered = place_at(at)
+  spot = spot_of(event) else return
+  @hovered = spot.place
   motion = @pointers.move(event) else return
-  if edit @drawing is some(line) { line.points.push(at) } else { pan(motion) }
+  if edit @drawing is some(line) { line.spots.push(spot) } else { pan(motion) }
 }
 
 pub fn lift(event: PointerEvent) {

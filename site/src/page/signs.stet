@@ -10,6 +10,7 @@ pub view Signs(viewport: Lens) {
     pixel = viewport.to_pixels(place.sign_at())
     queueing = game.realm.market.queueing_in(place)
     <button
+      id="sign-{place.name}"
       class="plain sign"
       aria-label={place.title}
       style.left="{pixel.x}px"

@@ -1,28 +1,35 @@
 // A line that's being dragged out from a place.
 import shading { Vec2 }
 import ../realm/path
-import ../realm/places { Place, place_at }
+import ../realm/places { Place }
 import ../realm/roads { Road }
 
-pub data Sketch { from: Place, points: List<Vec2> = [] }
+// Where the pointer has been on the map, and the place that it was on there.
+pub data Spot { at: Vec2, place: Place? }
+
+pub data Sketch { from: Place, spots: List<Spot> = [] }
 
 // Until it has left its own place, it's only a tap that has slipped.
-pub fn Sketch.has_left(self) -> Bool { @points.any(point => place_at(point) != @from) }
+pub fn Sketch.has_left(self) -> Bool { @spots.any(spot => spot.place != @from) }
 
 // The place that it has reached, if any.
-pub fn Sketch.end(self) -> Place? { place_at(try @points.last()) }
+pub fn Sketch.end(self) -> Place? { @spots.last()?.place }
 
 // The road that letting go now would ask for.
 pub fn Sketch.road(self) -> Road? {
   to = try @end()
   if to == @from { return none }
-  Road(@from, to, @points.filter(point => place_at(point) != @from and place_at(point) != to))
+  Road(@from, to, @points_off([@from, to]))
+}
+
+fn Sketch.points_off(self, ends: [Place]) -> List<Vec2> {
+  @spots.filter(spot => ends.all(end => spot.place != end)).map(spot => spot.at)
 }
 
 // The towns that it passes through, in the order that it first meets them.
 pub fn Sketch.towns(self) -> List<Place> {
   var met = List<Place>()
-  for place in [@from] + @points.filter_map(place_at) {
+  for place in [@from] + @spots.filter_map(spot => spot.place) {
     if place != :hoard and not met.has(place) { met.push(place) }
   }
 
@@ -31,15 +38,6 @@ pub fn Sketch.towns(self) -> List<Place> {
 
 // It snaps to the place that it has reached, if any.
 pub fn Sketch.line(self) -> List<Vec2> {
-  tip = @points.last() else return []
-  @road()?.points
-    else path.smoothed(@from.at(), @points.filter(point => place_at(point) != @from), tip)
-}
-
-test "a sketch only makes a road if it ends at another place" {
-  bend = shading.vec2(70, 60)
-  expect Sketch { from: :hoard, points: [bend] }.road() is none
-  expect Sketch { from: :hoard, points: [bend, Place.hoard.at()] }.road() is none
-  road = Sketch { from: :hoard, points: [bend, Place.silkmere.at()] }.road() else panic("no road")
-  expect road.to == :silkmere and road.points.any(point => (point - bend).length() < 4)
+  tip = @spots.last() else return []
+  @road()?.points else path.smoothed(@from.at(), @points_off([@from]), tip.at)
 }

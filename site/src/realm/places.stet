@@ -43,7 +43,8 @@ pub fn Place.reach(self, point: Vec2) -> F32 { ((point - @at()) / square_radii).
 
 pub fn Place.sign_at(self) -> Vec2 { @at() + vec2(0, 14) }
 
-// The place whose square or sign is at this point.
+// The place whose ground is at this point: its square, with a margin, and the patch to the south
+// where its coins are stacked.
 pub fn place_at(point: Vec2) -> Place? {
   Place.all.first_where(
     place => place.reach(point) < 1.3 or ((point - place.sign_at()) / vec2(8, 4)).length() < 1
