@@ -5,7 +5,7 @@ import test_tabs { BrowserTab, css, wait }
 import extra/gestures
 import ./page/keeper
 import ./page/lens { Lens }
-import ./playing { load, open_game, pixel_of, played_until }
+import ./playing { before_applegarths_fair, load, open_game, pixel_of, played_until, tap }
 import ./realm/kingdom { Kingdom }
 import ./realm/places { Place, square_radii }
 import ./realm/save
@@ -197,4 +197,45 @@ test "at any size and zoom, taps and drags on signs and squares mean the places 
       expect crimsons_round(tab) == [from, to].filter(place => place != :hoard)
     }
   }
+}
+
+test "a click that slips on a sign, or just off it, adds or drops that one stop" {
+  set_time_limit(12m)
+  tab = Device.desktop.open()
+  tab.click("Crimson cart")
+  tap(tab, :applegarth)
+  sign = sign_of(tab, :eelmarsh)
+  Device.desktop.stroke(tab, [sign.right(12), sign.right(3)])
+  expect tab.texts(css(".round"))[0] == "Highcrown → Applegarth → Eelmarsh"
+  Device.desktop.stroke(tab, [sign.right(2), sign.right(-8)])
+  expect tab.texts(css(".round"))[0] == "Highcrown → Applegarth"
+}
+
+fn stray_from_eelmarsh(tab: BrowserTab) {
+  start = square_of(tab, :eelmarsh)
+  Device.desktop.stroke(tab, [start, start + vec2(100, 0)])
+}
+
+test "a drag from a town to open land changes no round, not even one that's been sent to a fair" {
+  set_time_limit(12m)
+  tab = Device.desktop.open()
+  tab.click("Crimson cart")
+  tap(tab, :applegarth)
+  stray_from_eelmarsh(tab)
+  expect tab.texts(css(".round"))[0] == "Highcrown → Applegarth"
+  Device.desktop.stroke(tab, [square_of(tab, :hoard), square_of(tab, :ewesdale)])
+  expect tab.texts(css(".round"))[0] == "Ewesdale"
+
+  var realm = before_applegarths_fair()
+  expect realm.send_carts_to_fair()
+  load(
+    tab,
+    played_until(realm, now => now.market.fair.stage is :open(_) and now.market.fair.seconds <= 1),
+  )
+  tab.click("Crimson cart")
+  stray_from_eelmarsh(tab)
+  expect tab.texts(css(".round"))[0] == "Applegarth → Highcrown → Eelmarsh"
+  tab.click("Play")
+  wait(1500ms)
+  expect tab.texts(css(".round"))[0] == "Highcrown → Eelmarsh"
 }
