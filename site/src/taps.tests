@@ -1,6 +1,7 @@
 // Which place a tap or a drag means. A point here is in pixels from the map's top left corner.
+import math { tau }
 import random { Rng }
-import shading { Vec2, vec2 }
+import shading { Vec2, direction, vec2 }
 import test_tabs { BrowserTab, css, wait }
 import extra/gestures
 import ./page/keeper
@@ -44,8 +45,13 @@ fn Device.stroke(self, tab: BrowserTab, through: [Vec2]) {
 // The place whose card a tap there opens. The card is closed again.
 fn Device.card_at(self, tab: BrowserTab, point: Vec2) -> Place? {
   @stroke(tab, [point])
-  heading = try tab.texts(css(".place-card h2")).first()
+  shown = card_shown(tab)
   tab.press("escape")
+  shown
+}
+
+fn card_shown(tab: BrowserTab) -> Place? {
+  heading = try tab.texts(css(".place-card h2")).first()
   Place.all.first_where(place => heading.starts_with(place.title))
 }
 
@@ -171,8 +177,8 @@ fn Picture.draw_point(self, edit rng: Rng) -> (Vec2, Place) {
   }
 }
 
-fn crimsons_round(tab: BrowserTab) -> List<Place> {
-  save.read(tab.stored(:local, keeper.key) else "")?.carts()[0].round else panic("there's no save")
+fn saved_game(tab: BrowserTab) -> Kingdom {
+  save.read(tab.stored(:local, keeper.key) else "") else panic("there's no save to read")
 }
 
 test "at any size and zoom, taps and drags on signs and squares mean the places that are seen" {
@@ -194,7 +200,7 @@ test "at any size and zoom, taps and drags on signs and squares mean the places 
       if from == to or (end - start).length() < 13 { continue }
       tab.click("Crimson cart")
       Device.desktop.stroke(tab, [start, end])
-      expect crimsons_round(tab) == [from, to].filter(place => place != :hoard)
+      expect saved_game(tab).carts()[0].round == [from, to].filter(place => place != :hoard)
     }
   }
 }
@@ -238,4 +244,71 @@ test "a drag from a town to open land changes no round, not even one that's been
   tab.click("Play")
   wait(1500ms)
   expect tab.texts(css(".round"))[0] == "Highcrown → Eelmarsh"
+}
+
+// A slip goes up to 12 pixels, over anything. A wander stays on the place's own sign and square. A
+// stray goes out to open land, and a detour comes back from there.
+table Gesture | is_tap: Bool {
+  slip        | true
+  wander      | true
+  stray       | false
+  detour      | false
+}
+
+// A point of open land that's over 12 pixels from `start`, and seldom much more.
+fn Picture.draw_land_near(self, start: Vec2, edit rng: Rng) -> Vec2 {
+  var distance: F32 = 13
+  loop {
+    point = start + direction(F32(rng.float()) * tau) * distance
+    is_open = places.place_at(@lens.to_map(F64(point.x), F64(point.y))) is none
+    if is_open and not @signs.any(sign => sign.has(point, 1)) { return point }
+    distance += 0.5
+  }
+}
+
+// A gesture from some town, which comes with it.
+fn Picture.draw_gesture(self, gesture: Gesture, edit rng: Rng) -> (List<Vec2>, Place) {
+  loop {
+    (start, town) = @draw_point(edit rng)
+    (other, place) = @draw_point(edit rng)
+    if town == :hoard or place != town { continue }
+    rest: List<Vec2> = match gesture {
+      :slip => [start + direction(F32(rng.float()) * tau) * F32(rng.between(8, 12)) * 0.99]
+      :wander => [other]
+      :stray => [@draw_land_near(start, edit rng)]
+      :detour => [@draw_land_near(start, edit rng), other]
+    }
+
+    return ([start] + rest, town)
+  }
+}
+
+type Held = nothing | cart | dragon
+
+test "with any tool, a press that meets no second place is a tap on its own, or else no order" {
+  set_time_limit(12m)
+  device = each(Device.desktop, Device.sideways)
+  tab = device.open()
+  var rng = random.new(1), expected = saved_game(tab)
+  for keys in views[..2] {
+    picture = device.picture(tab, keys)
+    for held in Held.all {
+      // A dragon that has flown can't be chosen again.
+      gestures_to_try = Gesture.all.filter(gesture => held != :dragon or not gesture.is_tap)
+      for gesture in gestures_to_try + gestures_to_try {
+        (points, town) = picture.draw_gesture(gesture, edit rng)
+        if held == :cart { tab.click("Crimson cart") }
+        if held == :dragon { tab.click("Wake the dragon") }
+
+        // A finger would slide over other places on a longer way.
+        (if gesture == :slip { device } else { Device.desktop }).stroke(tab, points)
+        if gesture.is_tap and held == :cart { _ = expected.toggle_stop(:crimson, town) }
+        game = saved_game(tab)
+        expect (game.carts()[0].round, game.dragon) == (expected.carts()[0].round, expected.dragon)
+        expect game.roads == expected.roads
+        expect card_shown(tab) == if gesture.is_tap and held == :nothing { town } else { none }
+        tab.press("escape")
+      }
+    }
+  }
 }
