@@ -24,6 +24,10 @@ Any point of a sign, its count included, means that sign's place, for taps and d
 and zoom. Where a sign overlaps a square or another sign, the one on top counts. A square takes in a
 narrow margin, and the coins that are stacked below it.
 
+A press on a place is a tap on it if it never moves more than 12 pixels from where it began, or never
+leaves that place's sign and square. Any other drag that meets no second place gives no order, with
+any tool. So a tap never replaces a whole round.
+
 Trade between towns earns renown, which brings more paving and more carts. A shopper keeps the price
 that they set out with, even if a fair opens or ends on their way.
 

@@ -1,7 +1,7 @@
 // Which place a tap or a drag means. A point here is in pixels from the map's top left corner.
 import math { tau }
 import random { Rng }
-import shading { Vec2, direction, vec2 }
+import shading { Vec2, direction, floor, vec2 }
 import test_tabs { BrowserTab, css, wait }
 import extra/gestures
 import ./page/keeper
@@ -215,6 +215,20 @@ test "a click that slips on a sign, or just off it, adds or drops that one stop"
   expect tab.texts(css(".round"))[0] == "Highcrown → Applegarth → Eelmarsh"
   Device.desktop.stroke(tab, [sign.right(2), sign.right(-8)])
   expect tab.texts(css(".round"))[0] == "Highcrown → Applegarth"
+}
+
+test "by mouse or finger, a press may slip 12 pixels off a sign and no more, even if it comes back" {
+  set_time_limit(12m)
+  device = each(Device.desktop, Device.sideways)
+  tab = device.open()
+  tab.click("Crimson cart")
+  start = sign_of(tab, :saltmarket).right(3).map(floor)
+  for path in [[13, 13], [13, 0], [12, 12]] {
+    expect saved_game(tab).carts()[0].round == [Place.highcrown]
+    device.stroke(tab, [start] + path.map(pixels => start + vec2(F32(pixels), 0)))
+  }
+
+  expect saved_game(tab).carts()[0].round == [Place.highcrown, :saltmarket]
 }
 
 fn stray_from_eelmarsh(tab: BrowserTab) {

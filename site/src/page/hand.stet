@@ -1,5 +1,5 @@
 // What the player's pointer does on the map. A drag from a place draws, and any other drag pans.
-import shading { srgb, white }
+import shading { srgb, vec2, white }
 import extra/gestures { Motion, Pointers }
 import ../art/marks { Dot }
 import ../realm/carts { Cart, Livery }
@@ -57,7 +57,7 @@ pub fn pan(motion: Motion) {
 
 fn spot_of(event: PointerEvent) -> Spot? {
   at = try @viewport?.to_map(event.x, event.y)
-  Spot { at, place: aim.place_under(event, at) }
+  Spot { pixel: vec2(F32(event.x), F32(event.y)), at, place: aim.place_under(event, at) }
 }
 
 pub fn press(event: PointerEvent) {
@@ -67,7 +67,7 @@ pub fn press(event: PointerEvent) {
 
   // A second finger turns a drawing into a pinch.
   start = if @pointers.count() == 1 { spot.place } else { none }
-  @drawing = start.map(from => Sketch { from })
+  @drawing = start.map(from => Sketch { from, first_pixel: spot.pixel })
 }
 
 pub fn move(event: PointerEvent) {
@@ -80,7 +80,7 @@ pub fn move(event: PointerEvent) {
 pub fn lift(event: PointerEvent) {
   is_tap = @pointers.lift(event)
   if @drawing.take() is some(drawn) {
-    if drawn.has_left() { finish(drawn) } else { choose(drawn.from) }
+    if drawn.is_tap() { choose(drawn.from) } else if drawn.meets_another_place() { finish(drawn) }
   } else if is_tap {
     put_down()
   }
@@ -89,7 +89,7 @@ pub fn lift(event: PointerEvent) {
 fn finish(drawn: Sketch) {
   match @tool {
     :road => if drawn.road() is some(road) { game.build_road(road) }
-    :round(livery) => if not drawn.towns().is_empty() {
+    :round(livery) => {
       game.set_round(livery, drawn.towns())
       put_down()
     }

@@ -4,13 +4,23 @@ import ../realm/path
 import ../realm/places { Place }
 import ../realm/roads { Road }
 
-// Where the pointer has been on the map, and the place that it was on there.
-pub data Spot { at: Vec2, place: Place? }
+// In pixels.
+const longest_slip: F32 = 12
 
-pub data Sketch { from: Place, spots: List<Spot> = [] }
+// Where the pointer has been, on the screen and on the map, and the place that it was on there.
+pub data Spot { pixel: Vec2, at: Vec2, place: Place? }
 
-// Until it has left its own place, it's only a tap that has slipped.
-pub fn Sketch.has_left(self) -> Bool { @spots.any(spot => spot.place != @from) }
+pub data Sketch { from: Place, first_pixel: Vec2, spots: List<Spot> = [] }
+
+// If it has hardly moved, or hasn't left its own place, it's only a tap that has slipped.
+pub fn Sketch.is_tap(self) -> Bool {
+  @spots.all(spot => (spot.pixel - @first_pixel).length() <= longest_slip)
+    or @spots.all(spot => spot.place == @from)
+}
+
+pub fn Sketch.meets_another_place(self) -> Bool {
+  @spots.any(spot => spot.place is some(place) and place != @from)
+}
 
 // The place that it has reached, if any.
 pub fn Sketch.end(self) -> Place? { @spots.last()?.place }
@@ -18,7 +28,7 @@ pub fn Sketch.end(self) -> Place? { @spots.last()?.place }
 // The road that letting go now would ask for.
 pub fn Sketch.road(self) -> Road? {
   to = try @end()
-  if to == @from { return none }
+  if to == @from or @is_tap() { return none }
   Road(@from, to, @points_off([@from, to]))
 }
 

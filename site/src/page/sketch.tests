@@ -1,7 +1,9 @@
 import ../realm/places
 
+// A league is a pixel here.
 fn from_the_hoard(points: [Vec2]) -> Sketch {
-  Sketch { from: :hoard, spots: points.map(at => Spot { at, place: places.place_at(at) }) }
+  spots = points.map(at => Spot { pixel: at, at, place: places.place_at(at) })
+  Sketch { from: :hoard, first_pixel: Place.hoard.at(), spots }
 }
 
 test "a sketch only makes a road if it ends at another place" {
