@@ -169,3 +169,44 @@ test "in any window, the longest ending can be read" {
       .all(cell => cell.y + cell.height <= tab.bounding_box("Play on").y)
   }
 }
+
+const new_game = css(".ending button", text: "New game")
+
+// It has two charters and two rebukes, and its fifth fair is about to close and be its last.
+fn about_to_be_lost() -> Kingdom {
+  realm = with_verdicts(without_roads().0, verdicts_of([:highcrown, :silkmere], rebukes: 2))
+  played_until(realm, now => now.market.fair.stage is :open(_) and now.market.fair.seconds < 0.5)
+}
+
+// The mouse goes down where the button is, whether or not that's enabled.
+fn press_on(tab: BrowserTab, button: Str) {
+  (box, whole) = (tab.bounding_box(button), tab.bounding_box(css(".ending")))
+  tab.point_at(css(".ending"), box.x - whole.x + box.width / 2, box.y - whole.y + box.height / 2)
+  tab.pointer_down()
+}
+
+test "a click just after the ending opens doesn't answer it, and nor does one that's held" {
+  set_time_limit(12m)
+  tab = open_game(is_paused: true, window: (1280, 720))
+  load(tab, about_to_be_lost())
+  tab.click("Fast")
+  play_to_the_end(tab)
+  wait(500ms)
+  for button in [new_game, "Play on"] {
+    press_on(tab, button)
+    tab.pointer_up()
+    expect tab.is_visible(lost)
+  }
+
+  reload(tab)
+  expect rows(tab).size == 5
+  wait(500ms)
+  press_on(tab, new_game)
+  wait(2s)
+  tab.pointer_up()
+  expect tab.is_visible(lost) and rows(tab).size == 5
+
+  tab.click(new_game)
+  expect not tab.is_visible(lost)
+  expect tab.stored(:local, keeper.key) == save.write(Kingdom.opening(1))
+}
