@@ -1,3 +1,4 @@
+import random
 import test_tabs { BrowserTab, becomes_true, css, wait }
 import ./page/advice
 import ./page/keeper
@@ -178,11 +179,35 @@ fn about_to_be_lost() -> Kingdom {
   played_until(realm, now => now.market.fair.stage is :open(_) and now.market.fair.seconds < 0.5)
 }
 
-// The mouse goes down where the button is, whether or not that's enabled.
-fn press_on(tab: BrowserTab, button: Str) {
+type Means = mouse | finger | enter | space
+
+// It goes down on the button, whether or not that's enabled. A key needs the focus to be there.
+fn Means.press(self, tab: BrowserTab, button: Str) {
   (box, whole) = (tab.bounding_box(button), tab.bounding_box(css(".ending")))
-  tab.point_at(css(".ending"), box.x - whole.x + box.width / 2, box.y - whole.y + box.height / 2)
-  tab.pointer_down()
+  (x, y) = (box.x - whole.x + box.width / 2, box.y - whole.y + box.height / 2)
+  match self {
+    :mouse => {
+      tab.point_at(css(".ending"), x, y)
+      tab.pointer_down()
+    }
+    :finger => tab.finger_down(css(".ending"), x, y)
+    :enter | :space => {
+      if tab.is_enabled(button) { tab.focus(button) }
+      tab.key_down(@name)
+    }
+  }
+}
+
+fn Means.let_go(self, tab: BrowserTab, button: Str) {
+  match self {
+    :mouse => tab.pointer_up()
+    :finger => tab.finger_up()
+    :enter | :space => {
+      if tab.count(css(".ending")) == 1 and tab.is_enabled(button) { tab.focus(button) }
+      tab.key_repeat(@name)
+      tab.key_up(@name)
+    }
+  }
 }
 
 test "a click just after the ending opens doesn't answer it, and nor does one that's held" {
@@ -193,7 +218,7 @@ test "a click just after the ending opens doesn't answer it, and nor does one th
   play_to_the_end(tab)
   wait(500ms)
   for button in [new_game, "Play on"] {
-    press_on(tab, button)
+    Means.mouse.press(tab, button)
     tab.pointer_up()
     expect tab.is_visible(lost)
   }
@@ -201,7 +226,7 @@ test "a click just after the ending opens doesn't answer it, and nor does one th
   reload(tab)
   expect rows(tab).size == 5
   wait(500ms)
-  press_on(tab, new_game)
+  Means.mouse.press(tab, new_game)
   wait(2s)
   tab.pointer_up()
   expect tab.is_visible(lost) and rows(tab).size == 5
@@ -209,4 +234,33 @@ test "a click just after the ending opens doesn't answer it, and nor does one th
   tab.click(new_game)
   expect not tab.is_visible(lost)
   expect tab.stored(:local, keeper.key) == save.write(Kingdom.opening(1))
+}
+
+test "by any means, a press answers the ending only if it began two seconds after that opened" {
+  set_time_limit(12m)
+  means = each(Means.all)
+  tab = open_game(is_paused: true, has_touch_screen: means == :finger)
+  var rng = random.new(Int(means))
+  for (button, given) in [
+    (new_game, verdicts_of([], rebukes: 3)),
+    ("Play on", verdicts_of(places.towns)),
+  ] {
+    ended = save.write(with_verdicts(Kingdom.opening(1), given))
+    tab.store(:local, keeper.key, ended)
+    tab.reload()
+    tab.set_gpu_drawing(false)
+
+    // In milliseconds. The last press begins just too early, and ends after the two seconds.
+    moments = List.filled_by(4, _ => rng.below(1999)).sorted() + [1999, 2000 + rng.below(200)]
+    for k, moment in moments {
+      wait(Duration.from_ms(moment - if k == 0 { 0 } else { moments[k - 1] }))
+      if k % 2 == 0 { means.press(tab, button) } else { means.let_go(tab, button) }
+      expect tab.count(css(".ending")) == 1 and tab.stored(:local, keeper.key) == ended
+      expect tab.count(css(".ending footer :disabled")) == if moment < 2000 { 2 } else { 0 }
+    }
+
+    means.press(tab, button)
+    means.let_go(tab, button)
+    expect tab.count(css(".ending")) == 0 and tab.stored(:local, keeper.key) != ended
+  }
 }
