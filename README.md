@@ -56,8 +56,12 @@ then follows each fair from its announcement to its verdict, which stays until t
 announced. It fits in the same windows as the dock, and never moves the map. The steward's line
 gives way to a chosen tool's hint, but the bulletin doesn't.
 
-The ending's "New game" doesn't ask again, and Escape doesn't answer it. Every window opens on the
-whole island. At 390 by 800, before any zoom, the signs are inside the window and off the squares.
+Whenever the ending opens, both of its buttons are disabled for two real seconds, and a press that
+began before they were enabled answers nothing. Its "New game" doesn't ask again, and Escape doesn't
+answer it.
+
+Every window opens on the whole island. At 390 by 800, before any zoom, the signs are inside the
+window and off the squares.
 
 ## Sending every cart to the fair
 

@@ -6,6 +6,9 @@ import ../realm/verdicts { Counts, Ending, Terms, Verdicts }
 import ./game
 import ./hand
 
+// The ending opens in mid-play, when the next press may be meant for the map.
+const answer_delay = 2s
+
 data Row { number: Int, town: Text, served: Int, kept_waiting: Int, verdict: Text }
 
 Row is fields.Fields
@@ -33,6 +36,28 @@ fn terms_missed(terms: Terms, counts: Counts) -> Text {
   missed.join(" and ")
 }
 
+// It's disabled at first, and a press that began before it was enabled is no answer.
+view AnswerButton(on.answer, children: view(), ...button) {
+  var is_enabled = false
+  var is_pressed_in_time = false
+
+  task enable {
+    await sleep(answer_delay)
+    @is_enabled = true
+  }
+
+  <button
+    ...
+    disabled={not @is_enabled}
+    on.pointerdown={@is_pressed_in_time = @is_enabled}
+    on.keydown={if event.repeat and event.key is "Enter" | " " { event.prevent_default() }}
+    // A key's click, or a screen reader's, has no count and no pointer.
+    on.click={if @is_pressed_in_time or event.click_count == 0 { on.answer() }}
+  >
+    children()
+  </button>
+}
+
 pub view EndingDialog(ending: Ending) {
   live columns = [
     data_table.column("town", "Fair", sortable: false),
@@ -53,8 +78,8 @@ pub view EndingDialog(ending: Ending) {
     </h2>
     <data_table.Table table={@table} label="The fairs that were judged" cards={false}/>
     <footer>
-      <button on.click={game.play_on()}>"Play on"</button>
-      <button class="primary" on.click={hand.start_over()}>"New game"</button>
+      <AnswerButton on.answer={game.play_on()}>"Play on"</AnswerButton>
+      <AnswerButton class="primary" on.answer={hand.start_over()}>"New game"</AnswerButton>
     </footer>
   </dialog.AlertDialog>
 }
