@@ -1,0 +1,44 @@
+// The top bar.
+import test_tabs { BoundingBox, BrowserTab, css }
+import ./playing { expect_readable, load, open_game, played_until, resize, with_verdicts }
+import ./realm/chronicle { Rank }
+import ./realm/kingdom { Kingdom }
+import ./realm/verdicts { Verdicts }
+
+with test_tabs
+
+// A game at each rank, with as many digits of renown as that has.
+fn at_each_rank() -> List<Kingdom> {
+  var realm = Kingdom.opening(1), games = List<Kingdom>()
+  for rank in Rank.all {
+    renown = [100, 200, 1000, 2000, 4000][Int(rank)]
+    realm = played_until(realm, now => now.chronicle.renown >= renown)
+    expect realm.chronicle.rank() == rank
+    games.push(with_verdicts(realm, Verdicts()))
+  }
+
+  games
+}
+
+fn expect_the_bar_to_fit(tab: BrowserTab, rank: Rank, window: BoundingBox) {
+  expect_readable(tab, ".masthead", window)
+  parts = tab.bounding_boxes(css(".standing > *, .paving, .masthead button"))
+  expect parts.size == if rank.next() is none { 7 } else { 8 }
+  for k, part in parts {
+    expect (rank, window, k, parts.count(other => other.overlaps(part))) == (rank, window, k, 1)
+  }
+
+  expect (rank, window, tab.bounding_box(css(".map")).height * 2 >= window.height)
+    == (rank, window, true)
+}
+
+test "on a touch screen, at each rank, the whole bar can be read and the map has half the height" {
+  set_time_limit(12m)
+  tab = open_game(is_paused: true, has_touch_screen: true)
+  for realm in at_each_rank() {
+    load(tab, realm)
+    for (width, height) in [(320, 568), (390, 800), (667, 375)] {
+      expect_the_bar_to_fit(tab, realm.chronicle.rank(), resize(tab, width, height))
+    }
+  }
+}
