@@ -96,7 +96,7 @@ test "whichever tool is chosen, the host, the seconds, the counts and the terms 
 
 test "in any window, all that the bulletin and the steward say fits, and the map stays still" {
   set_time_limit(12m)
-  tab = open_game(is_paused: true)
+  tab = open_game(is_paused: true, has_touch_screen: each(false, true))
   maps = windows.map(((width, height)) => {
     expect_readable(tab, ".bulletin", resize(tab, width, height))
     tab.bounding_box(css(".map"))

@@ -151,14 +151,15 @@ fn wordiest() -> Kingdom {
 
 test "in any window, the most that the dock can say is readable, and leaves the map where it was" {
   set_time_limit(12m)
-  plain = open_game(is_paused: true)
+  has_touch_screen = each(false, true)
+  plain = open_game(is_paused: true, has_touch_screen: has_touch_screen)
   maps = windows.map(((width, height)) => {
     _ = resize(plain, width, height)
     plain.bounding_box(css(".map"))
   })
 
   plain.close()
-  tab = open_saved(wordiest())
+  tab = open_saved(wordiest(), has_touch_screen: has_touch_screen)
   all_said: List<Text> = [
     "Waiting for a road",
     "No way to Applegarth, Barleywick, Highcrown and Saltmarket",

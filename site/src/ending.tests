@@ -157,7 +157,7 @@ test "in any window, the longest ending can be read" {
   set_time_limit(12m)
   var given = verdicts_of(places.towns[..6], rebukes: 2)
   given.judge(:ewesdale, Counts { served: 54, kept_waiting: 1 })
-  tab = open_saved(with_verdicts(Kingdom.opening(1), given))
+  tab = open_saved(with_verdicts(Kingdom.opening(1), given), has_touch_screen: each(false, true))
   expect rows(tab).size == 9
     and rows(tab)[8] == "Ewesdale | 54 | 1 | Rebuke: too few visitors and too many waiting"
   for (width, height) in windows {

@@ -1,6 +1,6 @@
 // The top bar.
 import test_tabs { BoundingBox, BrowserTab, css }
-import ./playing { expect_readable, load, open_game, played_until, resize, with_verdicts }
+import ./playing { expect_readable, load, played_until, resize, windows, with_verdicts }
 import ./realm/chronicle { Rank }
 import ./realm/kingdom { Kingdom }
 import ./realm/verdicts { Verdicts }
@@ -32,12 +32,16 @@ fn expect_the_bar_to_fit(tab: BrowserTab, rank: Rank, window: BoundingBox) {
     == (rank, window, true)
 }
 
-test "on a touch screen, at each rank, the whole bar can be read and the map has half the height" {
+test "in any window and at each rank, the whole bar can be read and the map has half the height" {
   set_time_limit(12m)
-  tab = open_game(is_paused: true, has_touch_screen: true)
+
+  // The bar needs no GPU, and a window is much quicker to resize without one.
+  tab = test_tabs.open_blank_tab()
+  if each(false, true) { tab.add_touch_screen() }
+  tab.visit("/")
   for realm in at_each_rank() {
     load(tab, realm)
-    for (width, height) in [(320, 568), (390, 800), (667, 375)] {
+    for (width, height) in windows {
       expect_the_bar_to_fit(tab, realm.chronicle.rank(), resize(tab, width, height))
     }
   }

@@ -29,8 +29,8 @@ pub fn open_game(
 }
 
 // Opens a game that has been played outside the page, which is much quicker. It's paused.
-pub fn open_saved(realm: Kingdom) -> BrowserTab {
-  tab = open_game(is_paused: true)
+pub fn open_saved(realm: Kingdom, has_touch_screen: Bool = false) -> BrowserTab {
+  tab = open_game(is_paused: true, has_touch_screen: has_touch_screen)
   load(tab, realm)
   tab
 }

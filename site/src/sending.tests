@@ -159,7 +159,7 @@ fn tab_to(tab: BrowserTab, target: Str) {
 
 test "in any window, the button is in view, even on a card that was scrolled for another town" {
   set_time_limit(12m)
-  tab = open_saved(at_highcrowns_fair())
+  tab = open_saved(at_highcrowns_fair(), has_touch_screen: each(false, true))
   for (width, height) in playing.windows {
     _ = resize(tab, width, height)
     tab.press_in("Eelmarsh", "enter")

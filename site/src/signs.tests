@@ -37,7 +37,11 @@ test "at 390 by 800, each sign is inside the window, and off the squares and the
   set_time_limit(12m)
 
   // The page may open at this size, or be narrowed to it.
-  tab = open_game(is_paused: true, window: each((390, 800), (1280, 720)))
+  tab = open_game(
+    is_paused: true,
+    window: each((390, 800), (1280, 720)),
+    has_touch_screen: each(false, true),
+  )
   load(tab, with_a_queue_in_every_town())
   _ = resize(tab, 390, 800)
   expect tab.count(css(".sign small")) == 7
