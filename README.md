@@ -91,7 +91,8 @@ being at the end that it's heading for.
 In a window that's under 1100 pixels wide or 450 high, the buttons are brief. A warning sign marks a
 cart that lacks a road, and choosing a cart shows all of its status and round. The dock's height
 doesn't follow its words, and the map has at least half of the window's, down to 320 by 568, or 667
-by 375.
+by 375. In those windows all of the top bar can be read, at every rank. What's said here of the
+layout holds with a mouse and on a touch screen.
 
 ## Saving
 
@@ -189,12 +190,12 @@ The proofs stop short of these, which are only tested:
   renown a sale is worth.
 - All that's shown, such as the words on a cart's button. Page tests read the page's text, add up
   its receipts, and draw, pan, zoom and pinch. They try each tool with each gesture, build roads by
-  keyboard and take the GPU away. They measure the dock, the bulletin, the host's button and the
-  ending in twenty windows, and the signs at a phone's size, but not on a touch screen, where the
-  controls are larger. They send the carts by mouse, finger and keyboard, reload, answer the ending,
-  and play in two tabs at once. They look in the picture for land, roads, each metal's glitter,
-  towns, coin stacks, queues, tossed coins, a cart, the dragon, a maypole, fireworks, banners and
-  the night.
+  keyboard and take the GPU away. They measure the top bar, the dock, the bulletin, the host's
+  button and the ending in twenty windows, and the signs at a phone's size, with a mouse and on a
+  touch screen. They send the carts by mouse, finger and keyboard, reload, answer the ending, and
+  play in two tabs at once. They look in the picture for land, roads, each metal's glitter, towns,
+  coin stacks, queues, tossed coins, a cart, the dragon, a maypole, fireworks, banners and the
+  night.
 
 Nothing proves that the game never panics, or that its loops end. It checks as it runs that a sale
 names two different purses that exist, and that someone who is queueing is in the queue. A test

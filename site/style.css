@@ -116,7 +116,7 @@ html, body { height: 100%; overflow: hidden; }
   .game { --dock-height: 126px; }
   .dock { flex-wrap: wrap; }
   .order, .order.dragon { flex: 1 1 26%; min-height: 54px; }
-  .masthead { display: grid; grid-template: auto 32px / 1fr auto auto; column-gap: 4px; }
+  .masthead { display: grid; grid-template-columns: 1fr auto auto; column-gap: 4px; }
   .standing { grid-column: span 3; justify-self: start; }
   .paving { font-size: 12px; }
 
@@ -131,6 +131,22 @@ html, body { height: 100%; overflow: hidden; }
   .masthead { row-gap: 2px; padding-block: 2px; }
   .dock { gap: 4px; padding-block: 4px; }
 }
+
+/* A touch screen has larger buttons. They keep their size, and the rest of the bar makes room. */
+@media (pointer: coarse) {
+  .masthead { font-size: 14px; }
+  .masthead .segmented { padding: 0; }
+  .masthead > button { padding-inline: 6px; }
+  .standing > * { line-height: 16px; }
+}
+
+@media (pointer: coarse) and (width <= 700px) {
+  .masthead { column-gap: 4px; padding-inline: 8px; }
+  .standing { margin-right: 4px; }
+  .paving { font-size: 12px; }
+}
+
+@media (pointer: coarse) and (width < 360px) { .paving svg { display: none; } }
 
 .place-card {
   position: absolute; top: 10px; right: 10px; width: 290px; max-height: calc(100% - 20px); overflow-y: auto;
