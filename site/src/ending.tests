@@ -4,7 +4,7 @@ import ./page/advice
 import ./page/keeper
 import ./playing {
   expect_readable, is_inside, load, master_of_the_mint, open_game, open_saved, pixel_of,
-  played_until, resize, verdicts_of, windows, with_verdicts,
+  played_until, resize, saved_game, verdicts_of, windows, with_verdicts,
 }
 import ./realm/kingdom { Kingdom }
 import ./realm/places { Place }
@@ -16,10 +16,6 @@ with test_tabs
 
 const won = "Seven charters: you have won!"
 const lost = "Three rebukes: you have lost"
-
-fn saved_game(tab: BrowserTab) -> Kingdom {
-  save.read(tab.stored(:local, keeper.key) else "") else panic("there's no save to read")
-}
 
 fn rows(tab: BrowserTab) -> List<Text> {
   tab.texts(css(".ending td")).chunks(4).map(cells => cells.join(" | "))

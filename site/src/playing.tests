@@ -42,6 +42,10 @@ pub fn load(tab: BrowserTab, realm: Kingdom) {
   wait(500ms)
 }
 
+pub fn saved_game(tab: BrowserTab) -> Kingdom {
+  save.read(tab.stored(:local, keeper.key) else "") else panic("there's no save to read")
+}
+
 // Barleywick has had these rebukes, and then these towns have won their charters.
 pub fn verdicts_of(chartered: [Place], rebukes: Int = 0) -> Verdicts {
   var given = Verdicts()

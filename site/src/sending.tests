@@ -1,14 +1,12 @@
 // The button that sends every cart to the fair.
 import shading
 import test_tabs { BoundingBox, BrowserTab, becomes_true, css, wait }
-import ./page/keeper
 import ./playing {
   before_applegarths_fair, drag, is_inside, load, master_of_the_mint, open_game, open_saved,
-  played_until, resize, tap, verdicts_of, with_fair, with_verdicts,
+  played_until, resize, saved_game, tap, verdicts_of, with_fair, with_verdicts,
 }
 import ./realm/kingdom { Kingdom }
 import ./realm/places { Place }
-import ./realm/save
 
 with test_tabs
 
@@ -16,10 +14,6 @@ const send = "Send every cart to the fair"
 const no_round = "Draw its round"
 
 fn rounds(tab: BrowserTab) -> List<Text> { tab.texts(css(".order .round")) }
-
-fn saved_game(tab: BrowserTab) -> Kingdom {
-  save.read(tab.stored(:local, keeper.key) else "") else panic("there's no save to read")
-}
 
 // Each place whose card has the button, and what it reads.
 fn buttons(tab: BrowserTab) -> List<Text> {

@@ -4,12 +4,12 @@ import random { Rng }
 import shading { Vec2, direction, floor, vec2 }
 import test_tabs { BrowserTab, css, wait }
 import extra/gestures
-import ./page/keeper
 import ./page/lens { Lens }
-import ./playing { before_applegarths_fair, load, open_game, pixel_of, played_until, tap }
+import ./playing {
+  before_applegarths_fair, load, open_game, pixel_of, played_until, saved_game, tap,
+}
 import ./realm/kingdom { Kingdom }
 import ./realm/places { Place, square_radii }
-import ./realm/save
 
 with test_tabs
 
@@ -175,10 +175,6 @@ fn Picture.draw_point(self, edit rng: Rng) -> (Vec2, Place) {
     around = [vec2(-1, -1), vec2(-1, 1), vec2(1, -1), vec2(1, 1)].map(step => point + step)
     if around.all(other => @map.has(other) and @place_at(other) == place) { return (point, place) }
   }
-}
-
-fn saved_game(tab: BrowserTab) -> Kingdom {
-  save.read(tab.stored(:local, keeper.key) else "") else panic("there's no save to read")
 }
 
 test "at any size and zoom, taps and drags on signs and squares mean the places that are seen" {
