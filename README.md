@@ -24,9 +24,9 @@ Any point of a sign, its count included, means that sign's place, for taps and d
 and zoom. Where a sign overlaps a square or another sign, the one on top counts. A square takes in a
 narrow margin, and the coins that are stacked below it.
 
-A press on a place is a tap on it if it never moves more than 12 pixels from where it began, or never
-leaves that place's sign and square. Any other drag that meets no second place gives no order, with
-any tool. So a tap never replaces a whole round.
+A press on a place is a tap on it if it never moves more than 12 pixels from where it began, or
+never leaves that place's sign and square. Any other drag that meets no second place gives no order,
+with any tool. So a tap never replaces a whole round.
 
 Trade between towns earns renown, which brings more paving and more carts. A shopper keeps the price
 that they set out with, even if a fair opens or ends on their way.
@@ -114,6 +114,12 @@ layout holds with a mouse and on a touch screen.
 - **There's one save for all tabs.** Each tab plays its own game, and the last to save wins. A tab
   whose game hasn't changed since it last loaded or saved doesn't save.
 
+## Limits
+
+- The game plays on behind "Start a new game?".
+- The dragon flies even with no pennies or bits.
+- A very quick drag can miss a town on its way.
+
 ## Its rules
 
 These are proved, so long as the game doesn't panic or hang:
@@ -138,10 +144,10 @@ These are proved, so long as the game doesn't panic or hang:
   It's "cut off" exactly when none lead to the hoard. It's never said to be going somewhere that it
   can't reach, or to be waiting while it could reach another stop or the hoard.
 - A round has up to four towns, and none of them twice.
-- **A cart's lap leaves out no stop that it can reach.** Each call that it counts is at the first
-  such stop that's still owed one, and the lap only ends when none is left. The next lap owes a call
-  to every stop, unless the cart's last call was at the first. That it keeps moving, and changes
-  coins at each call, is only tested.
+- **As a cart drives, its lap leaves out no stop that it can reach.** Each call that it counts is at
+  the first such stop that's still owed one, and the lap only ends when none is left. The next lap
+  owes a call to every stop, unless the cart's last call was at the first. That it keeps moving,
+  changes coins at each call and goes home, and what an order does to its lap, are only tested.
 - Sending every cart works once for each fair, from its announcement until it closes. Each earned
   cart's round becomes the host, and then the first three of its other towns, in order. The roads,
   the dragon and the carts that aren't yet earned don't change.
@@ -188,6 +194,9 @@ The proofs stop short of these, which are only tested:
   same. That a true save is never refused, even one from before charters, and when the page saves.
 - That a road's leagues are the length of its line, which rank some renown earns, and how much
   renown a sale is worth.
+- Which place a tap or a drag means, and which presses are taps. Tests try drawn points of the signs
+  and squares in four windows and at three zooms, and drawn slips and stray drags with each tool.
+- That the ending ignores a press that began too early, by mouse, finger or key.
 - All that's shown, such as the words on a cart's button. Page tests read the page's text, add up
   its receipts, and draw, pan, zoom and pinch. They try each tool with each gesture, build roads by
   keyboard and take the GPU away. They measure the top bar, the dock, the bulletin, the host's

@@ -1,5 +1,8 @@
 # Reviews
 
+The four bugs below have since been fixed, and so has the tap that answered the ending. The owner
+has let the other choices stand, and README.md gives them as rules or limits.
+
 ## 2027-01-09, of e4ea0a5
 
 ### Bugs
