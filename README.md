@@ -146,8 +146,9 @@ These are proved, so long as the game doesn't panic or hang:
 - A round has up to four towns, and none of them twice.
 - **As a cart drives, its lap leaves out no stop that it can reach.** Each call that it counts is at
   the first such stop that's still owed one, and the lap only ends when none is left. The next lap
-  owes a call to every stop, unless the cart's last call was at the first. That it keeps moving,
-  changes coins at each call and goes home, and what an order does to its lap, are only tested.
+  owes a call to every such stop, unless the cart's last call was at the first. That it keeps
+  moving, changes coins at each call and goes home, and what an order does to its lap, are only
+  tested.
 - Sending every cart works once for each fair, from its announcement until it closes. Each earned
   cart's round becomes the host, and then the first three of its other towns, in order. The roads,
   the dragon and the carts that aren't yet earned don't change.

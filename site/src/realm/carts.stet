@@ -142,9 +142,11 @@ fn Cart.stop_after(self, calls: [Place], roads: Roads) -> Place? {
 }
 
 // The calls that a cut-off cart's next lap starts with. There are none, unless it has just called
-// at its first stop, as it has if that's its only one.
+// at its first stop, as it has if that's its only one. With no stop in reach it keeps that call
+// too, so that it still changes coins at the hoard when it gets home.
 fn Cart.head_start(self, roads: Roads) -> List<Place> {
-  if @called_at.last() == @place and @stop_after([], roads) == @place { [@place] } else { [] }
+  first = @stop_after([], roads) else @place
+  if first == @place and @called_at.last() == @place { [@place] } else { [] }
 }
 
 // The stops that roads don't lead to from the cart, in the round's order.
@@ -210,14 +212,15 @@ pub fn Cart.step(edit self, seconds: F32, edit market: Market, roads: Roads) {
 }
 
 // A lap's next call is at the first stop in reach that it hasn't made, and it only ends when none
-// is left. The next lap then owes a call to every stop, unless the cart has just made the first.
+// is left. The next lap then owes a call to every stop in reach, unless the cart has just made the
+// first.
 spec fn Cart.may_go_on_to(self, calls: [Place], roads: Roads) -> Bool {
   owed = @round.first_where(stop => not @called_at.has(stop) and roads.has_way(@place, stop))
   if owed is some(stop) { return stop == @place and calls == @called_at + [stop] }
   calls.is_empty()
     or (calls == [@place]
       and @called_at.last() == @place
-      and @round.first_where(stop => roads.has_way(@place, stop)) == @place)
+      and (@round.first_where(stop => roads.has_way(@place, stop)) else @place) == @place)
 }
 
 fn Cart.trade(self, edit market: Market) {

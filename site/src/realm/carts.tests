@@ -254,6 +254,18 @@ test "a cart that's cut off as it passes its first stop on the way home starts i
   for stop in realm.carts()[0].round.list() { expect next_call(edit realm) == stop }
 }
 
+test "a cut-off cart that loses its only stop waits, and changes coins at the hoard once it can" {
+  var realm = cut_off_with([:silkmere, :applegarth])
+  expect next_call(edit realm) == :applegarth
+  for _ in 0..50 { _ = realm.step(0.1) }
+  expect realm.toggle_stop(:crimson, :applegarth)
+  waiting = copy realm.carts()[0]
+  for _ in 0..50 { _ = realm.step(0.1) }
+  expect realm.carts()[0] == waiting and waiting.status(realm.roads) == :waiting
+  realm.build_road(Road(:hoard, :highcrown))
+  expect next_call(edit realm) == :hoard
+}
+
 type Upset = build(Place, Place) | take_up(Place) | stop(Place) | send(Place) | resume | wait(u8)
 type Upsets = List<Upset> where it.size <= 12
 
