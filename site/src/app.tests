@@ -9,7 +9,7 @@ import ./art/sky { Sky }
 import ./art/stalls
 import ./art/wilds
 import ./page/keeper
-import ./playing { drag, open_game, open_saved, pixel_of, tap, verdicts_of, with_verdicts }
+import ./playing { drag, open_game, open_saved, pixel_of, tap }
 import ./realm/carts { Livery }
 import ./realm/fairs { Fair }
 import ./realm/kingdom { Kingdom }
@@ -17,6 +17,7 @@ import ./realm/market { Stall }
 import ./realm/places { Place }
 import ./realm/players
 import ./realm/roads { Road, Roads }
+import ./realm/setups { verdicts_of, with_verdicts }
 import ./realm/verdicts { Verdicts }
 
 with test_tabs

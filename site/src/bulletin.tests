@@ -1,9 +1,7 @@
 import test_tabs { BoundingBox, BrowserTab, css, wait }
-import ./playing {
-  expect_readable, load, master_of_the_mint, open_game, open_saved, played_until, resize,
-  verdicts_of, windows, with_verdicts,
-}
+import ./playing { expect_readable, load, open_game, open_saved, resize, windows }
 import ./realm/kingdom { Kingdom }
+import ./realm/setups { master_of_the_mint, played_until, verdicts_of, with_verdicts }
 import ./realm/verdicts { Counts }
 
 with test_tabs

@@ -4,12 +4,13 @@ import ./art/metals
 import ./art/stalls
 import ./money/coins { crown }
 import ./playing {
-  drag, expect_readable, master_of_the_mint, open_game, open_saved, pixel_of, resize,
-  take_up_the_hoards_road, tap, windows,
+  drag, expect_readable, open_game, open_saved, pixel_of, resize, take_up_the_hoards_road, tap,
+  windows,
 }
 import ./realm/carts { Livery }
 import ./realm/kingdom { Kingdom }
 import ./realm/places { Place }
+import ./realm/setups { master_of_the_mint }
 
 with test_tabs
 

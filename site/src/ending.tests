@@ -3,13 +3,13 @@ import test_tabs { BrowserTab, becomes_true, css, wait }
 import ./page/advice
 import ./page/keeper
 import ./playing {
-  expect_readable, is_inside, load, master_of_the_mint, open_game, open_saved, pixel_of,
-  played_until, resize, saved_game, verdicts_of, windows, with_verdicts,
+  expect_readable, is_inside, load, open_game, open_saved, pixel_of, resize, saved_game, windows,
 }
 import ./realm/kingdom { Kingdom }
 import ./realm/places { Place }
 import ./realm/roads { Road }
 import ./realm/save
+import ./realm/setups { master_of_the_mint, played_until, verdicts_of, with_verdicts }
 import ./realm/verdicts { Counts }
 
 with test_tabs

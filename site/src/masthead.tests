@@ -1,8 +1,9 @@
 // The top bar.
 import test_tabs { BoundingBox, BrowserTab, css }
-import ./playing { expect_readable, load, played_until, resize, windows, with_verdicts }
+import ./playing { expect_readable, load, resize, windows }
 import ./realm/chronicle { Rank }
 import ./realm/kingdom { Kingdom }
+import ./realm/setups { played_until, with_verdicts }
 import ./realm/verdicts { Verdicts }
 
 with test_tabs

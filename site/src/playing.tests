@@ -1,14 +1,11 @@
 // What the page's tests share.
-import json
 import shading { Vec2 }
 import test_tabs { BoundingBox, BrowserTab, css, open_blank_tab, wait }
 import ./page/keeper
 import ./page/lens { Lens }
-import ./realm/fairs { Fair, Stage }
 import ./realm/kingdom { Kingdom }
 import ./realm/places { Place }
 import ./realm/save
-import ./realm/verdicts { Counts, Verdicts }
 
 // The GPU is drawn in software, which is slow, so drawing starts off.
 pub fn open_game(
@@ -44,57 +41,6 @@ pub fn load(tab: BrowserTab, realm: Kingdom) {
 
 pub fn saved_game(tab: BrowserTab) -> Kingdom {
   save.read(tab.stored(:local, keeper.key) else "") else panic("there's no save to read")
-}
-
-// Barleywick has had these rebukes, and then these towns have won their charters.
-pub fn verdicts_of(chartered: [Place], rebukes: Int = 0) -> Verdicts {
-  var given = Verdicts()
-  for _ in 0..rebukes {
-    given.judge(:barleywick, Counts { served: 24, kept_waiting: 188 })
-  }
-
-  for town in chartered { given.judge(town, Counts { served: 188, kept_waiting: 0 }) }
-  given
-}
-
-// The same game, as if its last fair had just closed, and these were its verdicts.
-pub fn with_verdicts(realm: Kingdom, given: Verdicts) -> Kingdom {
-  text = save.write(realm)
-    .replace(json.encode(realm.court), `{"verdicts":` + json.encode(given) + "}")
-    .replace(json.encode(realm.market.fair), json.encode(Fair()))
-  save.read(text) else panic("it was refused")
-}
-
-pub fn played_until(take realm: Kingdom, is_done: fn(Kingdom) -> Bool) -> Kingdom {
-  while not is_done(realm) { _ = realm.step(0.1) }
-  realm
-}
-
-// The same game, with this stage of a fair that isn't judged.
-pub fn with_fair(realm: Kingdom, stage: Stage, seconds: Int) -> Kingdom {
-  fair = match stage {
-    :quiet => json.fill(`{"stage":"quiet","seconds":?}`, seconds)
-    :announced(host) => json.fill(`{"stage":{"announced":?},"seconds":?}`, host.name, seconds)
-    :open(host) => json.fill(`{"stage":{"open":?},"seconds":?}`, host.name, seconds)
-  }
-
-  save.read(save.write(realm).replace(json.encode(realm.market.fair), fair))
-    else panic("it was refused")
-}
-
-// Applegarth's fair has just been announced. Crimson's round is Highcrown → Eelmarsh, and Azure is
-// idle.
-pub fn before_applegarths_fair() -> Kingdom {
-  var realm = played_until(Kingdom.opening(1), now => now.market.fair.stage != :quiet)
-  expect realm.market.fair.stage == :announced(:applegarth)
-  expect realm.toggle_stop(:crimson, :eelmarsh)
-  realm
-}
-
-// A game that has earned all five carts, on the roads that it began with, and has no verdicts.
-pub fn master_of_the_mint() -> Kingdom {
-  realm = played_until(Kingdom.opening(1), now => now.chronicle.rank() == :master)
-  with_verdicts(realm, Verdicts())
 }
 
 pub fn pixel_of(tab: BrowserTab, at: Vec2) -> (F64, F64) {

@@ -2,13 +2,12 @@ import json
 import shading { vec2 }
 import test_tabs { BrowserTab, becomes_true, css, open_tab, wait }
 import ./page/keeper
-import ./playing {
-  drag, master_of_the_mint, open_game, open_saved, played_until, take_up_the_hoards_road, tap,
-}
+import ./playing { drag, open_game, open_saved, take_up_the_hoards_road, tap }
 import ./realm/kingdom { Kingdom }
 import ./realm/places { Place }
 import ./realm/roads { Road }
 import ./realm/save
+import ./realm/setups { master_of_the_mint, played_until }
 
 with test_tabs
 

@@ -1,12 +1,13 @@
 // The button that sends every cart to the fair.
 import shading
 import test_tabs { BoundingBox, BrowserTab, becomes_true, css, wait }
-import ./playing {
-  before_applegarths_fair, drag, is_inside, load, master_of_the_mint, open_game, open_saved,
-  played_until, resize, saved_game, tap, verdicts_of, with_fair, with_verdicts,
-}
+import ./playing { drag, is_inside, load, open_game, open_saved, resize, saved_game, tap }
 import ./realm/kingdom { Kingdom }
 import ./realm/places { Place }
+import ./realm/setups {
+  before_applegarths_fair, in_the_fairs_last_second, master_of_the_mint, verdicts_of, with_fair,
+  with_verdicts,
+}
 
 with test_tabs
 
@@ -25,10 +26,6 @@ fn buttons(tab: BrowserTab) -> List<Text> {
 
   tab.press("escape")
   found
-}
-
-fn in_the_last_second(realm: Kingdom) -> Kingdom {
-  played_until(realm, now => now.market.fair.stage is :open(_) and now.market.fair.seconds <= 1)
 }
 
 test "the host's card sends every cart, once, and the rounds go back when the fair closes" {
@@ -53,7 +50,7 @@ test "the host's card sends every cart, once, and the rounds go back when the fa
   expect rounds(tab) == ["Applegarth → Highcrown → Eelmarsh", "Applegarth"]
   expect buttons(tab) == ["Applegarth: Carts sent"]
 
-  load(tab, in_the_last_second(saved_game(tab)))
+  load(tab, in_the_fairs_last_second(saved_game(tab)))
   expect buttons(tab) == ["Applegarth: Carts sent"]
   tab.click("Fast")
   wait(500ms)
@@ -81,7 +78,7 @@ test "a round that's tapped after the press stays, but one that's only drawn ove
   tab.pointer_up()
   expect rounds(tab) == ["Applegarth → Highcrown", "Applegarth"] and not tab.is_visible("Done")
 
-  load(tab, in_the_last_second(saved_game(tab)))
+  load(tab, in_the_fairs_last_second(saved_game(tab)))
   tab.click("Play")
   wait(1500ms)
   expect rounds(tab) == ["Applegarth → Highcrown", no_round, no_round]

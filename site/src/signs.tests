@@ -2,10 +2,11 @@ import json
 import test_tabs { BoundingBox, BrowserTab, css }
 import ./money/coins { crown }
 import ./money/ledger { Ledger }
-import ./playing { is_inside, load, open_game, pixel_of, played_until, resize }
+import ./playing { is_inside, load, open_game, pixel_of, resize }
 import ./realm/kingdom { Kingdom }
 import ./realm/places { Place, square_radii }
 import ./realm/save
+import ./realm/setups { loaded_from, played_until }
 
 with test_tabs
 
@@ -20,7 +21,7 @@ fn with_a_queue_in_every_town() -> Kingdom {
   text = save.write(founding)
     .replace(json.encode(founding.market.ledger), json.encode(Ledger(purses[1..])))
   played_until(
-    save.read(text) else panic("it was refused"),
+    loaded_from(text),
     now => places.towns.all(town => now.market.queueing_in(town) >= 10),
   )
 }

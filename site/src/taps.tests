@@ -5,11 +5,10 @@ import shading { Vec2, direction, floor, vec2 }
 import test_tabs { BrowserTab, css, wait }
 import extra/gestures
 import ./page/lens { Lens }
-import ./playing {
-  before_applegarths_fair, load, open_game, pixel_of, played_until, saved_game, tap,
-}
+import ./playing { load, open_game, pixel_of, saved_game, tap }
 import ./realm/kingdom { Kingdom }
 import ./realm/places { Place, square_radii }
+import ./realm/setups { before_applegarths_fair, in_the_fairs_last_second, played_until }
 
 with test_tabs
 
@@ -244,10 +243,7 @@ test "a drag from a town to open land changes no round, not even one that's been
 
   var realm = before_applegarths_fair()
   expect realm.send_carts_to_fair()
-  load(
-    tab,
-    played_until(realm, now => now.market.fair.stage is :open(_) and now.market.fair.seconds <= 1),
-  )
+  load(tab, in_the_fairs_last_second(realm))
   tab.click("Crimson cart")
   stray_from_eelmarsh(tab)
   expect tab.texts(css(".round"))[0] == "Applegarth → Highcrown → Eelmarsh"

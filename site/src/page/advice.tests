@@ -1,4 +1,6 @@
-import ../playing { played_until, verdicts_of, with_verdicts }
+import ../realm/setups {
+  before_applegarths_fair, master_of_the_mint, played_until, verdicts_of, with_verdicts,
+}
 
 fn at_announcement(realm: Kingdom) -> Kingdom {
   played_until(realm, now => now.market.fair.stage is :announced(_))
@@ -33,7 +35,7 @@ test "one neighbor is enough for a fair that needs 35 visitors, but not for 40" 
 
 test "the steward asks for a second road to Saltmarket, until it has one" {
   given = verdicts_of(towns.filter(town => town != :saltmarket and town != :ewesdale))
-  var realm = with_verdicts(playing.master_of_the_mint(), given)
+  var realm = with_verdicts(master_of_the_mint(), given)
   realm.build_road(Road(:eelmarsh, :saltmarket))
   realm = at_announcement(realm)
   terms = realm.court.verdicts.next_terms()
@@ -50,7 +52,7 @@ test "the steward asks for a second road to Saltmarket, until it has one" {
 }
 
 test "the steward asks for a road before the carts, and for those only until the fair opens" {
-  var realm = playing.before_applegarths_fair()
+  var realm = before_applegarths_fair()
   opened = played_until(realm, now => now.market.fair.stage is :open(_))
   expect of(realm) == "Applegarth is getting ready for a fair. Tap it, and send every cart there."
   expect not of(opened).contains("fair")

@@ -1,15 +1,7 @@
 import random
 import ./roads { Road }
+import ./setups { verdicts_of }
 import ./verdicts { Counts }
-
-fn chartered_but_for(towns: [Place]) -> Verdicts {
-  var given = Verdicts()
-  for town in places.towns.filter(town => not towns.has(town)) {
-    given.judge(town, Counts { served: 99, kept_waiting: 0 })
-  }
-
-  given
-}
 
 fn network_of(ends: [(Place, Place)]) -> Roads {
   var network = Roads()
@@ -34,7 +26,7 @@ const first_roads: List<(Place, Place)> = [
 
 test "the host has a road and no charter, or else just no charter" {
   last_two: List<Place> = [:saltmarket, :ewesdale]
-  given = chartered_but_for(last_two)
+  given = verdicts_of(places.towns.filter(town => not last_two.has(town)))
   expect hosts(network_of(first_roads), given) == last_two
   expect hosts(network_of(first_roads + [(Place.eelmarsh, Place.saltmarket)]), given)
     == [Place.saltmarket]
@@ -43,7 +35,7 @@ test "the host has a road and no charter, or else just no charter" {
 }
 
 test "once the game is decided, the host is any town that has a road, and there may be none" {
-  var given = chartered_but_for([:ewesdale])
+  var given = verdicts_of(places.towns.filter(town => town != :ewesdale))
   served: Size = each(0, 99)
   while given.ending() is none { given.judge(:ewesdale, Counts { served, kept_waiting: 0 }) }
   expect hosts(network_of([(:hoard, :silkmere)]), given) == [Place.silkmere]

@@ -2,7 +2,8 @@ import json { Tree }
 import ./court { Court }
 import ./places { Place }
 import ./roads { Road }
-import ./verdicts { Counts, Terms, Verdicts }
+import ./setups { loaded_from, verdicts_of, with_verdicts }
+import ./verdicts { Terms }
 
 // A save with queues, receipts and a fair in it, and with a cart and the dragon on their way.
 fn busy() -> Text {
@@ -164,7 +165,7 @@ fn mid_fair() -> Kingdom {
 }
 
 test "a game that's loaded in mid-fair has the same counts, and comes to the same verdict" {
-  var realm = mid_fair(), loaded = read(write(realm)) else panic("it was refused")
+  var realm = mid_fair(), loaded = loaded_from(write(realm))
   expect loaded.court == realm.court
   while realm.court.hearing is not none {
     expect loaded.step(0.1) == realm.step(0.1)
@@ -245,10 +246,7 @@ test "damage to the court's part of a save in mid-fair is refused too, or else i
 // As the game wrote it before there were charters, at Master of the Mint with a fair open. A game
 // that's already lost has the fairs that it had then.
 fn from_before_charters() -> Text {
-  var save = parsed(write(Kingdom.opening(1))), lost = Verdicts()
-  for _ in 0..3 { lost.judge(:ewesdale, Counts { served: 0, kept_waiting: 0 }) }
-  put(edit save, "court.verdicts", json.encode(lost))
-  var realm = read(save.json()) else panic("it was refused")
+  var realm = with_verdicts(Kingdom.opening(1), verdicts_of([], rebukes: 3))
   expect realm.toggle_stop(:azure, :eelmarsh)
   while realm.chronicle.rank() != :master or realm.market.fair.stage is not :open(_) {
     _ = realm.step(0.1)
@@ -269,7 +267,7 @@ test "a save from before charters loses nothing, and its own fair isn't judged" 
   // These answers were recorded from the game as it was then.
   expect size_and_fingerprint(text) == (126365, 407726722)
 
-  var realm = read(text) else panic("it was refused")
+  var realm = loaded_from(text)
   expect write(realm).replace(`"court":` + json.encode(Court()) + ",", "") == text
   while realm.market.fair.stage is not :announced(_) {
     expect realm.court == Court()
@@ -283,7 +281,7 @@ test "a save from before charters loses nothing, and its own fair isn't judged" 
 test "nor is a fair that was only announced in such a save" {
   var save = parsed(busy())
   expect save.remove("court") is not none
-  var realm = read(save.json()) else panic("it was refused")
+  var realm = loaded_from(save.json())
   expect realm.market.fair.stage is :announced(_)
   for _ in 0..110 * 10 { _ = realm.step(0.1) }
   expect realm.court == Court()
@@ -304,7 +302,7 @@ test "a save from before carts could be sent keeps its rounds, and they can be s
   // These answers were recorded from the game as it was then.
   expect size_and_fingerprint(text) == (113796, 904371875)
 
-  var realm = read(text) else panic("it was refused")
+  var realm = loaded_from(text)
   expect write(realm) == text and realm.carts()[0].round == [Place.highcrown, :eelmarsh]
   expect realm.send_carts_to_fair() and realm.carts()[0].round == [Place.eelmarsh, :highcrown]
 }
@@ -312,7 +310,7 @@ test "a save from before carts could be sent keeps its rounds, and they can be s
 test "a save keeps which rounds go back after the fair, and that the carts have been sent" {
   var realm = in_eelmarshs_fair()
   expect realm.send_carts_to_fair() and realm.toggle_stop(:azure, :applegarth)
-  var loaded = read(write(realm)) else panic("it was refused")
+  var loaded = loaded_from(write(realm))
   expect loaded.carts() == realm.carts() and not loaded.send_carts_to_fair()
   while loaded.market.fair.stage != :quiet { _ = loaded.step(0.1) }
   expect loaded.carts()[0].round == [Place.highcrown, :eelmarsh]

@@ -1,9 +1,9 @@
 // Sending every cart to the fair.
-import ../playing { before_applegarths_fair, master_of_the_mint, played_until, with_fair }
 import ./carts { Livery }
 import ./kingdom { Kingdom }
 import ./places { Place }
 import ./roads { Road }
+import ./setups { before_applegarths_fair, master_of_the_mint, played_until, with_fair }
 
 fn rounds(realm: Kingdom) -> List<Text> {
   realm.carts().map(cart => cart.round.map(stop => stop.title).join(" → "))

@@ -1,16 +1,7 @@
-// The first towns have a charter each, and then Ewesdale has these rebukes.
-fn after(charters: Int, rebukes: Int = 0) -> Verdicts {
-  var given = Verdicts()
-  for town in places.towns[..charters] { given.judge(town, Counts { served: 99, kept_waiting: 0 }) }
-  for _ in 0..rebukes {
-    given.judge(:ewesdale, Counts { served: 0, kept_waiting: 0 })
-  }
-
-  given
-}
+import ./setups { rebuke, verdicts_of }
 
 fn ruling_on(charters: Int, served: Size, kept_waiting: Size) -> Ruling {
-  var given = after(charters)
+  var given = verdicts_of(places.towns[..charters])
   given.judge(:ewesdale, Counts { served, kept_waiting })
   expect given.all.size == charters + 1
   given.all[charters].ruling
@@ -29,14 +20,26 @@ test ruling_on {
 }
 
 test "a charter makes the terms harder, and a rebuke leaves them as they were" {
-  expect after(0, rebukes: 1).next_terms() == Terms { least_served: 25, most_waiting: 12 }
-  expect after(3, rebukes: 2).next_terms() == Terms { least_served: 40, most_waiting: 6 }
-  expect after(6).next_terms() == Terms { least_served: 55, most_waiting: 0 }
-  expect List.filled_by(4, k => after(2, rebukes: 2).terms_at(k).least_served) == [25, 30, 35, 35]
+  for (charters, rebukes, terms) in [
+    (0, 1, Terms { least_served: 25, most_waiting: 12 }),
+    (3, 2, Terms { least_served: 40, most_waiting: 6 }),
+    (6, 0, Terms { least_served: 55, most_waiting: 0 }),
+  ] {
+    var given = verdicts_of(places.towns[..charters])
+    rebuke(edit given, :ewesdale, rebukes)
+    expect given.next_terms() == terms
+  }
+}
+
+test "each verdict's terms are those that it was given on" {
+  var given = verdicts_of(places.towns[..2])
+  rebuke(edit given, :ewesdale, 2)
+  expect List.filled_by(4, k => given.terms_at(k).least_served) == [25, 30, 35, 35]
 }
 
 test "the seventh charter wins the game, and the third rebuke loses it" {
-  var given = after(6, rebukes: 2)
+  var given = verdicts_of(places.towns[..6])
+  rebuke(edit given, :ewesdale, 2)
   expect given.ending() is none and not given.has_charter(:ewesdale)
   kept_waiting: Size = each(0, 1)
   given.judge(:ewesdale, Counts { served: 55, kept_waiting })
