@@ -8,8 +8,7 @@ import ./art/metals { Metal }
 import ./art/sky { Sky }
 import ./art/stalls
 import ./art/wilds
-import ./page/keeper
-import ./playing { drag, open_game, open_saved, pixel_of, tap }
+import ./playing { Pointer, drag, load, open_game, open_saved, pixel_of, sign_of, tap }
 import ./realm/carts { Livery }
 import ./realm/fairs { Fair }
 import ./realm/kingdom { Kingdom }
@@ -30,8 +29,8 @@ fn look(tab: BrowserTab) {
 
 // The color that's drawn at a point of the map.
 fn color_on(tab: BrowserTab, at: Vec2) -> TestColor {
-  (x, y) = pixel_of(tab, at)
-  tab.color_at(css("canvas"), x, y)
+  pixel = pixel_of(tab, at).to_f64()
+  tab.color_at(css("canvas"), pixel.x, pixel.y)
 }
 
 fn is_blue(color: TestColor) -> Bool { color.b > color.r + 40 and color.b >= color.g }
@@ -274,16 +273,18 @@ test "a drag between places shows a dotted line, and leaves a road along it" {
   tab = open_game()
   bend = vec2(78, 44)
   line = Road(:hoard, :silkmere, [bend]).points
-  drag(tab, [Place.hoard.at(), bend, Place.silkmere.at()])
+  Pointer.mouse.hold(
+    tab,
+    [Place.hoard.at(), bend, Place.silkmere.at()].map(at => pixel_of(tab, at)),
+  )
   look(tab)
   expect is_pale(color_on(tab, line[10]))
 
-  tab.pointer_up()
+  Pointer.mouse.let_go(tab)
   look(tab)
   expect line[9..14].all(at => is_brown(color_on(tab, at)))
 
-  drag(tab, [Place.hoard.at(), Place.ewesdale.at()])
-  tab.pointer_up()
+  drag(tab, [:hoard, :ewesdale])
   expect tab.has_text(css(".toast"), "more leagues of paving")
 }
 
@@ -295,74 +296,58 @@ test "the wheel zooms in, until the sea is out of sight" {
   expect not is_blue(tab.color_at(css("canvas"), 20, 20))
 }
 
-// Where a place's sign is in the window, which shows how the map has moved.
-fn sign_of(tab: BrowserTab, place: Place) -> Vec2 {
-  box = tab.bounding_box(css(".sign", showing: place.title))
-  vec2(F32(box.x + box.width / 2), F32(box.y + box.height / 2))
-}
-
 // How many pixels there are between two signs, which shows how far the map is zoomed.
-fn span(tab: BrowserTab) -> F32 { (sign_of(tab, :highcrown) - sign_of(tab, :hoard)).length() }
+fn span(tab: BrowserTab) -> F32 {
+  (sign_of(tab, :highcrown).middle - sign_of(tab, :hoard).middle).length()
+}
 
 test "a drag on the land pans the map, as far as its edge" {
   set_time_limit(12m)
   tab = open_game(is_paused: true)
   for _ in 0..6 { tab.scroll_by(css("canvas"), 0, -100) }
-  (before, zoomed) = (sign_of(tab, :highcrown), span(tab))
-  tab.point_at(css("canvas"), 300, 120)
-  tab.pointer_down()
-  tab.point_at(css("canvas"), 380, 70)
-  tab.pointer_up()
-  expect (sign_of(tab, :highcrown) - before - vec2(80, -50)).length() < 1
+  (before, zoomed) = (sign_of(tab, :highcrown).middle, span(tab))
+  Pointer.mouse.stroke(tab, [vec2(300, 120), vec2(380, 70)])
+  expect (sign_of(tab, :highcrown).middle - before - vec2(80, -50)).length() < 1
   expect (span(tab) - zoomed).abs() < 1
 
   // With the button up, the map stays where it is.
-  tab.point_at(css("canvas"), 300, 120)
-  expect (sign_of(tab, :highcrown) - before - vec2(80, -50)).length() < 1
+  Pointer.mouse.move_to(tab, vec2(300, 120))
+  expect (sign_of(tab, :highcrown).middle - before - vec2(80, -50)).length() < 1
 
   // These drags start between towns. Highcrown is 100 leagues from the western edge, and 40 from
   // the Hoard.
-  for _ in 0..4 {
-    tab.point_at(css("canvas"), 10, 260)
-    tab.pointer_down()
-    tab.point_at(css("canvas"), 1000, 260)
-    tab.pointer_up()
-  }
+  for _ in 0..4 { Pointer.mouse.stroke(tab, [vec2(10, 260), vec2(1000, 260)]) }
 
-  expect (sign_of(tab, :highcrown).x - zoomed * 100 / 40.05).abs() < 3
+  expect (sign_of(tab, :highcrown).middle.x - zoomed * 100 / 40.05).abs() < 3
 }
 
 test "a pinch zooms in and out, and draws no road even if it starts and ends on towns" {
   set_time_limit(12m)
   tab = open_game(is_paused: true)
   whole = span(tab)
-  (x, y) = pixel_of(tab, Place.hoard.at())
-  (west, south) = pixel_of(tab, Place.silkmere.at())
+  (hoard, silkmere) = (pixel_of(tab, Place.hoard.at()), pixel_of(tab, Place.silkmere.at()))
 
   // The second finger goes where the first one's move to Silkmere doubles the gap between them.
-  tab.finger_down(css("canvas"), x, y)
-  tab.finger_down(css("canvas"), 2 * x - west, 2 * y - south, finger: 2)
-  tab.finger_move(css("canvas"), west, south)
+  Pointer.finger.hold(tab, [hoard])
+  Pointer.second_finger.hold(tab, [hoard * 2 - silkmere])
+  Pointer.finger.move_to(tab, silkmere)
   expect (span(tab) - 2 * whole).abs() < 2
-  tab.finger_up(finger: 2)
-  tab.finger_up()
+  Pointer.second_finger.let_go(tab)
+  Pointer.finger.let_go(tab)
   expect tab.is_visible("78 leagues of paving") and tab.count(css(".toast, .place-card")) == 0
 
-  tab.finger_down(css("canvas"), 200, 300)
-  tab.finger_down(css("canvas"), 800, 300, finger: 2)
-  tab.finger_move(css("canvas"), 300, 300, finger: 2)
+  Pointer.finger.hold(tab, [vec2(200, 300)])
+  Pointer.second_finger.hold(tab, [vec2(800, 300), vec2(300, 300)])
   expect (span(tab) - whole).abs() < 1
 }
 
 test "one finger draws a road, unless it's interrupted" {
   set_time_limit(12m)
   tab = open_game(is_paused: true)
-  (x, y) = pixel_of(tab, Place.hoard.at())
-  (west, south) = pixel_of(tab, Place.silkmere.at())
+  (hoard, silkmere) = (pixel_of(tab, Place.hoard.at()), pixel_of(tab, Place.silkmere.at()))
   for is_interrupted in [true, false] {
-    tab.finger_down(css("canvas"), x, y)
-    tab.finger_move(css("canvas"), west, south)
-    if is_interrupted { tab.cancel_touch() } else { tab.finger_up() }
+    Pointer.finger.hold(tab, [hoard, silkmere])
+    if is_interrupted { tab.cancel_touch() } else { Pointer.finger.let_go(tab) }
     expect tab.is_visible("78 leagues of paving") == is_interrupted
   }
 }
@@ -371,8 +356,7 @@ test "a round is drawn or tapped out, and the cart drives it" {
   set_time_limit(12m)
   tab = open_game()
   tab.click("Azure cart")
-  drag(tab, [Place.hoard.at(), Place.highcrown.at(), Place.eelmarsh.at()])
-  tab.pointer_up()
+  drag(tab, [:hoard, :highcrown, :eelmarsh])
   expect tab.texts(css(".round")) == ["Highcrown", "Highcrown → Eelmarsh"]
 
   tab.click("Azure cart")
@@ -404,8 +388,7 @@ test "roads use up paving, trade earns a rank, and a pause stops it" {
   set_time_limit(12m)
   tab = open_game()
   expect tab.is_visible("78 leagues of paving") and tab.is_visible("Pennycounter")
-  drag(tab, [Place.hoard.at(), Place.silkmere.at()])
-  tab.pointer_up()
+  drag(tab, [:hoard, :silkmere])
   expect tab.is_visible("22 leagues of paving")
   expect tab.has_text(css(".advice"), "No cart calls at Silkmere")
 
@@ -458,8 +441,8 @@ test "a tap that slips a little doesn't replace a cart's whole round" {
   set_time_limit(12m)
   tab = open_game(is_paused: true)
   tab.click("Crimson cart")
-  drag(tab, [Place.eelmarsh.at(), Place.eelmarsh.at() + vec2(3, 0)])
-  tab.pointer_up()
+  middle = Place.eelmarsh.at()
+  Pointer.mouse.stroke(tab, [pixel_of(tab, middle), pixel_of(tab, middle + vec2(3, 0))])
   expect tab.texts(css(".round"))[0] == "Highcrown → Eelmarsh"
 }
 
@@ -467,8 +450,7 @@ test "dragging the dragon to a town sends it there, and spends no paving" {
   set_time_limit(12m)
   tab = open_game(is_paused: true)
   tab.click("Wake the dragon")
-  drag(tab, [Place.hoard.at(), Place.silkmere.at()])
-  tab.pointer_up()
+  drag(tab, [:hoard, :silkmere])
   expect tab.is_visible("78 leagues of paving") and tab.is_visible("Flying to Silkmere")
 }
 
@@ -476,8 +458,7 @@ test "a right click on a town gives no order" {
   set_time_limit(12m)
   tab = open_game(is_paused: true)
   tab.click("Crimson cart")
-  (x, y) = pixel_of(tab, Place.highcrown.at())
-  tab.point_at(css("canvas"), x, y)
+  Pointer.mouse.move_to(tab, pixel_of(tab, Place.highcrown.at()))
   tab.right_click(css("canvas"))
   expect tab.texts(css(".round"))[0] == "Highcrown"
 }
@@ -514,44 +495,31 @@ table meaning(held: Held, gesture: Gesture) -> Orders {
 }
 
 fn perform(tab: BrowserTab, gesture: Gesture) {
-  (hoard, town) = (Place.hoard.at(), Place.silkmere.at())
+  (hoard, town) = (pixel_of(tab, Place.hoard.at()), pixel_of(tab, Place.silkmere.at()))
   match gesture {
-    :tap => drag(tab, [town])
-    :slip => drag(tab, [town, town + vec2(3, 0)])
-    :drag => drag(tab, [hoard, town])
-    :stray => drag(tab, [hoard, vec2(78, 44)])
+    :tap => tap(tab, :silkmere)
+    :slip => Pointer.mouse.stroke(tab, [town, pixel_of(tab, Place.silkmere.at() + vec2(3, 0))])
+    :drag => drag(tab, [:hoard, :silkmere])
+    :stray => Pointer.mouse.stroke(tab, [hoard, pixel_of(tab, vec2(78, 44))])
     :right_click => {
-      (x, y) = pixel_of(tab, town)
-      tab.point_at(css("canvas"), x, y)
+      Pointer.mouse.move_to(tab, town)
       tab.right_click(css("canvas"))
-      return
     }
   }
-
-  tab.pointer_up()
 }
 
 test "with each tool, each gesture gives its own order and no other" {
   set_time_limit(12m)
-  tab = open_game(is_paused: true)
+  (tab, opening) = (open_game(is_paused: true), Kingdom.opening(1))
   for held in Held.all {
     for gesture in Gesture.all {
       if held == :cart { tab.click("Crimson cart") }
       if held == :dragon { tab.click("Wake the dragon") }
       perform(tab, gesture)
       expect (held, gesture, orders_in(tab)) == (held, gesture, meaning(held, gesture))
-      start_again(tab)
+      load(tab, opening)  // A new tab would take much longer.
     }
   }
-}
-
-// A new tab would take much longer.
-fn start_again(tab: BrowserTab) {
-  tab.store(:local, keeper.key, none)
-  tab.reload()
-  tab.set_gpu_drawing(false)
-  tab.click("Pause")
-  wait(500ms)
 }
 
 // Opens a place's card, and its menu of the roads that could be built from there.
@@ -600,9 +568,9 @@ test "keys zoom and pan the map" {
   expect span(tab) > whole * 1.5
 
   // An arrow moves by a tenth of the canvas.
-  before = sign_of(tab, :highcrown)
+  before = sign_of(tab, :highcrown).middle
   tab.press("left")
-  expect (sign_of(tab, :highcrown) - before - vec2(110, 0)).length() < 1
+  expect (sign_of(tab, :highcrown).middle - before - vec2(110, 0)).length() < 1
   tab.press("0")
   expect (span(tab) - whole).abs() < 1
 }
@@ -610,8 +578,7 @@ test "keys zoom and pan the map" {
 test "the game waits while the GPU is away, and is drawn again once it's back" {
   set_time_limit(12m)
   tab = open_game()
-  drag(tab, [Place.hoard.at(), Place.silkmere.at()])
-  tab.pointer_up()
+  drag(tab, [:hoard, :silkmere])
   tab.lose_gpu(missing_for: 10s)
   wait(1s)
   standing = tab.texts(css(".standing"))

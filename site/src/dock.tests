@@ -27,11 +27,6 @@ fn add_stops(tab: BrowserTab, cart: Str, towns: [Place]) {
   tab.click("Done")
 }
 
-fn build_from_the_hoard(tab: BrowserTab, town: Place) {
-  drag(tab, [Place.hoard.at(), town.at()])
-  tab.pointer_up()
-}
-
 // Each thing that a button says in turn, looking at every frame.
 fn watch(tab: BrowserTab, livery: Str, seconds: Int) -> List<Text> {
   var seen = List<Text>()
@@ -54,7 +49,7 @@ test "a cart that's cut off from the Hoard says so, and says where it's going" {
   seen = watch(tab, "crimson", 60)
   expect seen == List.filled_by(max(seen.size, 12), k => "{lap[k % 4]}. {cut_off}")
 
-  build_from_the_hoard(tab, :highcrown)
+  drag(tab, [:hoard, :highcrown])
   expect not tab.has_text(css(".crimson"), cut_off)
 }
 
@@ -76,7 +71,7 @@ test "a cart with no way to its only stop waits at the Hoard, until there's a ro
   add_stops(tab, "Azure cart", [:silkmere])
   expect watch(tab, "azure", 3) == ["Waiting for a road. No way to Silkmere"]
   expect tab.count(css(".azure .mark")) == 1
-  build_from_the_hoard(tab, :silkmere)
+  drag(tab, [:hoard, :silkmere])
   expect status_of(tab, "azure") == ["To Silkmere"] and tab.count(css(".mark")) == 0
 }
 
@@ -131,7 +126,8 @@ test "at 1280 by 720, no sign covers a coin stack" {
   for place in Place.all {
     // A stack's foot is an oval, and the crowns have the deepest.
     foot = stalls.stack_at(place, crown) + vec2(0, metals.radius(crown) * 0.6)
-    expect tab.bounding_box(css(".sign", showing: place.title)).y >= top + pixel_of(tab, foot).1
+    expect tab.bounding_box(css(".sign", showing: place.title)).y
+      >= top + F64(pixel_of(tab, foot).y)
   }
 }
 

@@ -1,9 +1,11 @@
 import random
+import shading
 import test_tabs { BrowserTab, becomes_true, css, wait }
 import ./page/advice
 import ./page/keeper
 import ./playing {
-  expect_readable, is_inside, load, open_game, open_saved, pixel_of, resize, saved_game, windows,
+  Pointer, expect_readable, is_inside, load, open_game, open_saved, pixel_of, reload, resize,
+  save_in, saved_game, windows,
 }
 import ./realm/kingdom { Kingdom }
 import ./realm/places { Place }
@@ -19,12 +21,6 @@ const lost = "Three rebukes: you have lost"
 
 fn rows(tab: BrowserTab) -> List<Text> {
   tab.texts(css(".ending td")).chunks(4).map(cells => cells.join(" | "))
-}
-
-fn reload(tab: BrowserTab) {
-  tab.reload()
-  tab.set_gpu_drawing(false)
-  wait(500ms)
 }
 
 // A new game in which every road was taken up at once, two seconds before its third fair closes.
@@ -123,7 +119,7 @@ test "a won game says so, and New game starts again, without the cart that was i
   tab.click("Fast")
   play_to_the_end(tab)
   tab.click(css(".ending button", text: "New game"))
-  expect tab.stored(:local, keeper.key) == save.write(Kingdom.opening(1))
+  expect save_in(tab) == save.write(Kingdom.opening(1))
   wait(1s)
   expect tab.count(css(".ending")) == 0 and not tab.is_visible("Done")
   expect tab.attribute("Play", "aria-pressed") == "true"
@@ -134,18 +130,14 @@ test "an ending that interrupts a drag leaves the map fit to draw on" {
   set_time_limit(12m)
   tab = open_saved(without_roads().0)
   tab.click("Fast")
-  (x, y) = pixel_of(tab, Place.hoard.at())
-  (west, south) = pixel_of(tab, Place.silkmere.at())
-  tab.finger_down(css("canvas"), x, y)
-  tab.finger_move(css("canvas"), x - 100, y + 100)
+  (hoard, silkmere) = (pixel_of(tab, Place.hoard.at()), pixel_of(tab, Place.silkmere.at()))
+  Pointer.finger.hold(tab, [hoard, hoard + shading.vec2(-100, 100)])
   play_to_the_end(tab)
-  tab.finger_up()
+  Pointer.finger.let_go(tab)
   tab.click("Play on")
   expect not tab.has_text(css(".advice"), "This road takes")
 
-  tab.finger_down(css("canvas"), x, y, finger: 2)
-  tab.finger_move(css("canvas"), west, south, finger: 2)
-  tab.finger_up(finger: 2)
+  Pointer.second_finger.stroke(tab, [hoard, silkmere])
   expect saved_game(tab).roads.neighbors(:hoard) == [Place.silkmere]
 }
 
@@ -229,7 +221,7 @@ test "a click just after the ending opens doesn't answer it, and nor does one th
 
   tab.click(new_game)
   expect not tab.is_visible(lost)
-  expect tab.stored(:local, keeper.key) == save.write(Kingdom.opening(1))
+  expect save_in(tab) == save.write(Kingdom.opening(1))
 }
 
 test "by any means, a press answers the ending only if it began two seconds after that opened" {
@@ -243,20 +235,19 @@ test "by any means, a press answers the ending only if it began two seconds afte
   ] {
     ended = save.write(with_verdicts(Kingdom.opening(1), given))
     tab.store(:local, keeper.key, ended)
-    tab.reload()
-    tab.set_gpu_drawing(false)
+    reload(tab, waits_for_frames: false)
 
     // In milliseconds. The last press begins just too early, and ends after the two seconds.
     moments = List.filled_by(4, _ => rng.below(1999)).sorted() + [1999, 2000 + rng.below(200)]
     for k, moment in moments {
       wait(Duration.from_ms(moment - if k == 0 { 0 } else { moments[k - 1] }))
       if k % 2 == 0 { means.press(tab, button) } else { means.let_go(tab, button) }
-      expect tab.count(css(".ending")) == 1 and tab.stored(:local, keeper.key) == ended
+      expect tab.count(css(".ending")) == 1 and save_in(tab) == ended
       expect tab.count(css(".ending footer :disabled")) == if moment < 2000 { 2 } else { 0 }
     }
 
     means.press(tab, button)
     means.let_go(tab, button)
-    expect tab.count(css(".ending")) == 0 and tab.stored(:local, keeper.key) != ended
+    expect tab.count(css(".ending")) == 0 and save_in(tab) != ended
   }
 }

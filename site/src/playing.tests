@@ -1,11 +1,12 @@
-// What the page's tests share.
-import shading { Vec2 }
+// How the page's tests open a game, point at its map and measure what it shows.
+import shading { Vec2, vec2 }
 import test_tabs { BoundingBox, BrowserTab, css, open_blank_tab, wait }
 import ./page/keeper
 import ./page/lens { Lens }
 import ./realm/kingdom { Kingdom }
 import ./realm/places { Place }
 import ./realm/save
+import ./realm/setups { loaded_from }
 
 // The GPU is drawn in software, which is slow, so drawing starts off.
 pub fn open_game(
@@ -34,33 +35,91 @@ pub fn open_saved(realm: Kingdom, has_touch_screen: Bool = false) -> BrowserTab 
 
 pub fn load(tab: BrowserTab, realm: Kingdom) {
   tab.store(:local, keeper.key, save.write(realm))
+  reload(tab)
+}
+
+// A reload would turn drawing back on. The signs only appear with the first frames.
+pub fn reload(tab: BrowserTab, waits_for_frames: Bool = true) {
   tab.reload()
   tab.set_gpu_drawing(false)
-  wait(500ms)
+  if waits_for_frames { wait(500ms) }
 }
 
-pub fn saved_game(tab: BrowserTab) -> Kingdom {
-  save.read(tab.stored(:local, keeper.key) else "") else panic("there's no save to read")
+pub fn save_in(tab: BrowserTab) -> Text {
+  tab.stored(:local, keeper.key) else panic("there's no save")
 }
 
-pub fn pixel_of(tab: BrowserTab, at: Vec2) -> (F64, F64) {
+pub fn saved_game(tab: BrowserTab) -> Kingdom { loaded_from(save_in(tab)) }
+
+// Where a point of the map is drawn before any zoom, in pixels from the map's top left corner.
+pub fn pixel_of(tab: BrowserTab, at: Vec2) -> Vec2 {
   box = tab.bounding_box(css("canvas"))
-  pixel = Lens(box.width, box.height).to_pixels(at)
-  (F64(pixel.x), F64(pixel.y))
+  Lens(box.width, box.height).to_pixels(at)
 }
 
-pub fn drag(tab: BrowserTab, through: [Vec2]) {
-  for k, at in through {
-    (x, y) = pixel_of(tab, at)
+// A box on the map, in those pixels.
+pub data Patch { middle: Vec2, half: Vec2 }
+
+pub fn Patch.has(self, point: Vec2, margin: F32 = 0) -> Bool {
+  beyond = (point - @middle).abs() - @half
+  max(beyond.x, beyond.y) < margin
+}
+
+// The point that's this far inside its left end, or inside its right end.
+pub fn Patch.left(self, inset: F32) -> Vec2 { @middle - vec2(@half.x - inset, 0) }
+
+pub fn Patch.right(self, inset: F32) -> Vec2 { @middle + vec2(@half.x - inset, 0) }
+
+pub fn patches(tab: BrowserTab, target: Str) -> List<Patch> {
+  map = tab.bounding_box(css("canvas"))
+  tab.bounding_boxes(target).map(box => {
+    half = vec2(F32(box.width), F32(box.height)) / 2
+    Patch { middle: vec2(F32(box.x - map.x), F32(box.y - map.y)) + half, half }
+  })
+}
+
+pub fn sign_of(tab: BrowserTab, place: Place) -> Patch { patches(tab, css(".sign"))[Int(place)] }
+
+// A finger's number is its position here.
+pub type Pointer = mouse | finger | second_finger
+
+pub fn Pointer.move_to(self, tab: BrowserTab, pixel: Vec2) {
+  (x, y) = (F64(pixel.x), F64(pixel.y))
+  if self == :mouse {
     tab.point_at(css("canvas"), x, y)
-    if k == 0 { tab.pointer_down() }
+  } else {
+    tab.finger_move(css("canvas"), x, y, finger: Int(self))
   }
 }
 
-pub fn tap(tab: BrowserTab, place: Place) {
-  drag(tab, [place.at()])
-  tab.pointer_up()
+// Goes down at the first pixel, moves through the rest, and stays down.
+pub fn Pointer.hold(self, tab: BrowserTab, through: [Vec2]) {
+  if self == :mouse {
+    @move_to(tab, through[0])
+    tab.pointer_down()
+  } else {
+    tab.finger_down(css("canvas"), F64(through[0].x), F64(through[0].y), finger: Int(self))
+  }
+
+  for pixel in through[1..] { @move_to(tab, pixel) }
 }
+
+pub fn Pointer.let_go(self, tab: BrowserTab) {
+  if self == :mouse { tab.pointer_up() } else { tab.finger_up(finger: Int(self)) }
+}
+
+// Goes down at the first pixel, and lets go at the last.
+pub fn Pointer.stroke(self, tab: BrowserTab, through: [Vec2]) {
+  @hold(tab, through)
+  @let_go(tab)
+}
+
+// A mouse's stroke through the middles of these places.
+pub fn drag(tab: BrowserTab, through: [Place]) {
+  Pointer.mouse.stroke(tab, through.map(place => pixel_of(tab, place.at())))
+}
+
+pub fn tap(tab: BrowserTab, place: Place) { drag(tab, [place]) }
 
 pub fn take_up_the_hoards_road(tab: BrowserTab) {
   tap(tab, :hoard)

@@ -2,7 +2,10 @@ import json
 import shading { vec2 }
 import test_tabs { BrowserTab, becomes_true, css, open_tab, wait }
 import ./page/keeper
-import ./playing { drag, open_game, open_saved, take_up_the_hoards_road, tap }
+import ./playing {
+  Pointer, drag, open_game, open_saved, pixel_of, reload, save_in, saved_game,
+  take_up_the_hoards_road, tap,
+}
 import ./realm/kingdom { Kingdom }
 import ./realm/places { Place }
 import ./realm/roads { Road }
@@ -12,10 +15,6 @@ import ./realm/setups { master_of_the_mint, played_until }
 with test_tabs
 
 const brought_back = "Your saved game was brought back, and is paused."
-
-fn save_in(tab: BrowserTab) -> Text { tab.stored(:local, keeper.key) else panic("there's no save") }
-
-fn saved_game(tab: BrowserTab) -> Kingdom { save.read(save_in(tab)) else panic("it was refused") }
 
 // All that the page says of the kingdom, with every place's card.
 fn readings(tab: BrowserTab) -> List<Text> {
@@ -32,8 +31,8 @@ fn readings(tab: BrowserTab) -> List<Text> {
 // Gives one order of each kind, and pauses while the dragon is in the air.
 fn play_a_little() -> BrowserTab {
   tab = open_game()
-  drag(tab, [Place.hoard.at(), vec2(78, 44), Place.silkmere.at()])
-  tab.pointer_up()
+  by_a_bend = [Place.hoard.at(), vec2(78, 44), Place.silkmere.at()]
+  Pointer.mouse.stroke(tab, by_a_bend.map(at => pixel_of(tab, at)))
   tab.click("Azure cart")
   tap(tab, :silkmere)
   tab.click("Wake the dragon")
@@ -83,8 +82,7 @@ test "each order is saved at once, and so is a pause" {
   tab.click("Pause")
   expect saved_game(tab).time > Kingdom.opening(1).time
 
-  drag(tab, [Place.hoard.at(), Place.silkmere.at()])
-  tab.pointer_up()
+  drag(tab, [:hoard, :silkmere])
   expect saved_game(tab).paving_left() == 22
   take_up_the_hoards_road(tab)
   expect saved_game(tab).paving_left() == 62
@@ -92,8 +90,7 @@ test "each order is saved at once, and so is a pause" {
   tab.click("Crimson cart")
   tap(tab, :eelmarsh)
   expect saved_game(tab).carts()[0].round == [Place.highcrown, :eelmarsh]
-  drag(tab, [Place.hoard.at(), Place.silkmere.at()])
-  tab.pointer_up()
+  drag(tab, [:hoard, :silkmere])
   expect saved_game(tab).carts()[0].round == [Place.silkmere]
 
   tab.click("Wake the dragon")
@@ -167,8 +164,7 @@ test "a tab whose game hasn't changed doesn't save over another's" {
 
   // Neither a second pause nor an order that's refused changes anything.
   first.click("Pause")
-  drag(first, [Place.hoard.at(), Place.highcrown.at()])
-  first.pointer_up()
+  drag(first, [:hoard, :highcrown])
   expect first.is_visible("78 leagues of paving") and first.count(css(".toast")) == 1
   second.close()
   first.close()
@@ -250,8 +246,7 @@ test "a reload in mid-fair keeps the counts, and a charter that's forged from th
   tab.click("Pause")
   shown = tab.texts(css(".bulletin"))
   expect shown[0].contains("Applegarth’s fair closes") and not shown[0].contains("served: 20 ")
-  tab.reload()
-  tab.set_gpu_drawing(false)
+  reload(tab)
   expect tab.texts(css(".bulletin")) == shown
 
   whole = play_to_the_verdict(tab)

@@ -1,7 +1,10 @@
 // The button that sends every cart to the fair.
 import shading
-import test_tabs { BoundingBox, BrowserTab, becomes_true, css, wait }
-import ./playing { drag, is_inside, load, open_game, open_saved, resize, saved_game, tap }
+import test_tabs { BrowserTab, becomes_true, css, wait }
+import ./playing {
+  Pointer, drag, is_inside, load, open_game, open_saved, patches, pixel_of, reload, resize,
+  saved_game, tap, windows,
+}
 import ./realm/kingdom { Kingdom }
 import ./realm/places { Place }
 import ./realm/setups {
@@ -44,9 +47,7 @@ test "the host's card sends every cart, once, and the rounds go back when the fa
     == ["Applegarth is getting ready for a fair, and will need plenty of small change."]
 
   // The press was saved at once.
-  tab.reload()
-  tab.set_gpu_drawing(false)
-  wait(500ms)
+  reload(tab)
   expect rounds(tab) == ["Applegarth → Highcrown → Eelmarsh", "Applegarth"]
   expect buttons(tab) == ["Applegarth: Carts sent"]
 
@@ -74,8 +75,7 @@ test "a round that's tapped after the press stays, but one that's only drawn ove
   tab.click("Crimson cart")
   tap(tab, :eelmarsh)
   tab.click("Azure cart")
-  drag(tab, [Place.hoard.at(), Place.applegarth.at()])
-  tab.pointer_up()
+  drag(tab, [:hoard, :applegarth])
   expect rounds(tab) == ["Applegarth → Highcrown", "Applegarth"] and not tab.is_visible("Done")
 
   load(tab, in_the_fairs_last_second(saved_game(tab)))
@@ -151,7 +151,7 @@ fn tab_to(tab: BrowserTab, target: Str) {
 test "in any window, the button is in view, even on a card that was scrolled for another town" {
   set_time_limit(12m)
   tab = open_saved(at_highcrowns_fair(), has_touch_screen: each(false, true))
-  for (width, height) in playing.windows {
+  for (width, height) in windows {
     _ = resize(tab, width, height)
     tab.press_in("Eelmarsh", "enter")
     tab.focus("Close")
@@ -164,13 +164,11 @@ test "the tap that opens the host's card doesn't press the button that appears u
   set_time_limit(12m)
   tab = open_game(is_paused: true, window: (320, 568), has_touch_screen: true)
   load(tab, with_fair(Kingdom.opening(1), :announced(:silkmere), 25))
-  (x, y) = playing.pixel_of(tab, Place.silkmere.at() - shading.vec2(0, 8))
-  tab.finger_down(css("canvas"), x, y)
-  tab.finger_up()
+  pixel = pixel_of(tab, Place.silkmere.at() - shading.vec2(0, 8))
+  Pointer.finger.stroke(tab, [pixel])
   wait(500ms)
 
-  finger = BoundingBox { x, y: tab.bounding_box(css("canvas")).y + y, width: 0, height: 0 }
-  expect is_inside(finger, tab.bounding_box(css(".send-carts button")))
+  expect patches(tab, css(".send-carts button"))[0].has(pixel, 0.5)
   expect tab.is_visible(send) and saved_game(tab).carts_sent_to is none
   tab.tap(send)
   expect tab.is_disabled("Carts sent") and saved_game(tab).carts_sent_to == :silkmere

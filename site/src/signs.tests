@@ -26,12 +26,12 @@ fn with_a_queue_in_every_town() -> Kingdom {
   )
 }
 
-// The box round a place's square, in the window.
-fn square_of(tab: BrowserTab, place: Place) -> BoundingBox {
+// It's measured from the window's corner, as the signs' boxes are.
+fn box_round_the_square(tab: BrowserTab, place: Place) -> BoundingBox {
   canvas = tab.bounding_box(css("canvas"))
-  (left, top) = pixel_of(tab, place.at() - square_radii)
-  (right, bottom) = pixel_of(tab, place.at() + square_radii)
-  BoundingBox { x: canvas.x + left, y: canvas.y + top, width: right - left, height: bottom - top }
+  corner = pixel_of(tab, place.at() - square_radii).to_f64()
+  size = pixel_of(tab, place.at() + square_radii).to_f64() - corner
+  BoundingBox { x: canvas.x + corner.x, y: canvas.y + corner.y, width: size.x, height: size.y }
 }
 
 test "at 390 by 800, each sign is inside the window, and off the squares and the other signs" {
@@ -48,7 +48,7 @@ test "at 390 by 800, each sign is inside the window, and off the squares and the
   expect tab.count(css(".sign small")) == 7
 
   (map, signs) = (tab.bounding_box(css(".map")), tab.bounding_boxes(css(".sign")))
-  squares = Place.all.map(place => square_of(tab, place))
+  squares = Place.all.map(place => box_round_the_square(tab, place))
   for k, place in Place.all {
     expect (place, is_inside(signs[k], map) and is_inside(squares[k], map)) == (place, true)
     expect (place, squares.count(square => square.overlaps(signs[k]))) == (place, 0)

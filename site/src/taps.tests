@@ -5,7 +5,9 @@ import shading { Vec2, direction, floor, vec2 }
 import test_tabs { BrowserTab, css, wait }
 import extra/gestures
 import ./page/lens { Lens }
-import ./playing { load, open_game, pixel_of, saved_game, tap }
+import ./playing {
+  Patch, Pointer, drag, load, open_game, patches, pixel_of, saved_game, sign_of, tap,
+}
 import ./realm/kingdom { Kingdom }
 import ./realm/places { Place, square_radii }
 import ./realm/setups { before_applegarths_fair, in_the_fairs_last_second, played_until }
@@ -13,37 +15,20 @@ import ./realm/setups { before_applegarths_fair, in_the_fairs_last_second, playe
 with test_tabs
 
 // `rounding` is the radius of a sign's corners.
-table Device  | window: (Int, Int) | is_touched: Bool | rounding: F32 {
-  desktop     | (1280, 720)        | false            | 10
-  phone       | (390, 800)         | true             | 6
-  small_phone | (320, 568)         | true             | 6
-  sideways    | (667, 375)         | true             | 10
+table Device  | window: (Int, Int) | pointer: Pointer | rounding: F32 {
+  desktop     | (1280, 720)        | :mouse           | 10
+  phone       | (390, 800)         | :finger          | 6
+  small_phone | (320, 568)         | :finger          | 6
+  sideways    | (667, 375)         | :finger          | 10
 }
 
 fn Device.open(self) -> BrowserTab {
-  open_game(is_paused: true, window: @window, has_touch_screen: @is_touched)
-}
-
-// Presses at the first point, and lets go at the last.
-fn Device.stroke(self, tab: BrowserTab, through: [Vec2]) {
-  for k, point in through {
-    (x, y) = (F64(point.x), F64(point.y))
-    if not @is_touched {
-      tab.point_at(css("canvas"), x, y)
-      if k == 0 { tab.pointer_down() }
-    } else if k == 0 {
-      tab.finger_down(css("canvas"), x, y)
-    } else {
-      tab.finger_move(css("canvas"), x, y)
-    }
-  }
-
-  if @is_touched { tab.finger_up() } else { tab.pointer_up() }
+  open_game(is_paused: true, window: @window, has_touch_screen: @pointer == :finger)
 }
 
 // The place whose card a tap there opens. The card is closed again.
 fn Device.card_at(self, tab: BrowserTab, point: Vec2) -> Place? {
-  @stroke(tab, [point])
+  @pointer.stroke(tab, [point])
   shown = card_shown(tab)
   tab.press("escape")
   shown
@@ -52,33 +37,6 @@ fn Device.card_at(self, tab: BrowserTab, point: Vec2) -> Place? {
 fn card_shown(tab: BrowserTab) -> Place? {
   heading = try tab.texts(css(".place-card h2")).first()
   Place.all.first_where(place => heading.starts_with(place.title))
-}
-
-data Patch { middle: Vec2, half: Vec2 }
-
-fn Patch.has(self, point: Vec2, margin: F32 = 0) -> Bool {
-  beyond = (point - @middle).abs() - @half
-  max(beyond.x, beyond.y) < margin
-}
-
-// The point that's this far inside its left end, or inside its right end.
-fn Patch.left(self, inset: F32) -> Vec2 { @middle - vec2(@half.x - inset, 0) }
-
-fn Patch.right(self, inset: F32) -> Vec2 { @middle + vec2(@half.x - inset, 0) }
-
-fn patches(tab: BrowserTab, target: Str) -> List<Patch> {
-  map = tab.bounding_box(css("canvas"))
-  tab.bounding_boxes(target).map(box => {
-    half = vec2(F32(box.width), F32(box.height)) / 2
-    Patch { middle: vec2(F32(box.x - map.x), F32(box.y - map.y)) + half, half }
-  })
-}
-
-fn sign_of(tab: BrowserTab, place: Place) -> Patch { patches(tab, css(".sign"))[Int(place)] }
-
-fn square_of(tab: BrowserTab, place: Place) -> Vec2 {
-  (x, y) = pixel_of(tab, place.at())
-  vec2(F32(x), F32(y))
 }
 
 // Keys that show the whole island, then half of it, and then just Highcrown.
@@ -120,7 +78,7 @@ test "a tap on either end of a sign, its middle or its count opens that place's 
 test "a road that's let go on the start of a town's name is built" {
   set_time_limit(12m)
   tab = Device.desktop.open()
-  Device.desktop.stroke(tab, [square_of(tab, :hoard), sign_of(tab, :silkmere).left(16)])
+  Pointer.mouse.stroke(tab, [pixel_of(tab, Place.hoard.at()), sign_of(tab, :silkmere).left(16)])
   expect tab.is_visible("22 leagues of paving")
 }
 
@@ -129,7 +87,7 @@ test "the dragon flies to the town whose name is tapped, and not to the square b
   tab = Device.sideways.open()
   load(tab, played_until(Kingdom.opening(1), now => now.market.queueing_in(:saltmarket) > 0))
   tab.tap("Wake the dragon")
-  Device.sideways.stroke(tab, [sign_of(tab, :saltmarket).left(14) + vec2(0, 6)])
+  Pointer.finger.stroke(tab, [sign_of(tab, :saltmarket).left(14) + vec2(0, 6)])
   expect tab.texts(css(".dragon span")) == ["Flying to Saltmarket"]
 }
 
@@ -194,7 +152,7 @@ test "at any size and zoom, taps and drags on signs and squares mean the places 
       (end, to) = picture.draw_point(edit rng)
       if from == to or (end - start).length() < 13 { continue }
       tab.click("Crimson cart")
-      Device.desktop.stroke(tab, [start, end])
+      Pointer.mouse.stroke(tab, [start, end])
       expect saved_game(tab).carts()[0].round == [from, to].filter(place => place != :hoard)
     }
   }
@@ -206,9 +164,9 @@ test "a click that slips on a sign, or just off it, adds or drops that one stop"
   tab.click("Crimson cart")
   tap(tab, :applegarth)
   sign = sign_of(tab, :eelmarsh)
-  Device.desktop.stroke(tab, [sign.right(12), sign.right(3)])
+  Pointer.mouse.stroke(tab, [sign.right(12), sign.right(3)])
   expect tab.texts(css(".round"))[0] == "Highcrown → Applegarth → Eelmarsh"
-  Device.desktop.stroke(tab, [sign.right(2), sign.right(-8)])
+  Pointer.mouse.stroke(tab, [sign.right(2), sign.right(-8)])
   expect tab.texts(css(".round"))[0] == "Highcrown → Applegarth"
 }
 
@@ -220,15 +178,15 @@ test "by mouse or finger, a press may slip 12 pixels off a sign and no more, eve
   start = sign_of(tab, :saltmarket).right(3).map(floor)
   for path in [[13, 13], [13, 0], [12, 12]] {
     expect saved_game(tab).carts()[0].round == [Place.highcrown]
-    device.stroke(tab, [start] + path.map(pixels => start + vec2(F32(pixels), 0)))
+    device.pointer.stroke(tab, [start] + path.map(pixels => start + vec2(F32(pixels), 0)))
   }
 
   expect saved_game(tab).carts()[0].round == [Place.highcrown, :saltmarket]
 }
 
 fn stray_from_eelmarsh(tab: BrowserTab) {
-  start = square_of(tab, :eelmarsh)
-  Device.desktop.stroke(tab, [start, start + vec2(100, 0)])
+  start = pixel_of(tab, Place.eelmarsh.at())
+  Pointer.mouse.stroke(tab, [start, start + vec2(100, 0)])
 }
 
 test "a drag from a town to open land changes no round, not even one that's been sent to a fair" {
@@ -238,7 +196,7 @@ test "a drag from a town to open land changes no round, not even one that's been
   tap(tab, :applegarth)
   stray_from_eelmarsh(tab)
   expect tab.texts(css(".round"))[0] == "Highcrown → Applegarth"
-  Device.desktop.stroke(tab, [square_of(tab, :hoard), square_of(tab, :ewesdale)])
+  drag(tab, [:hoard, :ewesdale])
   expect tab.texts(css(".round"))[0] == "Ewesdale"
 
   var realm = before_applegarths_fair()
@@ -307,7 +265,7 @@ test "with any tool, a press that meets no second place is a tap on its own, or 
         if held == :dragon { tab.click("Wake the dragon") }
 
         // A finger would slide over other places on a longer way.
-        (if gesture == :slip { device } else { Device.desktop }).stroke(tab, points)
+        (if gesture == :slip { device.pointer } else { Pointer.mouse }).stroke(tab, points)
         if gesture.is_tap and held == :cart { _ = expected.toggle_stop(:crimson, town) }
         game = saved_game(tab)
         expect (game.carts()[0].round, game.dragon) == (expected.carts()[0].round, expected.dragon)
