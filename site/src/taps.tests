@@ -1,4 +1,5 @@
-// Which place a tap or a drag means. A point here is in pixels from the map's top left corner.
+// Which place a tap or a drag means, and what each gesture does with each tool. A point here is in
+// pixels from the map's top left corner.
 import math { tau }
 import random { Rng }
 import shading { Vec2, direction, floor, vec2 }
@@ -210,13 +211,114 @@ test "a drag from a town to open land changes no round, not even one that's been
   expect tab.texts(css(".round"))[0] == "Highcrown → Eelmarsh"
 }
 
-// A slip goes up to 12 pixels, over anything. A wander stays on the place's own sign and square. A
-// stray goes out to open land, and a detour comes back from there.
-table Gesture | is_tap: Bool {
-  slip        | true
-  wander      | true
-  stray       | false
-  detour      | false
+test "one finger draws a road, unless it's interrupted" {
+  set_time_limit(12m)
+  tab = open_game(is_paused: true)
+  (hoard, silkmere) = (pixel_of(tab, Place.hoard.at()), pixel_of(tab, Place.silkmere.at()))
+  for is_interrupted in [true, false] {
+    Pointer.finger.hold(tab, [hoard, silkmere])
+    if is_interrupted { tab.cancel_touch() } else { Pointer.finger.let_go(tab) }
+    expect tab.is_visible("78 leagues of paving") == is_interrupted
+  }
+}
+
+test "a tap that slips a little doesn't replace a cart's whole round" {
+  set_time_limit(12m)
+  tab = open_game(is_paused: true)
+  tab.click("Crimson cart")
+  middle = Place.eelmarsh.at()
+  Pointer.mouse.stroke(tab, [pixel_of(tab, middle), pixel_of(tab, middle + vec2(3, 0))])
+  expect tab.texts(css(".round"))[0] == "Highcrown → Eelmarsh"
+}
+
+test "dragging the dragon to a town sends it there, and spends no paving" {
+  set_time_limit(12m)
+  tab = open_game(is_paused: true)
+  tab.click("Wake the dragon")
+  drag(tab, [:hoard, :silkmere])
+  expect tab.is_visible("78 leagues of paving") and tab.is_visible("Flying to Silkmere")
+}
+
+test "a right click on a town gives no order" {
+  set_time_limit(12m)
+  tab = open_game(is_paused: true)
+  tab.click("Crimson cart")
+  Pointer.mouse.move_to(tab, pixel_of(tab, Place.highcrown.at()))
+  tab.right_click(css("canvas"))
+  expect tab.texts(css(".round"))[0] == "Highcrown"
+}
+
+// What the player's orders have come to.
+data Orders {
+  paving: Text = "78 leagues of paving",
+  round: Text = "Highcrown",
+  dragon: Text = "Flies change to any town",
+  cards: Int = 0,
+}
+
+fn orders_in(tab: BrowserTab) -> Orders {
+  Orders {
+    paving: tab.texts(css(".paving"))[0],
+    round: tab.texts(css(".round"))[0],
+    dragon: tab.texts(css(".dragon span"))[0],
+    cards: tab.count(css(".place-card")),
+  }
+}
+
+type Held = nothing | cart | dragon
+
+fn Held.pick_up(self, tab: BrowserTab) {
+  if self == :cart { tab.click("Crimson cart") }
+  if self == :dragon { tab.click("Wake the dragon") }
+}
+
+// Each is on or to Silkmere, except a stray drag, which runs from the Hoard to open land.
+type Gesture = tap | wander | drag | stray | right_click
+
+table meaning(held: Held, gesture: Gesture) -> Orders {
+  _        | :stray or :right_click => Orders {}
+  :nothing | :tap or :wander        => Orders { cards: 1 }
+  :nothing | :drag                  => Orders { paving: "22 leagues of paving" }
+  :cart    | :tap or :wander        => Orders { round: "Highcrown → Silkmere" }
+  :cart    | :drag                  => Orders { round: "Silkmere" }
+  :dragon  | _                      => Orders { dragon: "Flying to Silkmere" }
+}
+
+fn perform(tab: BrowserTab, gesture: Gesture) {
+  (hoard, town) = (pixel_of(tab, Place.hoard.at()), pixel_of(tab, Place.silkmere.at()))
+  match gesture {
+    :tap => tap(tab, :silkmere)
+    :wander => Pointer.mouse.stroke(tab, [town, pixel_of(tab, Place.silkmere.at() + vec2(3, 0))])
+    :drag => drag(tab, [:hoard, :silkmere])
+    :stray => Pointer.mouse.stroke(tab, [hoard, pixel_of(tab, vec2(78, 44))])
+    :right_click => {
+      Pointer.mouse.move_to(tab, town)
+      tab.right_click(css("canvas"))
+    }
+  }
+}
+
+test "with each tool, each gesture gives its own order and no other" {
+  set_time_limit(12m)
+  (tab, opening) = (open_game(is_paused: true), Kingdom.opening(1))
+  for held in Held.all {
+    for gesture in Gesture.all {
+      held.pick_up(tab)
+      perform(tab, gesture)
+      expect (held, gesture, orders_in(tab)) == (held, gesture, meaning(held, gesture))
+      load(tab, opening)  // A new tab would take much longer.
+    }
+  }
+}
+
+// How a press can move without meeting a second place. A slip goes up to 12 pixels, over anything.
+// A wander stays on the place's own sign and square. A stray goes out to open land, and a detour
+// comes back from there.
+table Wobble | is_tap: Bool {
+  slip       | true
+  wander     | true
+  stray      | false
+  detour     | false
 }
 
 // A point of open land that's over 12 pixels from `start`, and seldom much more.
@@ -230,13 +332,13 @@ fn Picture.draw_land_near(self, start: Vec2, edit rng: Rng) -> Vec2 {
   }
 }
 
-// A gesture from some town, which comes with it.
-fn Picture.draw_gesture(self, gesture: Gesture, edit rng: Rng) -> (List<Vec2>, Place) {
+// A wobble from some town, which comes with it.
+fn Picture.draw_wobble(self, wobble: Wobble, edit rng: Rng) -> (List<Vec2>, Place) {
   loop {
     (start, town) = @draw_point(edit rng)
     (other, place) = @draw_point(edit rng)
     if town == :hoard or place != town { continue }
-    rest: List<Vec2> = match gesture {
+    rest: List<Vec2> = match wobble {
       :slip => [start + direction(F32(rng.float()) * tau) * F32(rng.between(8, 12)) * 0.99]
       :wander => [other]
       :stray => [@draw_land_near(start, edit rng)]
@@ -247,8 +349,6 @@ fn Picture.draw_gesture(self, gesture: Gesture, edit rng: Rng) -> (List<Vec2>, P
   }
 }
 
-type Held = nothing | cart | dragon
-
 test "with any tool, a press that meets no second place is a tap on its own, or else no order" {
   set_time_limit(12m)
   device = each(Device.desktop, Device.sideways)
@@ -258,19 +358,18 @@ test "with any tool, a press that meets no second place is a tap on its own, or 
     picture = device.picture(tab, keys)
     for held in Held.all {
       // A dragon that has flown can't be chosen again.
-      gestures_to_try = Gesture.all.filter(gesture => held != :dragon or not gesture.is_tap)
-      for gesture in gestures_to_try + gestures_to_try {
-        (points, town) = picture.draw_gesture(gesture, edit rng)
-        if held == :cart { tab.click("Crimson cart") }
-        if held == :dragon { tab.click("Wake the dragon") }
+      wobbles = Wobble.all.filter(wobble => held != :dragon or not wobble.is_tap)
+      for wobble in wobbles + wobbles {
+        (points, town) = picture.draw_wobble(wobble, edit rng)
+        held.pick_up(tab)
 
         // A finger would slide over other places on a longer way.
-        (if gesture == :slip { device.pointer } else { Pointer.mouse }).stroke(tab, points)
-        if gesture.is_tap and held == :cart { _ = expected.toggle_stop(:crimson, town) }
+        (if wobble == :slip { device.pointer } else { Pointer.mouse }).stroke(tab, points)
+        if wobble.is_tap and held == :cart { _ = expected.toggle_stop(:crimson, town) }
         game = saved_game(tab)
         expect (game.carts()[0].round, game.dragon) == (expected.carts()[0].round, expected.dragon)
         expect game.roads == expected.roads
-        expect card_shown(tab) == if gesture.is_tap and held == :nothing { town } else { none }
+        expect card_shown(tab) == if wobble.is_tap and held == :nothing { town } else { none }
         tab.press("escape")
       }
     }

@@ -1,0 +1,40 @@
+// A place's card.
+import test_tabs { css, wait }
+import ./playing { open_game, tap }
+
+with test_tabs
+
+test "a place's card counts its coins, and can take up its roads" {
+  set_time_limit(12m)
+  tab = open_game()
+  tap(tab, :hoard)
+  expect tab.texts(css(".holding span"))
+    == ["260 pennies", "186 bits", "226 groats", "189 marks", "143 crowns"]
+  expect tab.is_visible("23,048 pence")
+  tab.click("Take up the road to Highcrown")
+  expect tab.is_visible("118 leagues of paving") and tab.is_visible("Cut off from the Hoard")
+}
+
+// What a sum such as "1×30 + 2×1" comes to.
+fn total_of(sum: Str) -> Int {
+  if sum == "none" { return 0 }
+  sum.split_text(" + ").list().sum(term => {
+    (count, some(worth)) = term.cut_text("×") else panic("a term has a count and a worth")
+    (count.to_int() else panic("no count")) * (worth.to_int() else panic("no worth"))
+  })
+}
+
+test "on each receipt of a town's card, the payment minus its change is the price" {
+  set_time_limit(12m)
+  tab = open_game()
+  wait(10s)
+  tab.click("Pause")
+  tap(tab, :highcrown)
+  receipts = tab.texts(css(".receipt"))
+  expect receipts.size == 3 and receipts.any(receipt => not receipt.ends_with("change none"))
+  for receipt in receipts {
+    (price, some(sums)) = receipt.cut_text(": paid ") else panic("nothing was paid")
+    (paid, some(change)) = sums.cut_text(", change ") else panic("there's no word of change")
+    expect price.cut(' ').0.to_int() == total_of(paid) - total_of(change)
+  }
+}
