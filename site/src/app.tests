@@ -4,6 +4,7 @@ import test_tabs { becomes_true, css, open_tab, wait }
 import ./pictures { color_on, is_green, look }
 import ./playing { drag, open_game }
 
+// `playing.open_game` says why these tests set a time limit.
 with test_tabs
 
 test "a browser with no GPU is told so" {

@@ -4,6 +4,7 @@ import ./realm/kingdom { Kingdom }
 import ./realm/setups { master_of_the_mint, played_until, verdicts_of, with_verdicts }
 import ./realm/verdicts { Counts }
 
+// `playing.open_game` says why these tests set a time limit.
 with test_tabs
 
 fn score(tab: BrowserTab) -> List<Text> { tab.texts(css(".score > *")) }

@@ -2,6 +2,7 @@
 import test_tabs { css, wait }
 import ./playing { open_game, tap }
 
+// `playing.open_game` says why these tests set a time limit.
 with test_tabs
 
 test "a place's card counts its coins, and can take up its roads" {

@@ -12,6 +12,7 @@ import ./realm/kingdom { Kingdom }
 import ./realm/places { Place }
 import ./realm/setups { master_of_the_mint }
 
+// `playing.open_game` says why these tests set a time limit.
 with test_tabs
 
 const cut_off = "Cut off from the Hoard"

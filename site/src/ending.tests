@@ -14,6 +14,7 @@ import ./realm/save
 import ./realm/setups { master_of_the_mint, played_until, verdicts_of, with_verdicts }
 import ./realm/verdicts { Counts }
 
+// `playing.open_game` says why these tests set a time limit.
 with test_tabs
 
 const won = "Seven charters: you have won!"

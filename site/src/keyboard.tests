@@ -5,6 +5,7 @@ import ./realm/kingdom { Kingdom }
 import ./realm/places { Place }
 import ./realm/roads { Road }
 
+// `playing.open_game` says why these tests set a time limit.
 with test_tabs
 
 // Opens a place's card, and its menu of the roads that could be built from there.

@@ -34,7 +34,7 @@ fn expect_the_bar_to_fit(tab: BrowserTab, rank: Rank, window: BoundingBox) {
 }
 
 test "in any window and at each rank, the whole bar can be read and the map has half the height" {
-  set_time_limit(12m)
+  set_time_limit(12m)  // It plays up to the last rank, and lays out a hundred windows.
 
   // The bar needs no GPU, and a window is much quicker to resize without one.
   tab = test_tabs.open_blank_tab()

@@ -5,6 +5,7 @@ import ./pictures { is_blue, look }
 import ./playing { Pointer, open_game, pixel_of, sign_of }
 import ./realm/places { Place }
 
+// `playing.open_game` says why these tests set a time limit.
 with test_tabs
 
 // How many pixels there are between two signs, which shows how far the map is zoomed.

@@ -20,6 +20,7 @@ import ./realm/roads { Road, Roads }
 import ./realm/setups { verdicts_of, with_verdicts }
 import ./realm/verdicts { Verdicts }
 
+// `playing.open_game` says why these tests set a time limit.
 with test_tabs
 
 pub fn look(tab: BrowserTab) {

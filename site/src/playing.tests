@@ -8,7 +8,10 @@ import ./realm/places { Place }
 import ./realm/save
 import ./realm/setups { loaded_from }
 
-// The GPU is drawn in software, which is slow, so drawing starts off.
+// The GPU is drawn in software, which is slow, so drawing starts off. Even so, the shortest test
+// that opens a game nears the usual limit of 30 seconds, and the longest take over two minutes. So
+// each allows 12 minutes, to leave room for a slower machine. Stet only takes that limit as a
+// literal in the test itself.
 pub fn open_game(
   is_paused: Bool = false,
   window: (Int, Int) = (1100, 800),

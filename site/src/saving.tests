@@ -12,6 +12,7 @@ import ./realm/roads { Road }
 import ./realm/save
 import ./realm/setups { master_of_the_mint, played_until }
 
+// `playing.open_game` says why these tests set a time limit.
 with test_tabs
 
 const brought_back = "Your saved game was brought back, and is paused."

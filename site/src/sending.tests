@@ -12,6 +12,7 @@ import ./realm/setups {
   with_verdicts,
 }
 
+// `playing.open_game` says why these tests set a time limit.
 with test_tabs
 
 const send = "Send every cart to the fair"

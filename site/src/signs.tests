@@ -8,6 +8,7 @@ import ./realm/places { Place, square_radii }
 import ./realm/save
 import ./realm/setups { loaded_from, played_until }
 
+// `playing.open_game` says why these tests set a time limit.
 with test_tabs
 
 // One till has every small coin but the dragon's, so nearly everyone has to wait.

@@ -13,6 +13,7 @@ import ./realm/kingdom { Kingdom }
 import ./realm/places { Place, square_radii }
 import ./realm/setups { before_applegarths_fair, in_the_fairs_last_second, played_until }
 
+// `playing.open_game` says why these tests set a time limit.
 with test_tabs
 
 // `rounding` is the radius of a sign's corners.
