@@ -1,8 +1,11 @@
 // The page as a whole. The files beside this one each test a part of it.
 import shading { vec2 }
-import test_tabs { becomes_true, css, open_tab, wait }
+import test_tabs { BrowserTab, becomes_true, css, open_tab, wait }
 import ./pictures { color_on, is_green, look }
-import ./playing { drag, open_game }
+import ./playing { drag, load, messages, open_game, open_on_a_desktop, tap }
+import ./realm/kingdom { Kingdom }
+import ./realm/setups { played_until, with_verdicts }
+import ./realm/verdicts { Verdicts }
 
 // `playing.open_game` says why these tests set a time limit.
 with test_tabs
@@ -43,4 +46,36 @@ test "the game waits while the GPU is away, and is drawn again once it's back" {
   look(tab)
   expect tab.texts(css(".standing")) != standing and tab.count(css(".alert")) == 0
   expect tab.is_visible("22 leagues of paving") and is_green(color_on(tab, vec2(86, 48)))
+}
+
+test "a road that's refused says why, and takes no paving" {
+  set_time_limit(12m)
+  tab = open_on_a_desktop()
+  drag(tab, [:highcrown, :hoard])
+  expect messages(tab) == ["Those two already have a road."]
+  tap(tab, :hoard)
+  tab.click("Build a road")
+  tab.click("Saltmarket, 89 leagues")
+  expect messages(tab).has("That road needs 11 more leagues of paving.")
+  expect tab.is_visible("78 leagues of paving")
+}
+
+// Plays the last few sales that bring a new game to this renown.
+fn earn(tab: BrowserTab, renown: Int) {
+  nearly = played_until(Kingdom.opening(1), now => now.chronicle.renown >= renown - 5)
+  load(tab, with_verdicts(nearly, Verdicts()))
+  expect messages(tab).is_empty() and tab.count(css(".masthead progress")) == 1
+  tab.click("Fast")
+  expect becomes_true(20s, () => not messages(tab).is_empty())
+}
+
+test "a new rank says what it brings, and the last one has no renown bar" {
+  set_time_limit(12m)
+  tab = open_on_a_desktop()
+  earn(tab, 200)
+  expect messages(tab)
+    == ["You are now Moneychanger, with 110 more leagues of paving and another cart."]
+  earn(tab, 4000)
+  expect messages(tab) == ["You are now Dragon's Chancellor, with 300 more leagues of paving."]
+  expect tab.count(css(".order:not(.dragon)")) == 5 and tab.count(css(".masthead progress")) == 0
 }

@@ -1,6 +1,6 @@
 // A place's card.
 import test_tabs { css, wait }
-import ./playing { open_game, tap }
+import ./playing { open_game, open_on_a_desktop, tap }
 
 // `playing.open_game` says why these tests set a time limit.
 with test_tabs
@@ -38,4 +38,14 @@ test "on each receipt of a town's card, the payment minus its change is the pric
     (paid, some(change)) = sums.cut_text(", change ") else panic("there's no word of change")
     expect price.cut(' ').0.to_int() == total_of(paid) - total_of(change)
   }
+}
+
+test "a card marks just the coins that its town is short of" {
+  set_time_limit(12m)
+  tab = open_on_a_desktop()
+  tap(tab, :silkmere)
+  expect tab.texts(css(".holding > :not(b)"))
+    == ["6 pennies", "short", "0 bits", "short", "10 groats", "23 marks", "25 crowns"]
+  tap(tab, :saltmarket)
+  expect tab.has_text(css(".place-card h2"), "Saltmarket") and tab.count(css(".holding small")) == 0
 }

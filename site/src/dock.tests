@@ -1,11 +1,11 @@
 import shading { vec2 }
-import test_tabs { BoundingBox, BrowserTab, css, wait }
+import test_tabs { BoundingBox, BrowserTab, becomes_true, css, wait }
 import ./art/metals
 import ./art/stalls
 import ./money/coins { crown }
 import ./playing {
-  drag, expect_readable, open_game, open_saved, pixel_of, resize, take_up_the_hoards_road, tap,
-  windows,
+  drag, expect_readable, open_game, open_on_a_desktop, open_saved, pixel_of, resize,
+  take_up_the_hoards_road, tap, windows,
 }
 import ./realm/carts { Livery }
 import ./realm/kingdom { Kingdom }
@@ -176,5 +176,30 @@ test "in any window, the most that the dock can say is readable, and leaves the 
       expect status_of(tab, "cart-card") == all_said
       expect_readable(tab, ".cart-card", tab.bounding_box(css(".map")))
     }
+  }
+}
+
+test "the dragon won't fly to the Hoard, and its button follows its flight and its nap" {
+  set_time_limit(12m)
+  tab = open_on_a_desktop()
+  tab.click("Wake the dragon")
+  tap(tab, :hoard)
+  expect tab.texts(css(".dragon span")) == ["Flies change to any town"]
+  expect tab.attribute("Wake the dragon", "aria-pressed") == "true"
+
+  tap(tab, :silkmere)
+  tab.click("Play")
+  for doing in [
+    "Flying to Silkmere",
+    "Changing coins",
+    "Flying to The Hoard",
+    "Napping for 60 s",
+    "Napping for 59 s",
+  ] {
+    expect tab.texts(css(".dragon span")) == [doing]
+    expect becomes_true(10s, () => {
+      expect tab.is_disabled("Wake the dragon")
+      tab.texts(css(".dragon span")) != [doing]
+    })
   }
 }

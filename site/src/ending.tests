@@ -1,11 +1,11 @@
 import random
 import shading
-import test_tabs { BrowserTab, becomes_true, css, wait }
+import test_tabs { BrowserTab, becomes_true, css, role, wait }
 import ./page/advice
 import ./page/keeper
 import ./playing {
-  Pointer, expect_readable, is_inside, load, open_game, open_saved, pixel_of, reload, resize,
-  save_in, saved_game, windows,
+  Pointer, expect_readable, is_inside, load, open_game, open_on_a_desktop, open_saved, pixel_of,
+  reload, resize, save_in, saved_game, windows,
 }
 import ./realm/kingdom { Kingdom }
 import ./realm/places { Place }
@@ -160,6 +160,16 @@ test "in any window, the longest ending can be read" {
   }
 }
 
+test "the table of fairs has a label and plain headings, and its counts are set to the right" {
+  set_time_limit(12m)
+  tab = open_on_a_desktop()
+  load(tab, with_verdicts(Kingdom.opening(1), verdicts_of([], rebukes: 3)))
+  expect tab.name_of(css(".ending table")) == "The fairs that were judged"
+  expect tab.texts(role(:columnheader)) == ["Fair", "Visitors served", "Kept waiting", "Verdict"]
+  expect tab.count(css(".ending table :is(button, [role=button])")) == 0
+  expect tab.texts(css(".ending td.numeric")) == ["24", "188", "24", "188", "24", "188"]
+}
+
 const new_game = css(".ending button", text: "New game")
 
 // It has two charters and two rebukes, and its fifth fair is about to close and be its last.
@@ -201,7 +211,7 @@ fn Means.let_go(self, tab: BrowserTab, button: Str) {
 
 test "a click just after the ending opens doesn't answer it, and nor does one that's held" {
   set_time_limit(12m)
-  tab = open_game(is_paused: true, window: (1280, 720))
+  tab = open_on_a_desktop()
   load(tab, about_to_be_lost())
   tab.click("Fast")
   play_to_the_end(tab)

@@ -29,6 +29,9 @@ pub fn open_game(
   tab
 }
 
+// A new game at 1280 by 720, paused at its opening.
+pub fn open_on_a_desktop() -> BrowserTab { open_game(is_paused: true, window: (1280, 720)) }
+
 // Opens a game that has been played outside the page, which is much quicker. It's paused.
 pub fn open_saved(realm: Kingdom, has_touch_screen: Bool = false) -> BrowserTab {
   tab = open_game(is_paused: true, has_touch_screen: has_touch_screen)
@@ -53,6 +56,11 @@ pub fn save_in(tab: BrowserTab) -> Text {
 }
 
 pub fn saved_game(tab: BrowserTab) -> Kingdom { loaded_from(save_in(tab)) }
+
+// The messages that are showing, without the buttons that dismiss them.
+pub fn messages(tab: BrowserTab) -> List<Text> {
+  tab.texts(css(".toast")).map(words => words.replace(" ×", ""))
+}
 
 // Where a point of the map is drawn before any zoom, in pixels from the map's top left corner.
 pub fn pixel_of(tab: BrowserTab, at: Vec2) -> Vec2 {
