@@ -10,7 +10,7 @@ import ./playing {
 import ./realm/carts { Livery }
 import ./realm/kingdom { Kingdom }
 import ./realm/places { Place }
-import ./realm/setups { master_of_the_mint }
+import ./realm/setups { give_every_cart, master_of_the_mint }
 
 // `playing.open_game` says why these tests set a time limit.
 with test_tabs
@@ -74,12 +74,6 @@ test "a cart with no way to its only stop waits at the Hoard, until there's a ro
   expect tab.count(css(".azure .mark")) == 1
   drag(tab, [:hoard, :silkmere])
   expect status_of(tab, "azure") == ["To Silkmere"] and tab.count(css(".mark")) == 0
-}
-
-fn give_every_cart(edit realm: Kingdom, round: [Place]) {
-  for livery in Livery.all {
-    for town in realm.carts()[Int(livery)].round + round { expect realm.toggle_stop(livery, town) }
-  }
 }
 
 fn expect_all_in_view(tab: BrowserTab, window: BoundingBox) {

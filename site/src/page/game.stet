@@ -82,23 +82,19 @@ fn explain(refusal: Refusal) -> Text {
   }
 }
 
-pub fn toggle_stop(livery: Livery, town: Place) { toggle_stops(livery, [town]) }
-
-// Drawing the round that a cart already has doesn't change it, so it still goes back after a fair.
-pub fn set_round(livery: Livery, towns: [Place]) {
-  round = @realm.carts()[Int(livery)].round
-  is_kept = towns.size >= round.size and towns[..round.size] == round
-  toggle_stops(livery, if is_kept { towns[round.size..].list() } else { round + towns })
+pub fn toggle_stop(livery: Livery, town: Place) {
+  if not @realm.toggle_stop(livery, town) { explain_rounds() }
+  keeper.keep(@realm)
 }
 
-fn toggle_stops(livery: Livery, towns: [Place]) {
-  for town in towns {
-    if not @realm.toggle_stop(livery, town) {
-      toasts.show("A round starts at the hoard, and calls at up to {most_stops} towns.")
-    }
-  }
-
+pub fn set_round(livery: Livery, towns: [Place]) {
+  left_out = @realm.set_round(livery, towns)
+  for _ in left_out { explain_rounds() }
   keeper.keep(@realm)
+}
+
+fn explain_rounds() {
+  toasts.show("A round starts at the hoard, and calls at up to {most_stops} towns.")
 }
 
 pub fn send_carts_to_fair() {

@@ -98,6 +98,30 @@ pub fn Cart.toggle_stop(edit self, town: Place) -> Bool {
   true
 }
 
+// Replaces the round with as many of these towns as there's room for, and returns the rest. None
+// may be the hoard or be there twice.
+pub fn Cart.set_round(edit self, towns: [Place]) -> List<Place> {
+  require not towns.has(:hoard)
+
+  // allow(slow-guard): there are only seven towns, so a longer list soon fails.
+  require every later in 0..towns.size {
+    every earlier in 0..later { towns[earlier] != towns[later] }
+  }
+
+  claim @was_given(towns, old self) and @round + result == towns
+
+  room = min(towns.size, most_stops)
+  if towns[..room] != @round { (@round, @usual_round) = (towns[..room], none) }
+  towns[room..]
+}
+
+// The round is the first four of the towns, and is the player's to keep. But the round that it had
+// already is no change, so that still goes back after a fair.
+pub spec fn Cart.was_given(self, towns: [Place], before: Cart) -> Bool {
+  @round == towns[..min(towns.size, 4)]
+    and if @round == before.round { identical(self, before) } else { @usual_round is none }
+}
+
 // The host comes first, and a full round does without its last town to make room.
 fn round_for_fair(host: Place, usual: [Place]) -> List<Place> {
   var stops = [host] + usual.filter(stop => stop != host)

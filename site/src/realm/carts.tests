@@ -130,7 +130,7 @@ test "whenever a road is taken up, a cart goes on calling at the stops that it c
 
 fn cart_with(round: [Place]) -> Cart {
   var cart = Cart(:crimson, 1)
-  for town in round { expect cart.toggle_stop(town) }
+  expect cart.set_round(round).is_empty()
   cart
 }
 
@@ -198,7 +198,7 @@ test "wherever a cart is on its lap, the next town where it changes coins is the
 fn cut_off_with(round: [Place]) -> Kingdom {
   var realm = Kingdom.opening(1)
   _ = realm.step(0.1)
-  for town in [Place.highcrown] + round { expect realm.toggle_stop(:crimson, town) }
+  expect realm.set_round(:crimson, round).is_empty()
   realm.remove_road(:hoard, :highcrown)
   realm
 }

@@ -54,7 +54,7 @@ pub type Kingdom {
   claim @carts_sent_to is none or @carts_sent_to == @market.fair.host()
   claim @carts_sent_to is not none or every cart in @fleet { cart.usual_round is none }
   // Only the player's own change to a round outlasts a fair.
-  claim every method except [toggle_stop] {
+  claim every method except [toggle_stop, set_round] {
     @fleet.size == (old @fleet).size
       and every k, cart in @fleet { cart.lasting_round() == (old @fleet)[k].lasting_round() }
   }
@@ -267,6 +267,18 @@ pub fn Kingdom.toggle_stop(edit self, livery: Livery, town: Place) -> Bool {
   }
 
   Int(livery) < @carts().size and @fleet[Int(livery)].toggle_stop(town)
+}
+
+// Returns the towns that there's no room for.
+pub fn Kingdom.set_round(edit self, livery: Livery, towns: [Place]) -> List<Place> {
+  require Int(livery) < @carts().size
+  claim @fleet.size == (old @fleet).size
+  claim every k, cart in @fleet {
+    before = (old @fleet)[k]
+    if k == Int(livery) { cart.was_given(towns, before) } else { identical(cart, before) }
+  }
+
+  @fleet[Int(livery)].set_round(towns)
 }
 
 // It works once for each fair, from its announcement until it closes.

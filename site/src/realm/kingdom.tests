@@ -259,6 +259,15 @@ fn PlainRounds.tap(edit self, cart: Int, town: Place) {
   if @rounds[cart] != was { _ = @before.swap_remove(cart) }
 }
 
+fn PlainRounds.drag(edit self, cart: Int, towns: [Place]) {
+  was = replace(edit @rounds[cart], [])
+  for town in towns {
+    if @rounds[cart].size < 4 { @rounds[cart].push(town) }
+  }
+
+  if @rounds[cart] != was { _ = @before.swap_remove(cart) }
+}
+
 fn PlainRounds.press(edit self, host: Place, earned: Int) {
   if replace(edit @is_pressed, true) { return }
   for cart in 0..earned {
@@ -275,7 +284,7 @@ fn PlainRounds.close(edit self) {
   @is_pressed = false
 }
 
-test "through ten fairs of taps and presses, the rounds are those of a plain model" {
+test "through ten fairs of taps, drags and presses, the rounds are those of a plain model" {
   set_time_limit(3m)
   seed = each(1..=3)
   var kingdom = Kingdom.opening(seed), rng = random.new(seed), plain = PlainRounds {}, presses = 0
@@ -284,6 +293,17 @@ test "through ten fairs of taps and presses, the rounds are those of a plain mod
     if rng.below(100) == 0 {
       kingdom.obey(:stop(Livery.all[cart], town))
       plain.tap(cart, town)
+    }
+
+    // Half of the drags begin by going over the round that's there.
+    if rng.below(300) == 0 {
+      var others = copy places.towns
+      rng.shuffle(edit others)
+      traced = if rng.below(2) == 0 { copy plain.rounds[cart] } else { [] }
+      towns = traced + others[..rng.below(6)].filter(other => not traced.has(other))
+      left_out = kingdom.set_round(Livery.all[cart], towns)
+      plain.drag(cart, towns)
+      expect plain.rounds[cart] + left_out == towns
     }
 
     if rng.below(250) == 0 {

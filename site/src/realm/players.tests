@@ -3,6 +3,7 @@ import ./carts { Livery }
 import ./kingdom { Kingdom }
 import ./places { Place }
 import ./roads { Road }
+import ./setups { give_every_cart }
 
 const lasting_roads: List<(Place, Place)> = [
   (:hoard, :silkmere), (:eelmarsh, :saltmarket), (:hoard, :ewesdale), (:ewesdale, :saltmarket),
@@ -14,12 +15,6 @@ table usual_round(livery: Livery) -> List<Place> {
   :violet  => [:eelmarsh, :saltmarket]
   :lime    => [:applegarth, :highcrown]
   :rose    => [:ewesdale]
-}
-
-fn set_round(edit realm: Kingdom, livery: Livery, round: [Place]) {
-  before = copy realm.carts()[Int(livery)].round
-  if before == round { return }
-  for town in before + round { expect realm.toggle_stop(livery, town) }
 }
 
 // Returns false if it's refused.
@@ -38,7 +33,7 @@ fn Planner.between_fairs(edit self, edit realm: Kingdom) {
   }
 
   for livery in Livery.all[..realm.carts().size] {
-    set_round(edit realm, livery, usual_round(livery))
+    expect realm.set_round(livery, usual_round(livery)).is_empty()
   }
 }
 
@@ -49,7 +44,7 @@ fn Planner.for_fair(edit self, edit realm: Kingdom, host: Place) {
     if try_to_join(edit realm, host, town) { @extra.push((host, town)) }
   }
 
-  for livery in Livery.all[..realm.carts().size] { set_round(edit realm, livery, [host]) }
+  give_every_cart(edit realm, [host])
 
   // The dragon is to arrive 20 seconds into the fair, which is with 25 to go.
   flight = (host.at() - Place.hoard.at()).length() / 17 + 0.5

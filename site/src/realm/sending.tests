@@ -1,9 +1,10 @@
 // Sending every cart to the fair.
-import ./carts { Livery }
 import ./kingdom { Kingdom }
 import ./places { Place }
 import ./roads { Road }
-import ./setups { before_applegarths_fair, master_of_the_mint, played_until, with_fair }
+import ./setups {
+  before_applegarths_fair, give_every_cart, master_of_the_mint, played_until, with_fair,
+}
 
 fn rounds(realm: Kingdom) -> List<Text> {
   realm.carts().map(cart => cart.round.map(stop => stop.title).join(" → "))
@@ -83,13 +84,7 @@ test "a host that no road leads to waits at the front of the round, until one do
 
 test "five carts with full rounds are all sent, and all get their last towns back" {
   var realm = with_fair(master_of_the_mint(), :open(:applegarth), 45)
-  for livery in Livery.all {
-    for town in realm.carts()[Int(livery)].round
-        + [Place.highcrown, :eelmarsh, :silkmere, :ewesdale] {
-      expect realm.toggle_stop(livery, town)
-    }
-  }
-
+  give_every_cart(edit realm, [:highcrown, :eelmarsh, :silkmere, :ewesdale])
   before = rounds(realm)
   expect realm.send_carts_to_fair()
   expect rounds(realm) == List<Text>.filled(5, "Applegarth → Highcrown → Eelmarsh → Silkmere")

@@ -1,5 +1,6 @@
 // Kingdoms and verdicts for any test to start from.
 import json
+import ./carts { Livery }
 import ./fairs { Fair, Stage }
 import ./kingdom { Kingdom }
 import ./places { Place }
@@ -46,6 +47,12 @@ pub fn with_fair(realm: Kingdom, stage: Stage, seconds: Int) -> Kingdom {
   }
 
   loaded_from(save.write(realm).replace(json.encode(realm.market.fair), fair))
+}
+
+pub fn give_every_cart(edit realm: Kingdom, round: [Place]) {
+  for livery in Livery.all[..realm.carts().size] {
+    expect realm.set_round(livery, round).is_empty()
+  }
 }
 
 // Applegarth's fair has just been announced. Crimson's round is Highcrown → Eelmarsh, and Azure is
