@@ -29,8 +29,9 @@ pub table Livery | title: Str | color: u32 {
 }
 
 // `place` is where the cart is, or the end of the road that it's on. `called_at` has the stops that
-// it has made on this lap. `usual_round` is the round that it goes back to after a fair, if it has
-// been sent to one and the player hasn't changed its round since.
+// it has made on this lap, and `owes_the_hoard_a_call` goes by those too. `usual_round` is the
+// round that it goes back to after a fair, if it has been sent to one and the player hasn't changed
+// its round since.
 pub type Cart {
   pub readonly livery: Livery,
   pub readonly purse: Size,
@@ -158,20 +159,48 @@ pub fn Cart.resume_usual_round(edit self) {
   if @usual_round.take() is some(usual) { @round = usual }
 }
 
-// The next stop that roads lead to, or the hoard once there are none left.
-pub fn Cart.goal(self, roads: Roads) -> Place { @stop_after(@called_at, roads) else :hoard }
+// What a cart does once it has stopped and isn't changing coins. A new lap may begin with a call
+// that's already been made, and then may have no other to make.
+type Move =
+  | call_at(Place)
+  | start_lap(made: List<Place>, next: Place?)
+  | wait_for_a_road
+  | stay_home
 
-fn Cart.stop_after(self, calls: [Place], roads: Roads) -> Place? {
-  @round.first_where(stop => not calls.has(stop) and roads.connects(@place, stop))
+// Where a cart goes next. `step` makes this move, and `status` tells the player of it.
+fn Cart.next_move(self, roads: Roads) -> Move {
+  // A lap calls at each stop in reach, in order.
+  owed = @round.first_where(stop => not @called_at.has(stop) and roads.connects(@place, stop))
+  if owed is some(stop) { return :call_at(stop) }
+
+  // It ends at the hoard, if roads lead there.
+  if @place == :hoard and not @owes_the_hoard_a_call() { return :stay_home }
+  if not @is_cut_off(roads) { return :call_at(:hoard) }
+
+  // Otherwise the next lap starts at once. If the cart has just called at that lap's first stop,
+  // the call counts for both laps, or it would change coins there twice running.
+  in_reach = @round.filter(stop => roads.connects(@place, stop))
+  first = in_reach.first() else return :wait_for_a_road
+  if first == @place and @last_called_here() {
+    :start_lap([first], in_reach.get(1))
+  } else {
+    :start_lap([], first)
+  }
 }
 
-// The calls that a cut-off cart's next lap starts with. There are none, unless it has just called
-// at its first stop, as it has if that's its only one. With no stop in reach it keeps that call
-// too, so that it still changes coins at the hoard when it gets home.
-fn Cart.head_start(self, roads: Roads) -> List<Place> {
-  first = @stop_after([], roads) else @place
-  if first == @place and @called_at.last() == @place { [@place] } else { [] }
+// Where the cart will next change coins, if anywhere.
+fn Move.next_call(self) -> Place? {
+  match self {
+    :call_at(place) => place
+    :start_lap(_, next) => next
+    :wait_for_a_road | :stay_home => none
+  }
 }
+
+// A cart that has called at a town has coins to hand in. One that hasn't only parks at the hoard.
+fn Cart.owes_the_hoard_a_call(self) -> Bool { not @called_at.is_empty() }
+
+fn Cart.last_called_here(self) -> Bool { @called_at.last() == @place }
 
 // The stops that roads don't lead to from the cart, in the round's order.
 pub fn Cart.stops_out_of_reach(self, roads: Roads) -> List<Place> {
@@ -197,23 +226,12 @@ pub fn Cart.status(self, roads: Roads) -> Status {
   }
 
   if @pause > 0 { return :trading(@place) }
-  goal = @goal(roads)
-
-  // With no road to the hoard, it will start its round again, or else stay where it is.
-  next = if roads.connects(@place, goal) {
-    some(goal)
-  } else {
-    @stop_after(@head_start(roads), roads)
-  }
-
+  next = @next_move(roads).next_call()
   if next is some(place) and place != @place { return :bound_for(place) }
   if not @walker.has_arrived() { return :bound_for(@place) }
-  if next == @place and @has_trade_here() { return :trading(@place) }
+  if next == @place { return :trading(@place) }
   if @round.is_empty() and @place == :hoard { :idle } else { :waiting }
 }
-
-// Whether it changes coins on reaching its goal. At the hoard, that's only to end a round.
-fn Cart.has_trade_here(self) -> Bool { @place != :hoard or not @called_at.is_empty() }
 
 pub fn Cart.step(edit self, seconds: F32, edit market: Market, roads: Roads) {
   claim market.has_not_traded(old market)
@@ -225,13 +243,17 @@ pub fn Cart.step(edit self, seconds: F32, edit market: Market, roads: Roads) {
   @pause = max(@pause - seconds, 0)
   if not @walker.has_arrived() or @pause > 0 { return }
 
-  goal = @goal(roads)
-  if goal != @place {
-    @drive_toward(goal, edit market, roads)
-  } else if @has_trade_here() {
-    @trade(edit market)
-    if goal == :hoard { @called_at.clear() } else { @called_at.push(goal) }
-    @pause = trading_seconds
+  match @next_move(roads) {
+    :call_at(goal) if goal != @place => @drive_toward(goal, edit market, roads)
+    :call_at(_) => {
+      @trade(edit market)
+      if @place == :hoard { @called_at.clear() } else { @called_at.push(@place) }
+      @pause = trading_seconds
+    }
+    :start_lap(made, _) => @called_at = made
+    // Its lap is over, but it keeps a call that it made here, so as to still owe the hoard one.
+    :wait_for_a_road => @called_at = if @last_called_here() { [@place] } else { [] }
+    :stay_home => {}
   }
 }
 
@@ -253,11 +275,7 @@ fn Cart.trade(self, edit market: Market) {
 }
 
 fn Cart.drive_toward(edit self, goal: Place, edit market: Market, roads: Roads) {
-  next = roads.next_toward(@place, goal) else {
-    // With no road to the hoard, it starts its round again.
-    @called_at = @head_start(roads)
-    return
-  }
+  next = roads.next_toward(@place, goal) else panic("a cart only heads for a place in reach")
 
   // The hoard may have had more coins since the cart last traded there.
   if @place == :hoard { @trade(edit market) }
