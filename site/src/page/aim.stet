@@ -2,26 +2,23 @@
 // scale, so the signs are measured as they're drawn.
 import browser
 import shading { Vec2 }
-import ../realm/places { Place, place_at }
+import ../realm/places { Place, place_pointed_at }
 
 type Hit = miss | corner | face
+
+// Each sign is given this id, so that it can be found and measured.
+pub fn sign_id(place: Place) -> HtmlName { "sign-{place.name}" }
 
 // `at` is where the pointer is on the map. Signs are drawn over the squares, and each over those
 // before it. A sign's rounded corner only counts where it has nothing else behind it.
 pub fn place_under(event: PointerEvent, at: Vec2) -> Place? {
   Place.all.last_where(place => hit_on_sign(place, event) == :face)
-    else place_on_the_ground(at)
+    else place_pointed_at(at)
     else Place.all.last_where(place => hit_on_sign(place, event) == :corner)
 }
 
-// A place's ground ends where its sign hangs, or a zoom would spread it over open land.
-fn place_on_the_ground(at: Vec2) -> Place? {
-  place = try place_at(at)
-  if at.y < place.sign_at().y { place } else { none }
-}
-
 fn hit_on_sign(place: Place, event: PointerEvent) -> Hit {
-  sign = document.get_element_by_id("sign-{place.name}") else return :miss
+  sign = document.get_element_by_id(sign_id(place)) else return :miss
   box = sign.get_bounding_client_rect()
   across = min(event.client_x - box.left, box.right - event.client_x)
   down = min(event.client_y - box.top, box.bottom - event.client_y)

@@ -1,6 +1,7 @@
 // The name under each place. A pointer passes through to the map, so that a road can be drawn from
 // a name, but each is a button for the keyboard's sake.
 import ../realm/places { Place }
+import ./aim
 import ./game
 import ./hand
 import ./lens { Lens }
@@ -10,7 +11,7 @@ pub view Signs(viewport: Lens) {
     pixel = viewport.to_pixels(place.sign_at())
     queueing = game.realm.market.queueing_in(place)
     <button
-      id="sign-{place.name}"
+      id={aim.sign_id(place)}
       class="plain sign"
       aria-label={place.title}
       style.left="{pixel.x}px"

@@ -2,7 +2,7 @@ import ../realm/places
 
 // A league is a pixel here.
 fn from_the_hoard(points: [Vec2]) -> Sketch {
-  spots = points.map(at => Spot { pixel: at, at, place: places.place_at(at) })
+  spots = points.map(at => Spot { pixel: at, at, place: places.place_pointed_at(at) })
   Sketch { from: :hoard, first_pixel: Place.hoard.at(), spots }
 }
 

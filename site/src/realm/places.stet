@@ -6,6 +6,7 @@ pub const map_size = vec2(204, 122)
 
 // Half the width and half the height of a market square, which is an oval.
 pub const square_radii = vec2(11.5, 8)
+const yard_radii = vec2(8, 4)
 
 // Shoppers choose a market in proportion to its `appeal`. There are three great markets and four
 // villages.
@@ -41,14 +42,42 @@ pub fn Place.is_great_market(self) -> Bool { @appeal > 3 }
 // How far a point is from the middle of the square, where 1.0 is the square's edge.
 pub fn Place.reach(self, point: Vec2) -> F32 { ((point - @at()) / square_radii).length() }
 
+// A place has two shapes: its square with a margin, and its yard, an oval just south of that. Its
+// coins are stacked at the north of the yard, and its sign hangs from the middle.
+fn Place.is_by_the_square(self, point: Vec2) -> Bool { @reach(point) < 1.3 }
+
+fn Place.is_in_the_yard(self, point: Vec2) -> Bool {
+  ((point - @sign_at()) / yard_radii).length() < 1
+}
+
 pub fn Place.sign_at(self) -> Vec2 { @at() + vec2(0, 14) }
 
-// The place whose ground is at this point: its square, with a margin, and the patch to the south
-// where its coins are stacked.
+// The place where a traveler counts as being, which takes in all of its yard. People put out their
+// lanterns there, and a saved cart has to be bound for it.
 pub fn place_at(point: Vec2) -> Place? {
-  Place.all.first_where(
-    place => place.reach(point) < 1.3 or ((point - place.sign_at()) / vec2(8, 4)).length() < 1
-  )
+  Place.all.first_where(place => place.is_by_the_square(point) or place.is_in_the_yard(point))
+}
+
+// The place that a pointer means when it isn't on a sign. That takes in only the yard's northern
+// half. A sign doesn't grow with a zoom, so the other half then looks like open land.
+pub fn place_pointed_at(point: Vec2) -> Place? {
+  Place.all.first_where(place => {
+    place.is_by_the_square(point) or (place.is_in_the_yard(point) and point.y < place.sign_at().y)
+  })
+}
+
+test "a traveler and a pointer only differ in the southern half of a yard" {
+  place = each(Place.all)
+  for (offset, has_traveler, has_pointer) in [
+    (vec2(4, 3), true, true),
+    (vec2(0, 12), true, true),
+    (vec2(0, 16), true, false),
+    (vec2(0, 19), false, false),
+    (vec2(-5.4, 10.4), false, false),  // The pennies stand here, between the margin and the yard.
+  ] {
+    expect place_at(place.at() + offset) == if has_traveler { place } else { none }
+    expect place_pointed_at(place.at() + offset) == if has_pointer { place } else { none }
+  }
 }
 
 expect place_at(vec2(104, 70)) == :highcrown
