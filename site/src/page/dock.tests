@@ -1,8 +1,5 @@
-import ../money/ledger { Ledger }
-import ../realm/carts
-import ../realm/market { Market }
+import ../realm/carts { Rig, Upset }
 import ../realm/places { Place }
-import ../realm/roads { Road }
 
 // What the cart's button says, starting with what it's doing.
 fn words(cart: Cart, network: Roads) -> List<Text> {
@@ -41,65 +38,53 @@ fn missing_roads(cart: Cart, network: Roads) -> List<Text> {
   lines
 }
 
-fn empty_market() -> Market { Market { ledger: Ledger([carts.load]), stalls: [] } }
-
 // Tells what a cart is doing by watching a copy of it, until that has stood still for two seconds.
-fn doings_that_fit(cart: Cart, network: Roads) -> List<Text> {
-  var future = copy cart, towns = empty_market(), still = 0
+fn doings_that_fit(rig: Rig) -> List<Text> {
+  (cart, network) = (rig.cart, rig.network)
+  var future = copy rig, still = 0
   while still < 4 {
-    from = copy future.walker.at
-    future.step(0.5, edit towns, network)
-    still = if future.walker.at == from { still + 1 } else { 0 }
+    from = copy future.cart.walker.at
+    future.step(0.5)
+    still = if future.cart.walker.at == from { still + 1 } else { 0 }
   }
 
-  if not cart.walker.has_arrived() { return ["To {whereabouts(future).title}"] }
+  if not cart.walker.has_arrived() { return ["To {whereabouts(future.cart).title}"] }
 
   // One that's standing may be in the last moments of changing coins.
-  if future.walker.at != cart.walker.at {
-    return ["To {whereabouts(future).title}", "Changing coins"]
+  if future.cart.walker.at != cart.walker.at {
+    return ["To {whereabouts(future.cart).title}", "Changing coins"]
   }
 
-  for _ in 0..10 { future.step(0.5, edit towns, network) }
-  if future != cart { return ["Changing coins"] }
+  future.step(0.5, times: 10)
+  if future.cart != cart { return ["Changing coins"] }
   if missing_roads(cart, network).is_empty() { ["Idle"] } else { ["Waiting for a road"] }
 }
 
-type Order = build(Place, Place) | take_up(u8) | stop(Place) | send(Place) | resume | wait(Ticks)
-type Ticks = Int where 1 <= it <= 40
-type Orders = List<Order> where it.size <= 20
+type Upsets = List<Upset> where it.size <= 20
 
 test "whatever the roads and the round, a cart's button tells the truth at every moment" (
   stops: [Place; 3],
-  orders: Orders,
+  upsets: Upsets,
 ) {
-  var cart = Cart(:crimson, 1), towns = empty_market(), network = Roads()
-  for place in [Place.hoard, :applegarth, :eelmarsh, :silkmere] {
-    network.build(Road(place, :highcrown), 9999)
-  }
-
-  for town in stops { _ = cart.toggle_stop(town) }
-  for order in orders + [Order.take_up(each(u8(0), u8(1))), Order.wait(40)] {
-    match order {
-      :build(from, to) => network.build(Road(from, to), 9999) catch _ {}
-      :take_up(number) => if not network.all.is_empty() {
-        road = copy network.all[Int(number) % network.all.size]
-        network.remove(road.from, road.to)
+  var rig = Rig([:hoard, :applegarth, :eelmarsh, :silkmere], has_stalls: false)
+  for town in stops { _ = rig.cart.toggle_stop(town) }
+  for upset in upsets + [Upset.take_up(each(u8(0), u8(1))), Upset.wait(39)] {
+    // Every moment of a wait is looked at, so here it's just 1 to 40 half seconds.
+    if upset is :wait(length) {
+      for _ in 0..=length % 40 {
+        expect_the_truth(rig)
+        rig.step(0.5)
       }
-      :stop(town) => _ = cart.toggle_stop(town)
-      :send(host) => if host != :hoard { cart.send_to_fair(host) }
-      :resume => cart.resume_usual_round()
-      :wait(ticks) => for _ in 0..ticks {
-        expect_the_truth(cart, network)
-        cart.step(0.5, edit towns, network)
-      }
+    } else {
+      rig.undergo(upset)
     }
 
-    expect_the_truth(cart, network)
+    expect_the_truth(rig)
   }
 }
 
-fn expect_the_truth(cart: Cart, network: Roads) {
-  said = words(cart, network)
-  expect doings_that_fit(cart, network).has(said[0])
-  expect said[1..] == missing_roads(cart, network)
+fn expect_the_truth(rig: Rig) {
+  said = words(rig.cart, rig.network)
+  expect doings_that_fit(rig).has(said[0])
+  expect said[1..] == missing_roads(rig.cart, rig.network)
 }

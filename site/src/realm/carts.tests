@@ -3,35 +3,92 @@ import ./kingdom { Kingdom }
 import ./market { News, Stall }
 import ./roads { Road }
 import ./save
+import ./setups { loaded_from }
 
-// The places where a cart with this round trades, in its first two minutes.
-fn calls(round: [Place]) -> List<Place> {
-  var shares: List<Purse> = [load]
-  stalls = market.open_stalls(edit shares)
-  var towns = Market { ledger: Ledger(shares), stalls }, network = Roads(), cart = Cart(:crimson, 1)
-  network.build(Road(:hoard, :highcrown), 999)
-  network.build(Road(:highcrown, :eelmarsh), 999)
-  for town in round { _ = cart.toggle_stop(town) }
+// A cart on its own, with no townsfolk.
+pub data Rig { cart: Cart, network: Roads, towns: Market }
 
-  var seen = List<Place>()
-  for _ in 0..1200 {
-    cart.step(0.1, edit towns, network)
-    if cart.status(network) is :trading(place) and seen.last() != place {
-      expect places.place_at(cart.walker.at) == place
-      seen.push(place)
-    }
+// Each of these places has a road to Highcrown. A test is quicker without stalls.
+pub fn Rig.new(joined: [Place], has_stalls: Bool = true) -> Rig {
+  var shares: List<Purse> = [load], network = Roads()
+  stalls = if has_stalls { market.open_stalls(edit shares) } else { [] }
+  for place in joined {
+    if place != :highcrown { network.build(Road(place, :highcrown), 9999) }
   }
 
-  seen
+  Rig { cart: Cart(:crimson, 1), network, towns: Market { ledger: Ledger(shares), stalls } }
+}
+
+pub fn Rig.step(edit self, seconds: F32, times: Int = 1) {
+  for _ in 0..times { @cart.step(seconds, edit @towns, @network) }
+}
+
+fn Rig.status(self) -> Status { @cart.status(@network) }
+
+// What can befall a cart. A road is taken up by its position, and a wait is in seconds.
+pub type Upset = build(Place, Place) | take_up(u8) | stop(Place) | send(Place) | resume | wait(u8)
+
+pub fn Rig.undergo(edit self, upset: Upset) {
+  match upset {
+    :build(from, to) => @network.build(Road(from, to), 9999) catch _ {}
+    :take_up(number) => if not @network.all.is_empty() {
+      road = copy @network.all[Int(number) % @network.all.size]
+      @network.remove(road.from, road.to)
+    }
+    :stop(town) => _ = @cart.toggle_stop(town)
+    :send(host) => if host != :hoard { @cart.send_to_fair(host) }
+    :resume => @cart.resume_usual_round()
+    :wait(seconds) => @step(1, times: seconds)
+  }
+}
+
+// Where a cart began to change coins in its last step, if it did.
+fn new_call(cart: Cart, network: Roads) -> Place? {
+  if cart.pause != trading_seconds { return none }
+  expect cart.status(network) == :trading(cart.place)
+  expect places.place_at(cart.walker.at) == cart.place
+  cart.place
+}
+
+// Plays until Crimson has begun this many more calls, or has gone a minute without one.
+pub fn next_calls(edit realm: Kingdom, count: Int) -> List<Place> {
+  var calls = List<Place>(), since = realm.time
+  while calls.size < count and realm.time - since < 60 {
+    _ = realm.step(0.1)
+    calls.push(new_call(realm.carts()[0], realm.roads) else continue)
+    since = realm.time
+  }
+
+  calls
+}
+
+// A new game in which Crimson has been given this round.
+fn with_round(round: [Place]) -> Kingdom {
+  var realm = Kingdom.opening(1)
+  expect realm.set_round(:crimson, round).is_empty()
+  realm
+}
+
+// The same, but it had set out for Highcrown, and the Hoard's road has been taken up behind it.
+fn cut_off_with(round: [Place]) -> Kingdom {
+  var realm = Kingdom.opening(1)
+  _ = realm.step(0.1)
+  expect realm.set_round(:crimson, round).is_empty()
+  realm.remove_road(:hoard, :highcrown)
+  realm
 }
 
 test "a cart calls at its stops in order, passes through other towns, and goes round again" {
-  expect calls([:eelmarsh, :highcrown])[..4] == [Place.eelmarsh, :highcrown, :hoard, :eelmarsh]
+  var realm = with_round([:eelmarsh, :highcrown])
+  expect next_calls(edit realm, 4) == [Place.eelmarsh, :highcrown, :hoard, :eelmarsh]
+  expect realm.time - Kingdom.opening(1).time < 120
 }
 
 test "a stop that no road leads to is skipped" {
-  expect calls([:silkmere, :highcrown])[..3] == [Place.highcrown, :hoard, :highcrown]
-  expect calls([:silkmere]).is_empty()
+  var partly = with_round([:silkmere, :highcrown]), wholly = with_round([:silkmere])
+  expect next_calls(edit partly, 3) == [Place.highcrown, :hoard, :highcrown]
+  expect partly.time - wholly.time < 120
+  for _ in 0..2 { expect next_calls(edit wholly, 1).is_empty() }
 }
 
 test "a round has up to four towns, and choosing one again takes it off" {
@@ -44,23 +101,19 @@ test "a round has up to four towns, and choosing one again takes it off" {
 }
 
 test "a cart that's cut off from the hoard goes round the towns that it can reach" {
-  var shares: List<Purse> = [load]
-  stalls = market.open_stalls(edit shares)
-  var towns = Market { ledger: Ledger(shares), stalls }, network = Roads(), cart = Cart(:crimson, 1)
-  network.build(Road(:hoard, :highcrown), 999)
-  network.build(Road(:highcrown, :eelmarsh), 999)
-  expect cart.status(network) == :idle
-  expect cart.toggle_stop(:highcrown) and cart.toggle_stop(:eelmarsh)
-  cart.step(0.1, edit towns, network)
-  expect towns.news == [News.carted(:hoard, :highcrown, load)]
+  var rig = Rig([:hoard, :eelmarsh])
+  expect rig.status() == :idle
+  expect rig.cart.toggle_stop(:highcrown) and rig.cart.toggle_stop(:eelmarsh)
+  rig.step(0.1)
+  expect rig.towns.news == [News.carted(:hoard, :highcrown, load)]
 
-  network.remove(:hoard, :highcrown)
-  for _ in 0..300 { cart.step(0.1, edit towns, network) }
-  expect towns.news[1..4].map(news => news is :carted(_, :eelmarsh, _)) == [true, false, true]
+  rig.network.remove(:hoard, :highcrown)
+  rig.step(0.1, times: 300)
+  expect rig.towns.news[1..4].map(news => news is :carted(_, :eelmarsh, _)) == [true, false, true]
 
-  network.remove(:highcrown, :eelmarsh)
-  for _ in 0..200 { cart.step(0.1, edit towns, network) }
-  expect cart.status(network) == :waiting
+  rig.network.remove(:highcrown, :eelmarsh)
+  rig.step(0.1, times: 200)
+  expect rig.status() == :waiting
 }
 
 type Heap = Int where 0 <= it <= 200
@@ -76,56 +129,48 @@ test "a cart brings home the pennies and bits that a town has heaped up" (
     stalls.push(Stall { town, slot, till: shares.size })
   }
 
-  var towns = Market { ledger: Ledger(shares), stalls }, network = Roads(), cart = Cart(:crimson, 1)
-  before = towns.coins_in(:hoard)
-  network.build(Road(:hoard, town), 999)
-  expect cart.toggle_stop(town)
-  for _ in 0..60 * 60 { cart.step(1, edit towns, network) }
-  expect cart.toggle_stop(town)
-  for _ in 0..60 { cart.step(1, edit towns, network) }
+  var rig = Rig { ..Rig([]), towns: Market { ledger: Ledger(shares), stalls } }
+  before = rig.towns.coins_in(:hoard)
+  rig.network.build(Road(:hoard, town), 999)
+  expect rig.cart.toggle_stop(town)
+  rig.step(1, times: 60 * 60)
+  expect rig.cart.toggle_stop(town)
+  rig.step(1, times: 60)
 
   // Each till and the cart may keep up to nine, since it can take ten to make an even swap.
-  expect towns.coins_in(:hoard)[coins.penny] - before[coins.penny] >= pennies.sum() - 4 * 9
-  expect towns.coins_in(:hoard)[coins.bit] - before[coins.bit] >= bits.sum() - 4 * 9
+  expect rig.towns.coins_in(:hoard)[coins.penny] - before[coins.penny] >= pennies.sum() - 4 * 9
+  expect rig.towns.coins_in(:hoard)[coins.bit] - before[coins.bit] >= bits.sum() - 4 * 9
 }
 
 test "a cart that's cut off on its way home goes back to its only stop" {
-  var shares: List<Purse> = [load]
-  stalls = market.open_stalls(edit shares)
-  var towns = Market { ledger: Ledger(shares), stalls }, network = Roads(), cart = Cart(:crimson, 1)
-  network.build(Road(:hoard, :highcrown), 999)
-  network.build(Road(:highcrown, :eelmarsh), 999)
-  expect cart.toggle_stop(:eelmarsh)
-  while cart.status(network) != :bound_for(:hoard) { cart.step(0.1, edit towns, network) }
+  var rig = Rig([:hoard, :eelmarsh])
+  expect rig.cart.toggle_stop(:eelmarsh)
+  while rig.status() != :bound_for(:hoard) { rig.step(0.1) }
 
-  network.remove(:hoard, :highcrown)
-  for _ in 0..300 { cart.step(0.1, edit towns, network) }
-  expect places.place_at(cart.walker.at) == :eelmarsh
+  rig.network.remove(:hoard, :highcrown)
+  rig.step(0.1, times: 300)
+  expect places.place_at(rig.cart.walker.at) == :eelmarsh
 }
 
 test "whenever a road is taken up, a cart goes on calling at the stops that it can reach" (
   tapped: List<Place>,
   seconds: u8,
 ) {
-  var shares: List<Purse> = [load]
-  stalls = market.open_stalls(edit shares)
-  var towns = Market { ledger: Ledger(shares), stalls }, network = Roads(), cart = Cart(:crimson, 1)
-  for place in Place.all {
-    if place != :highcrown { network.build(Road(place, :highcrown), 999) }
-  }
-
-  for town in tapped { _ = cart.toggle_stop(town) }
-  for _ in 0..seconds { cart.step(1, edit towns, network) }
-  network.remove(each(Place.all), :highcrown)
-  for _ in 0..150 { cart.step(1, edit towns, network) }
+  var rig = Rig(Place.all)
+  for town in tapped { _ = rig.cart.toggle_stop(town) }
+  rig.step(1, times: seconds)
+  rig.network.remove(each(Place.all), :highcrown)
+  rig.step(1, times: 150)
 
   var visited = Set<Place>()
   for _ in 0..150 {
-    cart.step(1, edit towns, network)
-    if cart.walker.has_arrived() { visited.add(cart.place) }
+    rig.step(1)
+    if rig.cart.walker.has_arrived() { visited.add(rig.cart.place) }
   }
 
-  expect cart.round.all(stop => visited.has(stop) or not network.connects(cart.place, stop))
+  expect rig.cart.round.all(
+    stop => visited.has(stop) or not rig.network.connects(rig.cart.place, stop)
+  )
 }
 
 fn cart_with(round: [Place]) -> Cart {
@@ -172,45 +217,19 @@ test "wherever a cart is on its lap, the next town where it changes coins is the
   tapped: List<Place>,
   seconds: u8,
 ) {
-  var shares: List<Purse> = [load]
-  stalls = market.open_stalls(edit shares)
-  var towns = Market { ledger: Ledger(shares), stalls }, network = Roads(), cart = Cart(:crimson, 1)
-  for town in places.towns {
-    if town != :highcrown { network.build(Road(town, :highcrown), 999) }
-  }
-
-  network.build(Road(:hoard, :highcrown), 999)
-  for town in tapped { _ = cart.toggle_stop(town) }
-  for _ in 0..seconds { cart.step(1, edit towns, network) }
-  if each(false, true) and cart.place != :hoard { network.remove(:hoard, :highcrown) }
+  var rig = Rig(Place.all)
+  for town in tapped { _ = rig.cart.toggle_stop(town) }
+  rig.step(1, times: seconds)
+  if each(false, true) and rig.cart.place != :hoard { rig.network.remove(:hoard, :highcrown) }
 
   host = each(places.towns)
-  cart.send_to_fair(host)
+  rig.cart.send_to_fair(host)
   for _ in 0..60 {
-    cart.step(1, edit towns, network)
-    if cart.pause == trading_seconds { break }
+    rig.step(1)
+    if new_call(rig.cart, rig.network) is not none { break }
   }
 
-  expect cart.pause == trading_seconds and places.place_at(cart.walker.at) == host
-}
-
-// A new game in which Crimson has set out, been given this round, and lost the Hoard's road.
-fn cut_off_with(round: [Place]) -> Kingdom {
-  var realm = Kingdom.opening(1)
-  _ = realm.step(0.1)
-  expect realm.set_round(:crimson, round).is_empty()
-  realm.remove_road(:hoard, :highcrown)
-  realm
-}
-
-// Plays until Crimson next starts to change coins, and says where that is.
-fn next_call(edit realm: Kingdom) -> Place {
-  for _ in 0..600 {
-    _ = realm.step(0.1)
-    if realm.carts()[0].pause == trading_seconds { return realm.carts()[0].place }
-  }
-
-  panic("it has stopped calling")
+  expect new_call(rig.cart, rig.network) == host
 }
 
 test "a cut-off cart calls at three stops in order, lap after lap, and then finishes one for home" {
@@ -218,15 +237,13 @@ test "a cut-off cart calls at three stops in order, lap after lap, and then fini
   round = if each(false, true) { lap } else { [Place.highcrown, :silkmere] + lap[1..] }
   var realm = cut_off_with(round)
   expect realm.carts()[0].stops_out_of_reach(realm.roads) == round.filter(stop => stop == :silkmere)
-  for stop in lap + [Place.highcrown] { expect next_call(edit realm) == stop }
+  expect next_calls(edit realm, 4) == lap + [Place.highcrown]
 
   var rejoined = copy realm
-  for k in 1..12 { expect next_call(edit realm) == lap[k % 3] }
+  expect next_calls(edit realm, 11) == List.filled_by(11, k => lap[(k + 1) % 3])
 
   rejoined.build_road(Road(:hoard, :highcrown))
-  for stop in [Place.applegarth, :eelmarsh, :hoard, :highcrown] {
-    expect next_call(edit rejoined) == stop
-  }
+  expect next_calls(edit rejoined, 4) == [Place.applegarth, :eelmarsh, :hoard, :highcrown]
 }
 
 test "on a ring of four, a cut-off cart is at each town every 33 seconds, even across a reload" {
@@ -235,38 +252,35 @@ test "on a ring of four, a cut-off cart is at each town every 33 seconds, even a
   realm.build_road(Road(:highcrown, :silkmere))
   realm.build_road(Road(:barleywick, :applegarth))
   for k in 0..5 * 4 {
-    if k == 10 {
-      realm = save.read(save.write(realm)) else panic("it was refused")
-    }
-
-    expect next_call(edit realm) == ring[k % 4]
+    if k == 10 { realm = loaded_from(save.write(realm)) }
+    expect next_calls(edit realm, 1) == [ring[k % 4]]
     times.push(realm.time)
     if k >= 4 { expect 32 < times[k] - times[k - 4] < 34 }
   }
 }
 
 test "a cart that's cut off as it passes its first stop on the way home starts its next lap there" {
-  var realm = cut_off_with([:highcrown, :applegarth, :eelmarsh])
+  lap: List<Place> = [:highcrown, :applegarth, :eelmarsh]
+  var realm = cut_off_with(lap)
   realm.build_road(Road(:hoard, :highcrown))
-  while next_call(edit realm) != :eelmarsh {}
+  expect next_calls(edit realm, 3) == lap
   while realm.carts()[0].place != :highcrown { _ = realm.step(0.1) }
   realm.remove_road(:hoard, :highcrown)
-  for stop in realm.carts()[0].round.list() { expect next_call(edit realm) == stop }
+  expect next_calls(edit realm, 3) == lap
 }
 
 test "a cut-off cart that loses its only stop waits, and changes coins at the hoard once it can" {
   var realm = cut_off_with([:silkmere, :applegarth])
-  expect next_call(edit realm) == :applegarth
+  expect next_calls(edit realm, 1) == [Place.applegarth]
   for _ in 0..50 { _ = realm.step(0.1) }
   expect realm.toggle_stop(:crimson, :applegarth)
   waiting = copy realm.carts()[0]
   for _ in 0..50 { _ = realm.step(0.1) }
   expect realm.carts()[0] == waiting and waiting.status(realm.roads) == :waiting
   realm.build_road(Road(:hoard, :highcrown))
-  expect next_call(edit realm) == :hoard
+  expect next_calls(edit realm, 1) == [Place.hoard]
 }
 
-type Upset = build(Place, Place) | take_up(Place) | stop(Place) | send(Place) | resume | wait(u8)
 type Upsets = List<Upset> where it.size <= 12
 
 // The calls are what's left of one lap, in its order, and then nothing but whole laps.
@@ -281,29 +295,16 @@ test "once its roads and round are left alone, each lap has every stop in reach,
   tapped: [Place; 4],
   upsets: Upsets,
 ) {
-  var towns = Market { ledger: Ledger([load]), stalls: [] }
-  var network = Roads(), cart = Cart(:crimson, 1)
-  for place in Place.all {
-    if place != :highcrown { network.build(Road(place, :highcrown), 9999) }
-  }
+  var rig = Rig(Place.all, has_stalls: false)
+  for town in tapped { _ = rig.cart.toggle_stop(town) }
+  for upset in upsets + [Upset.wait(1)] { rig.undergo(upset) }
+  rig.network.remove(each(Place.hoard, Place.eelmarsh), :highcrown)
 
-  for town in tapped { _ = cart.toggle_stop(town) }
-  for upset in upsets + [Upset.wait(1), Upset.take_up(each(Place.hoard, Place.eelmarsh))] {
-    match upset {
-      :build(from, to) => network.build(Road(from, to), 9999) catch _ {}
-      :take_up(place) => network.remove(place, :highcrown)
-      :stop(town) => _ = cart.toggle_stop(town)
-      :send(host) => if host != :hoard { cart.send_to_fair(host) }
-      :resume => cart.resume_usual_round()
-      :wait(seconds) => for _ in 0..seconds { cart.step(1, edit towns, network) }
-    }
-  }
-
-  lap = (cart.round + [Place.hoard]).filter(stop => network.connects(cart.place, stop))
+  lap = (rig.cart.round + [Place.hoard]).filter(stop => rig.network.connects(rig.cart.place, stop))
   var made = List<Place>()
   for _ in 0..600 {
-    cart.step(1, edit towns, network)
-    if cart.pause == trading_seconds { made.push(cart.place) }
+    rig.step(1)
+    if new_call(rig.cart, rig.network) is some(place) { made.push(place) }
   }
 
   // With nowhere else to go, it changes coins once at most, and waits.

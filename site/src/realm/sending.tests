@@ -1,4 +1,5 @@
 // Sending every cart to the fair.
+import ./carts { next_calls }
 import ./kingdom { Kingdom }
 import ./places { Place }
 import ./roads { Road }
@@ -12,19 +13,6 @@ fn rounds(realm: Kingdom) -> List<Text> {
 
 fn at_closing(realm: Kingdom) -> Kingdom {
   played_until(realm, now => now.market.fair.stage == :quiet)
-}
-
-// The next places where Crimson stops to change coins, after any that it's at now.
-fn next_calls(take realm: Kingdom, count: Int) -> List<Place> {
-  var calls = List<Place>()
-  while calls.size < count {
-    was = realm.carts()[0].status(realm.roads)
-    _ = realm.step(0.1)
-    now = realm.carts()[0].status(realm.roads)
-    if now != was and now is :trading(place) { calls.push(place) }
-  }
-
-  calls
 }
 
 test "carts are sent once for each fair, and their rounds go back as it closes" {
@@ -56,7 +44,7 @@ test "a cart that's between two stops turns back for the host, and then finishes
 
   turning = played_until(realm, now => now.carts()[0].place != :eelmarsh).carts()[0].walker.at
   expect places.place_at(turning) == :eelmarsh
-  expect next_calls(realm, 3) == [Place.applegarth, :eelmarsh, :hoard]
+  expect next_calls(edit realm, 3) == [Place.applegarth, :eelmarsh, :hoard]
 }
 
 test "a round that's changed after the press stays, and a cart that's earned after it isn't sent" {
@@ -74,12 +62,13 @@ test "a host that no road leads to waits at the front of the round, until one do
   expect realm.send_carts_to_fair() and rounds(realm)[0] == "Barleywick → Highcrown"
   expect realm.carts()[0].stops_out_of_reach(realm.roads) == [Place.barleywick]
   expect realm.roads.all.size == 4 and realm.dragon.doing == :sleeping
-  expect next_calls(realm, 3) == [Place.highcrown, :hoard, :highcrown]
+  var unjoined = copy realm
+  expect next_calls(edit unjoined, 3) == [Place.highcrown, :hoard, :highcrown]
 
   realm = played_until(realm, now => now.carts()[0].status(now.roads) == :trading(:highcrown))
   _ = realm.step(0.1)
   realm.build_road(Road(:hoard, :silkmere))
-  expect next_calls(realm, 1) == [Place.barleywick]
+  expect next_calls(edit realm, 1) == [Place.barleywick]
 }
 
 test "five carts with full rounds are all sent, and all get their last towns back" {
