@@ -6,8 +6,8 @@ import ./verdicts { Counts }
 // A tick is exact in binary, so the model can count them in place of seconds.
 const ticks_a_second = 8
 
-// The ticket's words, followed from outside. It goes by the stalls' queues and the news, where the
-// court goes by what people are doing.
+// README.md's rules for fairs, followed from outside. It goes by the stalls' queues and the news,
+// where the court goes by what people are doing.
 type Model {
   host: Place? = none,
   ticks_closed: Int = 0,

@@ -4,6 +4,7 @@ import ./carts { Livery }
 import ./fairs { Fair, Stage }
 import ./kingdom { Kingdom }
 import ./places { Place }
+import ./roads { Road }
 import ./save
 import ./verdicts { Counts, Verdicts }
 
@@ -27,6 +28,10 @@ pub fn with_verdicts(realm: Kingdom, given: Verdicts) -> Kingdom {
     .replace(json.encode(realm.court), `{"verdicts":` + json.encode(given) + "}")
     .replace(json.encode(realm.market.fair), json.encode(Fair()))
   loaded_from(text)
+}
+
+pub fn play_for(edit realm: Kingdom, seconds: Int) {
+  for _ in 0..seconds * 10 { _ = realm.step(0.1) }
 }
 
 pub fn played_until(take realm: Kingdom, is_done: fn(Kingdom) -> Bool) -> Kingdom {
@@ -53,6 +58,16 @@ pub fn give_every_cart(edit realm: Kingdom, round: [Place]) {
   for livery in Livery.all[..realm.carts().size] {
     expect realm.set_round(livery, round).is_empty()
   }
+}
+
+// The hoard and two villages each have a road to Highcrown.
+pub fn crossroads(seed: Int) -> Kingdom {
+  var kingdom = Kingdom(seed)
+  for place in [Place.hoard, Place.applegarth, Place.eelmarsh] {
+    kingdom.build_road(Road(place, :highcrown))
+  }
+
+  kingdom
 }
 
 // Applegarth's fair has just been announced. Crimson's round is Highcrown → Eelmarsh, and Azure is
