@@ -1,7 +1,6 @@
-// The bar above the map, and the line of advice below it.
+// The bar above the map.
 import icons { Icon }
 import widgets/dialog
-import ./advice
 import ./game { Speed }
 import ./hand
 
@@ -30,7 +29,7 @@ action offer_new_game() {
   if is_agreed { hand.start_over() }
 }
 
-pub view Masthead(children: view()) {
+pub view Masthead() {
   live renown = game.realm.chronicle.renown
   live rank = game.realm.chronicle.rank()
 
@@ -58,25 +57,6 @@ pub view Masthead(children: view()) {
       <SpeedButton speed={:normal}><Icon name={icons.play}/></SpeedButton>
       <SpeedButton speed={:fast}><Icon name={icons.fast_forward}/></SpeedButton>
     </div>
-    children()
   </header>
 }
 
-pub view Advice() {
-  <p class="advice" role="status">
-    match hand.tool {
-      :round(livery) => {
-        <span>
-          "Tap towns to add or drop the {livery.title} cart’s stops, or drag through them in order."
-        </span>
-        <button class="primary small" on.click={hand.put_down()}>"Done"</button>
-      }
-      :dragon => "Tap the town that the dragon should fly to."
-      :road
-        if hand.leagues_drawn
-          > 0 => "This road takes {hand.leagues_drawn} leagues. Let go over a town to build it."
-      :road if game.is_brought_back => "Your saved game was brought back, and is paused."
-      :road => <span>"{advice.of(game.realm)}"</span>
-    }
-  </p>
-}
