@@ -194,6 +194,11 @@ html, body { height: 100%; overflow: hidden; }
 .ending[open] { display: flex; flex-direction: column; gap: 8px; }
 .ending :is(h2, footer) { margin: 0; }
 .ending h2 { color: #ffd766; outline: none; }
-.ending :is(th, td) { min-width: 0; height: auto; padding: 3px min(6px, 1vw); font-size: 13px; line-height: 1.25; }
-.ending th, .ending th * { white-space: normal; }
 .ending footer { display: flex; justify-content: end; gap: 8px; }
+
+/* In a short window the table scrolls under its headings. */
+.fairs { overflow: auto; margin-inline: -10px; padding-inline: 10px; }
+.fairs :is(th, td) { height: auto; padding: 3px min(6px, 1vw); font-size: 13px; line-height: 1.25; }
+.fairs th { position: sticky; top: 0; vertical-align: middle; white-space: normal; background: #211e1a; border: none; box-shadow: 0 1px #7e7870; }
+.fairs .count { text-align: end; }
+.fairs tbody tr:hover { background: #272420; box-shadow: -10px 0 #272420, 10px 0 #272420; }

@@ -167,7 +167,15 @@ test "the table of fairs has a label and plain headings, and its counts are set 
   expect tab.name_of(css(".ending table")) == "The fairs that were judged"
   expect tab.texts(role(:columnheader)) == ["Fair", "Visitors served", "Kept waiting", "Verdict"]
   expect tab.count(css(".ending table :is(button, [role=button])")) == 0
-  expect tab.texts(css(".ending td.numeric")) == ["24", "188", "24", "188", "24", "188"]
+
+  // A cell has 6 pixels of padding.
+  counts = tab.bounding_boxes(css(".ending td > *"))
+  cells = tab.bounding_boxes(css(".ending td:is(:nth-child(2), :nth-child(3))"))
+  expect tab.texts(css(".ending td > *")) == ["24", "188", "24", "188", "24", "188"]
+  for k, cell in cells {
+    (left, right) = (counts[k].x - cell.x, cell.x + cell.width - counts[k].x - counts[k].width)
+    expect left > 12 and (right - 6).abs() < 0.5
+  }
 }
 
 const new_game = css(".ending button", text: "New game")

@@ -26,4 +26,3 @@ view Advice() {
     }
   </p>
 }
-

@@ -1,6 +1,4 @@
 // Says whether the game is won or lost, and lists its fairs, until the player answers.
-import fields
-import extra/data_table
 import widgets/dialog
 import ../realm/verdicts { Counts, Ending, Terms, Verdicts }
 import ./game
@@ -9,31 +7,44 @@ import ./hand
 // The ending opens in mid-play, when the next press may be meant for the map.
 const answer_delay = 2s
 
-data Row { number: Int, town: Text, served: Int, kept_waiting: Int, verdict: Text }
-
-Row is fields.Fields
-
-fn rows_of(given: Verdicts) -> List<Row> {
-  List.filled_by(given.all.size, number => {
-    fair = given.all[number]
-    Row {
-      number,
-      town: fair.town.title,
-      served: fair.counts.served,
-      kept_waiting: fair.counts.kept_waiting,
-      verdict: match fair.ruling {
-        :charter => "Charter"
-        :rebuke => "Rebuke: {terms_missed(given.terms_at(number), fair.counts)}"
-      },
-    }
-  })
-}
-
 fn terms_missed(terms: Terms, counts: Counts) -> Text {
   var missed = List<Text>()
   if terms.finds_too_few_served(counts) { missed.push("too few visitors") }
   if terms.finds_too_many_waiting(counts) { missed.push("too many waiting") }
   missed.join(" and ")
+}
+
+// In a short window the table scrolls, so the keyboard has to be able to reach it.
+view JudgedFairs(given: Verdicts) {
+  label = "The fairs that were judged"
+
+  <div class="fairs" role="region" tabindex="0" aria-label={label}>
+    <table aria-label={label}>
+      <thead>
+        <tr>
+          <th scope="col">"Fair"</th>
+          <th scope="col" class="count">"Visitors served"</th>
+          <th scope="col" class="count">"Kept waiting"</th>
+          <th scope="col">"Verdict"</th>
+        </tr>
+      </thead>
+      <tbody>
+        for position, fair in given.all key position {
+          <tr>
+            <td>{fair.town.title}</td>
+            <td class="count"><span>"{fair.counts.served}"</span></td>
+            <td class="count"><span>"{fair.counts.kept_waiting}"</span></td>
+            <td>
+              match fair.ruling {
+                :charter => "Charter"
+                :rebuke => "Rebuke: {terms_missed(given.terms_at(position), fair.counts)}"
+              }
+            </td>
+          </tr>
+        }
+      </tbody>
+    </table>
+  </div>
 }
 
 // It's disabled at first, and a press that began before it was enabled is no answer.
@@ -59,14 +70,6 @@ view AnswerButton(on.answer, children: view(), ...button) {
 }
 
 pub view EndingDialog(ending: Ending) {
-  live columns = [
-    data_table.column("town", "Fair", sortable: false),
-    data_table.column("served", "Visitors served", sortable: false),
-    data_table.column("kept_waiting", "Kept waiting", sortable: false),
-    data_table.column("verdict", "Verdict", sortable: false, cell_class: "wrap"),
-  ]
-  live table = data_table.table(rows_of(game.realm.court.verdicts), row => "{row.number}", @columns)
-
   // Escape isn't an answer. The focus starts on the heading, so that a stray Enter isn't one
   // either.
   <dialog.AlertDialog class="ending" aria-label="The end" on.close={}>
@@ -76,7 +79,7 @@ pub view EndingDialog(ending: Ending) {
         :lost => "Three rebukes: you have lost"
       }
     </h2>
-    <data_table.Table table={@table} label="The fairs that were judged" cards={false}/>
+    <JudgedFairs given={game.realm.court.verdicts}/>
     <footer>
       <AnswerButton on.answer={game.play_on()}>"Play on"</AnswerButton>
       <AnswerButton class="primary" on.answer={hand.start_over()}>"New game"</AnswerButton>

@@ -59,4 +59,3 @@ pub view Masthead() {
     </div>
   </header>
 }
-
