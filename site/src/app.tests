@@ -2,8 +2,9 @@
 import shading { vec2 }
 import test_tabs { BrowserTab, becomes_true, css, open_tab, wait }
 import ./pictures { color_on, is_green, look }
-import ./playing { drag, load, messages, open_game, open_on_a_desktop, tap }
+import ./playing { drag, load, messages, open_game, open_on_a_desktop, saved_game, tap }
 import ./realm/kingdom { Kingdom }
+import ./realm/places
 import ./realm/setups { played_until, with_verdicts }
 import ./realm/verdicts { Verdicts }
 
@@ -12,6 +13,32 @@ with test_tabs
 
 test "a browser with no GPU is told so" {
   expect open_tab("/").is_visible("This page needs a browser with WebGPU.")
+}
+
+test "the first minute goes as README.md shows" {
+  set_time_limit(12m)
+  tab = open_on_a_desktop()
+  expect tab.texts(css(".sign", showing: "Silkmere")) == ["Silkmere 9 waiting"]
+  drag(tab, [:hoard, :silkmere])
+  expect tab.is_visible("22 leagues of paving")
+
+  tab.click("Azure cart")
+  tap(tab, :silkmere)
+  tab.click("Done")
+  expect tab.texts(css(".azure small")) == ["To Silkmere"]
+
+  tab.click("Play")
+  expect becomes_true(9s, () => tab.texts(css(".azure small")) == ["Changing coins"])
+  wait(1s)
+  expect tab.texts(css(".sign", showing: "Silkmere")) == ["Silkmere"]
+
+  expect becomes_true(45s, () => tab.has_text(css(".bulletin"), "fair opens"))
+  host = places.towns.first_where(town => tab.has_text(css(".bulletin"), town.title))
+    else panic("it names no town")
+  tap(tab, host)
+  tab.click("Send every cart to the fair")
+  expect tab.is_disabled("Carts sent")
+  expect 50 <= saved_game(tab).time - Kingdom.opening(1).time < 51
 }
 
 test "roads use up paving, trade earns a rank, and a pause stops it" {

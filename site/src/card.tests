@@ -1,6 +1,9 @@
 // A place's card.
+import shading { vec2 }
 import test_tabs { css, wait }
-import ./playing { open_game, open_on_a_desktop, tap }
+import ./art/stalls
+import ./money/coins
+import ./playing { Pointer, open_game, open_on_a_desktop, pixel_of, tap }
 
 // `playing.open_game` says why these tests set a time limit.
 with test_tabs
@@ -37,6 +40,16 @@ test "on each receipt of a town's card, the payment minus its change is the pric
     (price, some(sums)) = receipt.cut_text(": paid ") else panic("nothing was paid")
     (paid, some(change)) = sums.cut_text(", change ") else panic("there's no word of change")
     expect price.cut(' ').0.to_int() == total_of(paid) - total_of(change)
+  }
+}
+
+test "a click at the foot of Saltmarket's pennies opens its card, but one near their top doesn't" {
+  set_time_limit(12m)
+  tab = open_on_a_desktop()
+  foot = stalls.stack_at(:saltmarket, coins.penny)
+  for (height, cards) in [(1.5, 0), (0.0, 1)] {
+    Pointer.mouse.stroke(tab, [pixel_of(tab, foot - vec2(0, F32(height)))])
+    expect tab.count(css(".place-card")) == cards
   }
 }
 
