@@ -177,10 +177,11 @@ fn Cart.next_move(self, roads: Roads) -> Move {
   if @place == :hoard and not @owes_the_hoard_a_call() { return :stay_home }
   if not @is_cut_off(roads) { return :call_at(:hoard) }
 
-  // Otherwise the next lap starts at once. If the cart has just called at that lap's first stop,
-  // the call counts for both laps, or it would change coins there twice running.
-  in_reach = @round.filter(stop => roads.connects(@place, stop))
+  // Otherwise the next lap starts at once, with the stops of this one that are still in reach.
+  in_reach = @round.filter(stop => @called_at.has(stop) and roads.connects(@place, stop))
   first = in_reach.first() else return :wait_for_a_road
+
+  // A call that it has just made at the first counts for both laps, or it would call there twice.
   if first == @place and @last_called_here() {
     :start_lap([first], in_reach.get(1))
   } else {
